@@ -1,0 +1,35 @@
+// The steel mesh that cuttings are tied to.
+import ./geometry { Point, millimeter }
+
+pub const square_side = 40 * millimeter
+
+pub data Square { column: Int, row: Int }
+
+// A tie point is known by its position in `ties`.
+pub data Frame { columns: Int, rows: Int, squares: Set<Square>, ties: List<Point> }
+
+// Reads a drawing in which "#" is a square of mesh, and "o" is one that has a tie point.
+pub fn Frame.new(drawing: Str) -> Frame {
+  lines = drawing.lines()
+  var frame = Frame { columns: 0, rows: lines.size, squares: Set(), ties: [] }
+  for row, line in lines {
+    frame.columns = max(frame.columns, line.size)
+    for column, mark in line.bytes {
+      square = Square { column, row }
+      if mark is '#' | 'o' { frame.squares.add(square) }
+      if mark == 'o' { frame.ties.push(square.center()) }
+    }
+  }
+
+  frame
+}
+
+pub fn Frame.holds(self, point: Point) -> Bool { @squares.has(square_at(point)) }
+
+pub fn square_at(point: Point) -> Square {
+  Square { column: point.x.floor_div(square_side), row: point.y.floor_div(square_side) }
+}
+
+pub fn Square.center(self) -> Point {
+  Point { x: @column * square_side + square_side / 2, y: @row * square_side + square_side / 2 }
+}

@@ -1,0 +1,33 @@
+// Places and directions. They're all whole numbers, so a reef grows alike on every device.
+
+// Positions are kept in thousandths of a millimeter.
+pub const millimeter = 1000
+
+pub const heading_count = 24
+pub const degrees_per_step = 360 / heading_count
+
+// x runs to the right, and y runs down.
+pub data Point { x: Int, y: Int }
+
+// A number of steps clockwise from straight up.
+pub type Heading = Int where 0 <= it < heading_count
+
+// The sine of each heading, in thousandths.
+const sines = [
+  0, 259, 500, 707, 866, 966, 1000, 966, 866, 707, 500, 259,
+  0, -259, -500, -707, -866, -966, -1000, -966, -866, -707, -500, -259,
+]
+
+pub fn turned(heading: Heading, steps: Int) -> Heading {
+  (heading + steps).floor_mod(heading_count)
+}
+
+pub fn Point.moved(self, heading: Heading, millimeters: Int) -> Point {
+  cosine = sines[turned(heading, heading_count / 4)]
+  Point { x: @x + sines[heading] * millimeters, y: @y - cosine * millimeters }
+}
+
+pub fn Point.is_within(self, distance: Int, other: Point) -> Bool {
+  (across, down) = (@x - other.x, @y - other.y)
+  across * across + down * down <= distance * distance
+}
