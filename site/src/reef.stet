@@ -5,34 +5,120 @@ import ./frame { Frame }
 // A growing tip reached a polyp that was already there, or that arrived in the same month.
 pub data Contact { tip: Polyp, met: Polyp }
 
-// Both lists are in the order of their months.
-pub data Reef { cuttings: List<Cutting>, polyps: List<Polyp>, contacts: List<Contact> }
+pub type Reef {
+  pub readonly cuttings: List<Cutting>,
+  pub readonly polyps: List<Polyp>,
+  pub readonly contacts: List<Contact>,
+}
+  claim every contact in @contacts {
+    grew_from(contact.tip, @cuttings) and grew_from(contact.met, @cuttings)
+  }
+
+pub spec fn grew_from(polyp: Polyp, cuttings: [Cutting]) -> Bool {
+  0 <= polyp.cutting < cuttings.size and cuttings[polyp.cutting].parent == polyp.parent
+}
+
+// Only what has grown by a tip's own month can be in its way.
+spec fn runs_into(tip: Polyp, other: Polyp) -> Bool {
+  other.month <= tip.month and tip.touches(other)
+}
+
+spec fn has_clear_origin(bud: Polyp, polyps: [Polyp]) -> Bool {
+  bud.month == 0 or any tip in polyps {
+    tip.buds().has(bud) and every other in polyps { not runs_into(tip, other) }
+  }
+}
 
 pub fn Contact.is_fusion(self) -> Bool { @tip.parent == @met.parent }
 
 pub fn grow(frame: Frame, cuttings: [Cutting]) -> Reef {
+  claim result.cuttings == cuttings
+
+  // Earlier contacts come first.
+  claim every i in 1..result.contacts.size {
+    result.contacts[i - 1].tip.month <= result.contacts[i].tip.month
+  }
+
+  // Every contact really happened, and none is missed.
+  claim every contact in result.contacts {
+    result.polyps.has(contact.tip)
+      and result.polyps.has(contact.met)
+      and runs_into(contact.tip, contact.met)
+  }
+
+  claim every tip in result.polyps {
+    every met in result.polyps {
+      if runs_into(tip, met) { result.contacts.has(Contact { tip, met }) }
+    }
+  }
+
+  // Nothing grows on from a tip that ran into something.
+  claim every polyp in result.polyps { has_clear_origin(polyp, result.polyps) }
+
   var polyps = List<Polyp>(), contacts = List<Contact>()
   var tips = List.filled_by(cuttings.size, i => cuttings[i].first_polyp(i))
-  for _ in 0..=last_month {
+  for month in 0..=last_month {
+    invariant every tip in tips { tip.month == month and grew_from(tip, cuttings) }
+    invariant every polyp in polyps { polyp.month < month and grew_from(polyp, cuttings) }
+    invariant every i in 1..contacts.size { contacts[i - 1].tip.month <= contacts[i].tip.month }
+    invariant every contact in contacts {
+      polyps.has(contact.tip) and polyps.has(contact.met) and runs_into(contact.tip, contact.met)
+    }
+
+    invariant every tip in polyps {
+      every met in polyps {
+        if runs_into(tip, met) { contacts.has(Contact { tip, met }) }
+      }
+    }
+
+    invariant every tip in tips { has_clear_origin(tip, polyps) }
+    invariant every polyp in polyps { has_clear_origin(polyp, polyps) }
+
     // All of a month's tips arrive before any is judged, so their order gives none an advantage.
     polyps.extend(tips)
-    (met, buds) = settle(frame, tips, polyps)
-    contacts.extend(met)
-    tips = buds
+    new_contacts = find_contacts(tips, polyps)
+    contacts.extend(new_contacts)
+    tips = next_tips(frame, tips, new_contacts)
   }
 
   Reef { cuttings, polyps, contacts }
 }
 
-// Returns one month's contacts, and the next month's tips. A tip ends at its first contact, whether
-// it merges into a relative or is stopped by a stranger, and is trimmed where it leaves the frame.
-fn settle(frame: Frame, tips: [Polyp], polyps: [Polyp]) -> (List<Contact>, List<Polyp>) {
-  var contacts = List<Contact>(), buds = List<Polyp>()
-  for tip in tips {
-    touched = polyps.filter(other => tip.touches(other))
-    contacts.extend(touched.map(met => Contact { tip, met }))
-    if touched.is_empty() { buds.extend(tip.buds().filter(bud => frame.holds(bud.at))) }
+fn find_contacts(tips: [Polyp], polyps: [Polyp]) -> List<Contact> {
+  claim every contact in result {
+    tips.has(contact.tip) and polyps.has(contact.met) and contact.tip.touches(contact.met)
   }
 
-  (contacts, buds)
+  claim every tip in tips {
+    every met in polyps {
+      if tip.touches(met) { result.has(Contact { tip, met }) }
+    }
+  }
+
+  var contacts = List<Contact>()
+  for tip in tips {
+    for met in polyps {
+      if tip.touches(met) { contacts.push(Contact { tip, met }) }
+    }
+  }
+
+  contacts
+}
+
+// A tip ends at its first contact, whether it merges into a relative or is stopped by a stranger.
+// It's also trimmed where it would leave the frame.
+fn next_tips(frame: Frame, tips: [Polyp], contacts: [Contact]) -> List<Polyp> {
+  claim every bud in result {
+    any tip in tips {
+      tip.buds().has(bud) and every contact in contacts { contact.tip != tip }
+    }
+  }
+
+  var buds = List<Polyp>()
+  for tip in tips {
+    if contacts.any(contact => contact.tip == tip) { continue }
+    buds.extend(tip.buds().filter(bud => frame.holds(bud.at)))
+  }
+
+  buds
 }
