@@ -1,0 +1,61 @@
+// A frame to plant, and how a planting of it is judged.
+import ./coral { Parent, last_month }
+import ./frame { Frame }
+import ./geometry { Heading }
+import ./placement { Placement, Tied }
+import ./reef { grow }
+import ./survey { Survey }
+
+// The goal is this share of the squares that the diver's own placement covers.
+const goal_percent = 85
+
+pub type Stars = Int where 0 <= it <= 3
+
+pub type Level {
+  pub readonly name: Text,
+  pub readonly advice: Text,
+  pub readonly frame: Frame,
+  pub readonly tested: Placement,
+  pub readonly record: Int,
+}
+
+// A level is made from its tested placement, which decides both the basket and the goal. Each entry
+// of `tested` is a tie point's letter, and the cutting that goes there.
+pub fn Level.new(name: Str, advice: Str, drawing: Str, tested: [(u8, Parent, Heading)]) -> Level {
+  frame = Frame(drawing)
+  var placement = Placement(tested.map(entry => entry.1), frame.ties.size)
+  for (letter, parent, heading) in tested { placement.tie(letter - 'A', Tied { parent, heading }) }
+
+  record = survey_after_five_years(frame, placement).covered.size
+  Level { name, advice, frame, tested: placement, record }
+}
+
+pub fn survey_after_five_years(frame: Frame, placement: Placement) -> Survey {
+  Survey(grow(frame, placement.cuttings(frame)), last_month)
+}
+
+pub fn Level.goal(self) -> Int { (@record * goal_percent).ceil_div(100) }
+
+pub fn Level.parents(self) -> List<Parent> {
+  Parent.all.filter(parent => @tested.basket.has(parent))
+}
+
+pub fn Level.empty_placement(self) -> Placement { Placement(@tested.basket, @frame.ties.size) }
+
+// The first star is for one colony per parent, the second for the goal, and the third for the
+// record.
+pub fn Level.stars(self, placement: Placement, survey: Survey) -> Stars {
+  // Leaving a cutting in the basket is no way to make a parent's colony whole.
+  claim if result > 0 {
+    every parent: Parent { placement.spare(parent) == 0 }
+  }
+
+  claim if result > 0 {
+    every parent in @tested.basket { survey.colony_count(parent) == 1 }
+  }
+
+  is_joined = @parents().all(parent => survey.colony_count(parent) == 1)
+  if not (placement.is_complete() and is_joined) { return 0 }
+  if survey.covered.size >= @record { return 3 }
+  if survey.covered.size >= @goal() { 2 } else { 1 }
+}
