@@ -3,6 +3,7 @@
 //
 //     stet run design/search.stet -- LEVEL ROUNDS
 import random
+import /site/src/frame { tie_letter }
 import /site/src/level { Level, survey_after_five_years }
 import /site/src/levels { levels }
 import /site/src/geometry { heading_count, turned }
@@ -39,7 +40,7 @@ fn nudged(take placement: Placement, edit dice: random.Rng) -> Placement {
 fn as_source(placement: Placement) -> Text {
   entries = placement.taken_ties().filter_map(tie => {
     tied = try placement.slots[tie]
-    "('{Char(u8(tie) + 'A')}', :{tied.parent.name}, {tied.heading})"
+    "('{tie_letter(tie)}', :{tied.parent.name}, {tied.heading})"
   })
 
   "[{entries.join(", ")}]"

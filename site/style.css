@@ -1,8 +1,141 @@
 @import "stet/look";
 
-@palette { color: #2bb7cf; gray: cool }
+@palette { color: #ffd9a0; gray: cool }
 
-body { background: #0a4660 }
+:root {
+  --radius: 12px;
+  --font-heading: "Iowan Old Style", "Palatino Linotype", Palatino, Georgia, serif;
+  --deep: #06283a;
+  --glass: rgb(4 28 43 / 0.8);
+  --line: rgb(190 230 240 / 0.16);
+  --soft: #a9ccd6;
+  --sand: #ffd9a0;
+}
 
-.board { position: relative; aspect-ratio: var(--shape); width: min(100%, 95vh * var(--shape)) }
+[data-parent="rose"] { --coral: #ff6f8e }
+[data-parent="gold"] { --coral: #ffbe3d }
+[data-parent="violet"] { --coral: #a889ff }
+[data-parent="mint"] { --coral: #5ce8b0 }
+
+/* The page */
+
+main {
+  position: relative;
+  isolation: isolate;
+  display: grid;
+  grid-template: auto minmax(0, 1fr) / minmax(0, 1fr) 23rem;
+  gap: 0.5rem 1rem;
+  height: 100dvh;
+  min-height: 32rem;
+  padding: 1rem;
+  background: #0a4660;
+}
+
+main > header { grid-column: 1 / -1; display: flex; flex-wrap: wrap; align-items: center; gap: 0.5rem 1rem }
+h1 { margin: 0 auto 0 0.5rem; font-size: 1.75rem; font-weight: 500 }
+
+.stage { display: grid; grid-template: minmax(0, 1fr) auto / minmax(0, 1fr); gap: 0.5rem }
+.water { container-type: size; display: grid; place-items: end center }
+
+.dock, .slate { background: var(--glass); border: 1px solid var(--line); border-radius: 18px }
+
+/* The frame */
+
+.board {
+  position: relative;
+  container-type: inline-size;
+  aspect-ratio: var(--width) / var(--height);
+  width: min(100cqw, 100cqh * var(--width) / var(--height));
+  user-select: none;
+}
+
 .board canvas { position: absolute; width: 100%; height: 100% }
+
+.tie {
+  --size: max(17px, 2100cqw / var(--width));
+  position: absolute;
+  display: grid;
+  place-content: center;
+  width: var(--size);
+  height: var(--size);
+  min-height: 0;
+  padding: 0;
+  translate: -50% -50%;
+  border-radius: 50%;
+  background: var(--coral, #e8e2cf);
+  color: var(--deep);
+  font-size: calc(var(--size) * 0.58);
+  font-weight: 700;
+}
+
+.tie small {
+  position: absolute;
+  top: 135%;
+  left: 50%;
+  translate: -50%;
+  padding: 0 0.5em;
+  border-radius: 1em;
+  background: var(--glass);
+  color: var(--coral);
+  font-size: clamp(0.55rem, 1.6cqw, 0.72rem);
+  white-space: nowrap;
+}
+
+/* The controls under the frame */
+
+.dock {
+  justify-self: center;
+  display: flex;
+  align-items: center;
+  gap: 0.5rem 1rem;
+  width: min(100%, 44rem);
+  padding: 0.7rem 0.9rem;
+}
+
+.selection { flex: 1; display: flex; align-items: center; gap: 0.5rem; min-height: 2.75rem; outline: none }
+.selection output { min-width: 8.5rem; text-align: center; font-variant-numeric: tabular-nums }
+.selection p { margin: 0 }
+.dock .icon { background: var(--line); border-color: transparent }
+
+/* The diver's slate */
+
+.slate { align-self: start; display: grid; gap: 1.1rem; max-height: 100%; padding: 1.25rem; overflow-y: auto }
+.slate hgroup h2 { font-size: 1.6rem; font-weight: 500 }
+.slate hgroup p, .slate small { color: var(--soft) }
+.slate section { display: grid; gap: 0.4rem }
+
+.slate section h2 {
+  color: var(--soft);
+  font: 600 0.72rem var(--font-sans);
+  letter-spacing: 0.12em;
+  text-transform: uppercase;
+}
+
+.sprig { flex: none; width: 2.25rem; fill: none; stroke: var(--coral); stroke-width: 3; stroke-linecap: round }
+
+.basket button {
+  display: flex;
+  align-items: center;
+  gap: 0.5rem;
+  padding: 0.3rem 0.6rem 0.3rem 0.4rem;
+  border: 1px solid var(--line);
+  border-radius: var(--radius);
+  text-align: start;
+}
+
+.basket button[aria-pressed="true"] { border-color: var(--coral); background: color-mix(in srgb, var(--coral) 14%, transparent) }
+.basket button:disabled { opacity: 0.7 }
+.basket small { display: block; font-size: 0.75rem }
+.spare { margin-left: auto; font-size: 0.85rem; white-space: nowrap }
+
+.edits { display: flex; flex-wrap: wrap; justify-content: space-between }
+.edits button { padding-inline: 0.45rem }
+
+@media (max-width: 56rem) {
+  main { grid-template: none / minmax(0, 1fr); align-content: start; height: auto; min-height: 100dvh; padding: 0.5rem }
+  h1 { font-size: 1.4rem }
+  .water { height: min(88vw, 72dvh); margin-inline: -0.5rem }
+  .dock { flex-direction: column; align-items: stretch; width: 100% }
+  .selection { justify-content: center }
+  .slate { max-height: none }
+}

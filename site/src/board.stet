@@ -1,25 +1,65 @@
-// The canvas that shows the frame.
+// The canvas that shows the frame, with a button over each tie point.
 import browser
-import ./layout { margin, picture_height, picture_width }
-import ./levels { levels }
-import ./paint/branches { paint_coral }
+import ./frame { tie_letter }
+import ./game
+import ./geometry { degrees_per_step }
+import ./layout { margin, picture_height, picture_width, spot_of }
 import ./paint/brush { fresh_pen }
 import ./paint/mesh { paint_frame }
-import ./reef { grow }
-import ./survey { Survey }
+import ./paint/plan { paint_cutting }
 
-const level = levels[7]
+live width = picture_width(game.level.frame)
+live height = picture_height(game.level.frame)
 
-fn paint(canvas: HTMLCanvasElement) {
-  pen = fresh_pen(canvas, picture_width(level.frame)) else return
-  reef = grow(level.frame, level.tested.cuttings(level.frame))
+var resizes = 0
+
+task repaint {
+  restart on game.level_index, game.placement, game.selected, @resizes
+
+  await next_draw()
+  canvas = document.element("canvas#frame")
+  pen = fresh_pen(canvas, @width) else return
   pen.translate(margin, margin)
-  paint_frame(pen, level.frame, Survey(reef, 60).covered)
-  paint_coral(pen, reef.polyps, reef.contacts, 60.0)
+  paint_plan(pen)
+}
+
+fn paint_plan(pen: CanvasRenderingContext2D) {
+  frame = game.level.frame
+  paint_frame(pen, frame, Set())
+  for tie in 0..frame.ties.size {
+    cutting = game.placement.cutting(frame, tie) else continue
+    paint_cutting(pen, frame, cutting, game.selected == tie)
+  }
 }
 
 pub view Board() {
-  <div class="board" style.--shape={picture_width(level.frame) / picture_height(level.frame)}>
-    <canvas id="frame" role="img" aria-label="The frame" on.mount={paint(element)}></canvas>
+  <div class="board" style.--width={@width} style.--height={@height}>
+    <canvas
+      id="frame"
+      role="img"
+      aria-label="A frame of {game.level.frame.squares.size} squares"
+      on.mount={ResizeObserver(_ => @resizes += 1).observe(element)}
+    ></canvas>
+    for tie in 0..game.placement.slots.size {
+      <TiePoint tie={tie}/>
+    }
   </div>
+}
+
+view TiePoint(tie: Int) {
+  spot = spot_of(game.level.frame.ties[tie])
+  slot = game.placement.slots[tie]
+  state = slot.map(it => "{it.parent.title} at {it.heading * degrees_per_step}°") else "free"
+
+  <button
+    class="tie plain"
+    data-parent={slot?.parent.name}
+    style.left="{100.0 * (spot.x + margin) / @width}%"
+    style.top="{100.0 * (spot.y + margin) / @height}%"
+    aria-label="Tie point {tie_letter(tie)}: {state}"
+    on.click={game.choose_tie(tie)}
+  >
+    {tie_letter(tie)}
+    if slot is some(cutting) { <small>{cutting.parent.title}</small> }
+  </button>
 }

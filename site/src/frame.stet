@@ -33,3 +33,6 @@ pub fn square_at(point: Point) -> Square {
 pub fn Square.center(self) -> Point {
   Point { x: @column * square_side + square_side / 2, y: @row * square_side + square_side / 2 }
 }
+
+// Tie points are lettered from A, in reading order.
+pub fn tie_letter(tie: Int) -> Text { "{Char(u8(tie) + 'A')}" }

@@ -1,7 +1,7 @@
 // Where things are in the picture, in millimeters from the frame's top left corner.
 import math { tau }
 import ./frame { Frame, square_side }
-import ./geometry { Heading, Point, heading_count, millimeter }
+import ./geometry { Heading, Point, heading_count, millimeter, turned }
 
 // This much water shows on each side of the frame.
 pub const margin = 56.0
@@ -24,3 +24,19 @@ pub fn angle_of(heading: Heading) -> F64 { F64(heading) * tau / F64(heading_coun
 pub fn picture_width(frame: Frame) -> F64 { F64(frame.columns) * square_size + 2.0 * margin }
 
 pub fn picture_height(frame: Frame) -> F64 { F64(frame.rows) * square_size + 2.0 * margin }
+
+// The heading that points most nearly from one spot to the other.
+pub fn heading_toward(from: Spot, to: Spot) -> Heading {
+  turns = (to.x - from.x).atan2(from.y - to.y) / tau
+  turned(0, (turns * F64(heading_count)).round().to_int_clamped(-heading_count, heading_count))
+}
+
+// A new cutting starts out facing the middle of the frame.
+pub fn inward_heading(frame: Frame, tie: Int) -> Heading {
+  middle = Spot {
+    x: F64(frame.columns) * square_size / 2.0,
+    y: F64(frame.rows) * square_size / 2.0,
+  }
+
+  heading_toward(spot_of(frame.ties[tie]), middle)
+}

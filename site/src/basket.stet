@@ -1,0 +1,93 @@
+// The controls for planting a frame.
+import icons { Icon }
+import ./coral { Parent }
+import ./frame { tie_letter }
+import ./game
+import ./geometry { degrees_per_step }
+
+pub view Basket() {
+  <section class="basket" aria-label="Basket">
+    <h2>"Basket"</h2>
+    for parent in game.level.parents() {
+      <button
+        class="plain"
+        data-parent={parent.name}
+        aria-pressed={game.in_hand == parent}
+        disabled={game.placement.spare(parent) == 0}
+        on.click={game.pick_up(parent)}
+      >
+        <Sprig parent={parent}/>
+        <span>
+          <strong>{parent.title}</strong>
+          <small>
+            "Forks by {2 * parent.spread * degrees_per_step}° every {parent.fork_months} months"
+          </small>
+        </span>
+        <span class="spare">"{game.placement.spare(parent)} left"</span>
+      </button>
+    }
+  </section>
+}
+
+// A little drawing of how a parent forks.
+pub view Sprig(parent: Parent) {
+  spread = parent.spread * degrees_per_step
+
+  <svg class="sprig" viewBox="-20 -25 40 40" aria-hidden="true">
+    <path d="M0 12V0"/>
+    for turn in [-spread, spread] {
+      <g transform="rotate({turn}) translate(0 -11)">
+        <path d="M0 11V0"/>
+        <path d="M0 0V-9" transform="rotate({-spread})"/>
+        <path d="M0 0V-9" transform="rotate({spread})"/>
+      </g>
+    }
+  </svg>
+}
+
+pub view Selection() {
+  <div class="selection" tabindex="-1">
+    if game.selected is some(tie) and game.placement.slots[tie] is some(cutting) {
+      <button class="icon" aria-label="Turn left" on.click={game.turn_selected(-1)}>
+        <Icon name={icons.rotate_ccw}/>
+      </button>
+      <output>
+        "{cutting.parent.title} at {tie_letter(tie)}, {cutting.heading * degrees_per_step}°"
+      </output>
+      <button class="icon" aria-label="Turn right" on.click={game.turn_selected(1)}>
+        <Icon name={icons.rotate_cw}/>
+      </button>
+      <button class="ghost" on.click={game.untie_selected()}>"Untie"</button>
+    } else if game.in_hand is some(parent) {
+      <p>"Press a tie point to tie a {parent.title} cutting."</p>
+    } else {
+      <p>"Choose a cutting to turn it."</p>
+    }
+  </div>
+}
+
+pub view Edits() {
+  <div class="edits">
+    <button
+      class="ghost small"
+      disabled={not game.history.can_undo()}
+      on.click={game.undo_change()}
+    >
+      <Icon name={icons.undo_2}/>"Undo"
+    </button>
+    <button
+      class="ghost small"
+      disabled={not game.history.can_redo()}
+      on.click={game.redo_change()}
+    >
+      <Icon name={icons.redo_2}/>"Redo"
+    </button>
+    <button
+      class="ghost small"
+      disabled={game.placement.taken_ties().is_empty()}
+      on.click={game.clear()}
+    >
+      <Icon name={icons.eraser}/>"Clear"
+    </button>
+  </div>
+}

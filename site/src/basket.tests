@@ -1,0 +1,37 @@
+import test_tabs { css, open_tab }
+import ./player { press_tie, ties }
+
+with test_tabs
+
+test "cuttings are tied facing inward, until the basket is empty" {
+  tab = open_tab("/")
+  expect tab.is_visible("Forks by 60° every 12 months")
+  expect tab.texts(css(".spare")) == ["2 left"]
+  for letter in ["A", "A", "B", "C"] { press_tie(tab, letter) }
+  expect ties(tab) == ["Rose at 45°", "Rose at 0°", "free"]
+  expect tab.texts(css(".spare")) == ["0 left"]
+}
+
+test "the selected cutting turns both ways, and goes back in the basket" {
+  tab = open_tab("/")
+  press_tie(tab, "B")
+  tab.click("Turn left")
+  expect tab.is_visible("Rose at B, 345°")
+  tab.click("Turn right")
+  tab.click("Turn right")
+  expect tab.is_visible("Rose at B, 15°")
+  tab.click("Untie")
+  expect ties(tab) == ["free", "free", "free"]
+  expect tab.texts(css(".spare")) == ["2 left"]
+}
+
+test "clearing the frame can be undone and redone" {
+  tab = open_tab("/")
+  expect tab.is_disabled("Undo") and tab.is_disabled("Clear")
+  press_tie(tab, "A")
+  tab.click("Clear")
+  tab.click("Undo")
+  expect ties(tab) == ["Rose at 45°", "free", "free"]
+  tab.click("Redo")
+  expect ties(tab) == ["free", "free", "free"]
+}
