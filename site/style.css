@@ -49,7 +49,9 @@ h1 { margin: 0 auto 0 0.5rem; font-size: 1.75rem; font-weight: 500 }
   user-select: none;
 }
 
-.board canvas { position: absolute; width: 100%; height: 100% }
+.board canvas { position: absolute; width: 100%; height: 100%; touch-action: none }
+.can-grab { cursor: grab }
+.grabbing { cursor: grabbing }
 
 .tie {
   --size: max(17px, 2100cqw / var(--width));
@@ -66,6 +68,7 @@ h1 { margin: 0 auto 0 0.5rem; font-size: 1.75rem; font-weight: 500 }
   color: var(--deep);
   font-size: calc(var(--size) * 0.58);
   font-weight: 700;
+  pointer-events: none;
 }
 
 .tie small {

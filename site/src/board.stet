@@ -1,12 +1,13 @@
 // The canvas that shows the frame, with a button over each tie point.
 import browser
+import ./drag { grip_at }
 import ./frame { tie_letter }
 import ./game
 import ./geometry { degrees_per_step }
-import ./layout { margin, picture_height, picture_width, spot_of }
+import ./layout { Spot, margin, picture_height, picture_width, spot_of }
 import ./paint/brush { fresh_pen }
 import ./paint/mesh { paint_frame }
-import ./paint/plan { paint_cutting }
+import ./paint/plan { paint_carried, paint_cutting }
 
 live width = picture_width(game.level.frame)
 live height = picture_height(game.level.frame)
@@ -14,7 +15,7 @@ live height = picture_height(game.level.frame)
 var resizes = 0
 
 task repaint {
-  restart on game.level_index, game.placement, game.selected, @resizes
+  restart on game.level_index, game.draft, game.drag, game.selected, @resizes
 
   await next_draw()
   canvas = document.element("canvas#frame")
@@ -27,17 +28,37 @@ fn paint_plan(pen: CanvasRenderingContext2D) {
   frame = game.level.frame
   paint_frame(pen, frame, Set())
   for tie in 0..frame.ties.size {
-    cutting = game.placement.cutting(frame, tie) else continue
+    cutting = game.draft.cutting(frame, tie) else continue
     paint_cutting(pen, frame, cutting, game.selected == tie)
   }
+
+  drag = game.drag else return
+  carried = game.placement.cutting(frame, drag.grip.tie) else return
+  if drag.grip.part == :knot and drag.reached is some(spot) { paint_carried(pen, carried, spot) }
+}
+
+fn spot_under(event: PointerEvent) -> Spot {
+  scale = @width / event.width
+  Spot { x: event.x * scale - margin, y: event.y * scale - margin }
 }
 
 pub view Board() {
+  var can_grab = false
+
   <div class="board" style.--width={@width} style.--height={@height}>
     <canvas
       id="frame"
       role="img"
       aria-label="A frame of {game.level.frame.squares.size} squares"
+      class.can-grab={@can_grab}
+      class.grabbing={game.drag is not none}
+      on.pointerdown={if event.button == 0 { game.start_drag(event.id, spot_under(event)) }}
+      on.pointermove={
+        game.move_drag(event.id, spot_under(event))
+        @can_grab = grip_at(game.level.frame, game.draft, spot_under(event)) is not none
+      }
+      on.pointerup={game.finish_drag(event.id)}
+      on.pointercancel={game.cancel_drag()}
       on.mount={ResizeObserver(_ => @resizes += 1).observe(element)}
     ></canvas>
     for tie in 0..game.placement.slots.size {
@@ -46,9 +67,10 @@ pub view Board() {
   </div>
 }
 
+// The pointer passes through these buttons to the canvas. They serve keyboards and screen readers.
 view TiePoint(tie: Int) {
   spot = spot_of(game.level.frame.ties[tie])
-  slot = game.placement.slots[tie]
+  slot = game.draft.slots[tie]
   state = slot.map(it => "{it.parent.title} at {it.heading * degrees_per_step}°") else "free"
 
   <button

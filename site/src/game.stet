@@ -1,8 +1,9 @@
 // The level that's being played, and the player's changes to it.
 import extra/undo
 import ./coral { Parent }
+import ./drag { Drag, Grip, grip_at }
 import ./geometry { turned }
-import ./layout { inward_heading }
+import ./layout { Spot, inward_heading }
 import ./levels { levels }
 import ./placement { Placement, Tied }
 
@@ -11,6 +12,10 @@ pub live level = levels[@level_index]
 
 pub var placement = levels[0].empty_placement()
 pub var history = undo.History<Placement>.new()
+
+// A drag changes only the draft, so it's one step to undo, and leaves no trace if it's interrupted.
+pub var drag: Drag? = none
+pub live draft = @drag.map(it => it.outcome(@level.frame, @placement)) else @placement
 
 var chosen_tie: Int? = none
 var chosen_parent = Parent.rose
@@ -50,8 +55,44 @@ pub fn clear() {
   change(it => { it = empty })
 }
 
-pub fn undo_change() { @history.undo(edit @placement) }
+pub fn undo_change() {
+  interrupt()
+  @history.undo(edit @placement)
+}
 
-pub fn redo_change() { @history.redo(edit @placement) }
+pub fn redo_change() {
+  interrupt()
+  @history.redo(edit @placement)
+}
 
-fn change(make_change: fn(edit Placement)) { @history.change(edit @placement, make_change) }
+// A press on a free tie point ties a cutting there, and the rest of that drag aims it.
+pub fn start_drag(pointer: Int, spot: Spot) {
+  if @drag is some(drag) and drag.pointer != pointer { return }
+  grip = grip_at(@level.frame, @placement, spot) else return
+  was_free = @placement.slots[grip.tie] is none
+  choose_tie(grip.tie)
+  @drag = Drag { pointer, grip: if was_free { Grip { ..grip, part: :handle } } else { grip } }
+}
+
+pub fn move_drag(pointer: Int, spot: Spot) {
+  if @drag is some(drag) and drag.pointer == pointer { @drag = Drag { ..drag, reached: spot } }
+}
+
+pub fn finish_drag(pointer: Int) {
+  if @drag?.pointer != pointer { return }
+  outcome = copy @draft
+  moved_to = outcome.taken_ties()
+    .first_where(tie => @chosen_tie != tie and outcome.slots[tie] != @placement.slots[tie])
+  if moved_to is some(tie) { @chosen_tie = tie }
+  change(it => { it = outcome })
+}
+
+pub fn cancel_drag() { @drag = none }
+
+fn change(make_change: fn(edit Placement)) {
+  interrupt()
+  @history.change(edit @placement, make_change)
+}
+
+// Ends whatever relies on the placement staying as it is.
+fn interrupt() { @drag = none }

@@ -1,6 +1,6 @@
 // Where things are in the picture, in millimeters from the frame's top left corner.
 import math { tau }
-import ./frame { Frame, square_side }
+import ./frame { Frame, Square, square_side }
 import ./geometry { Heading, Point, heading_count, millimeter, turned }
 
 // This much water shows on each side of the frame.
@@ -17,6 +17,18 @@ pub fn spot_of(point: Point) -> Spot {
 // `angle` is in radians, clockwise from straight up.
 pub fn Spot.moved(self, angle: F64, distance: F64) -> Spot {
   Spot { x: @x + angle.sin() * distance, y: @y - angle.cos() * distance }
+}
+
+pub fn Spot.distance_to(self, other: Spot) -> F64 { (@x - other.x).hypot(@y - other.y) }
+
+fn Spot.square(self) -> Square? {
+  column = try (@x / square_size).floor().to_int()
+  row = try (@y / square_size).floor().to_int()
+  Square { column, row }
+}
+
+pub fn Spot.is_on(self, frame: Frame) -> Bool {
+  @square() is some(square) and frame.squares.has(square)
 }
 
 pub fn angle_of(heading: Heading) -> F64 { F64(heading) * tau / F64(heading_count) }

@@ -12,3 +12,27 @@ pub fn ties(tab: BrowserTab) -> List<Text> {
     Text(label.cut_text(": ").1 else "")
   })
 }
+
+pub const canvas = css("#frame")
+
+// Turns millimeters on the first frame into pixels. That frame is 360 across, with 56 on each side,
+// and its tie points are at x = 60, 180 and 300, and y = 220.
+pub fn pixels(tab: BrowserTab, millimeters: Int) -> F64 {
+  F64(millimeters + 56) * tab.bounding_box(canvas).width / 472.0
+}
+
+pub fn point(tab: BrowserTab, x: Int, y: Int) {
+  tab.point_at(canvas, pixels(tab, x), pixels(tab, y))
+}
+
+pub fn drag(tab: BrowserTab, from: (Int, Int), to: (Int, Int)) {
+  point(tab, from.0, from.1)
+  tab.pointer_down()
+  point(tab, to.0, to.1)
+  tab.pointer_up()
+}
+
+pub fn is_rose_at(tab: BrowserTab, x: Int, y: Int) -> Bool {
+  color = tab.color_at(canvas, pixels(tab, x), pixels(tab, y))
+  color.a > 100 and color.r > 220 and color.r > color.g + 30
+}

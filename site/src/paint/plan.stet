@@ -1,11 +1,13 @@
 // Paints a cutting that has just been tied, with a sketch of how it would grow by itself.
 import browser
+import math { tau }
 import ../coral { Cutting, Polyp }
+import ../drag { handle_of }
 import ../frame { Frame }
-import ../layout { angle_of, spot_of }
+import ../layout { Spot, angle_of, spot_of }
 import ../reef { grow }
 import ./branches { paint_coral }
-import ./brush { disc, ring, shades }
+import ./brush { disc, line, ring, shades }
 
 // A cutting is drawn with this many months of growth, so that its direction shows.
 const stub_months = 6
@@ -29,6 +31,30 @@ pub fn paint_cutting(
   }
 
   paint_coral(pen, polyps.filter(polyp => polyp.month <= stub_months), [], 30.0)
+  paint_handle(pen, cutting)
+}
+
+// The handle's two arrowheads point the ways that it turns.
+fn paint_handle(pen: CanvasRenderingContext2D, cutting: Cutting) {
+  (center, angle) = (handle_of(cutting), angle_of(cutting.heading))
+  pen.fill_style = shades(cutting.parent).dark
+  disc(pen, center, 9.0)
+  pen.stroke_style = shades(cutting.parent).light
+  ring(pen, center, 9.0, 1.2)
+  for side in [-1.0, 1.0] {
+    point = center.moved(angle + side * tau / 4.0, 5.5)
+    line(pen, point, center.moved(angle + side * tau / 8.0, 3.8), 1.4)
+    line(pen, point, center.moved(angle + side * tau * 3.0 / 8.0, 3.8), 1.4)
+  }
+}
+
+// Shows a knot on its way from its tie point to the pointer.
+pub fn paint_carried(pen: CanvasRenderingContext2D, cutting: Cutting, pointer: Spot) {
+  pen.stroke_style = shades(cutting.parent).light
+  pen.set_line_dash([2, 6])
+  line(pen, spot_of(cutting.at), pointer, 1.5)
+  pen.fill_style = shades(cutting.parent).body
+  disc(pen, pointer, 10.0)
 }
 
 // The lines are where its tips would go, and the dots are where they'd be at the end of each year.

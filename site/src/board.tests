@@ -1,0 +1,61 @@
+import test_tabs { open_tab }
+import ./player { canvas, drag, is_rose_at, pixels, point, press_tie, ties }
+
+with test_tabs
+
+test "one drag ties a cutting and aims it, and its handle turns it again" {
+  tab = open_tab("/")
+  drag(tab, (180, 220), (280, 220))
+  expect ties(tab) == ["free", "Rose at 90°", "free"]
+  drag(tab, (238, 220), (80, 120))
+  expect ties(tab) == ["free", "Rose at 315°", "free"]
+  tab.click("Undo")
+  expect ties(tab) == ["free", "Rose at 90°", "free"]
+}
+
+test "the sketch shows where the cutting will grow, and turns with it" {
+  tab = open_tab("/")
+  press_tie(tab, "B")
+
+  // After two forks of 30° each way, a branch runs straight up, 24 millimeters to the side.
+  expect is_rose_at(tab, 156, 105) and not is_rose_at(tab, 295, 196)
+  drag(tab, (180, 162), (280, 220))
+  expect is_rose_at(tab, 295, 196) and not is_rose_at(tab, 156, 105)
+}
+
+test "a knot is carried to another point, swapped, or taken off the frame" {
+  tab = open_tab("/")
+  press_tie(tab, "A")
+  drag(tab, (60, 220), (305, 210))
+  expect tab.is_visible("Rose at C, 45°")
+  press_tie(tab, "B")
+  drag(tab, (180, 220), (300, 220))
+  expect ties(tab) == ["free", "Rose at 45°", "Rose at 0°"]
+  expect tab.is_visible("Rose at C, 0°")
+  drag(tab, (180, 220), (100, 100))
+  expect ties(tab) == ["free", "Rose at 45°", "Rose at 0°"]
+  drag(tab, (180, 220), (180, 280))
+  expect ties(tab) == ["free", "free", "Rose at 0°"]
+}
+
+test "a drag from bare mesh, or with an empty basket, ties nothing" {
+  tab = open_tab("/")
+  drag(tab, (100, 100), (60, 220))
+  expect ties(tab) == ["free", "free", "free"]
+  for letter in ["A", "B"] { press_tie(tab, letter) }
+  drag(tab, (300, 220), (300, 100))
+  expect ties(tab) == ["Rose at 45°", "Rose at 0°", "free"]
+}
+
+test "a second finger is ignored, and a touch that's canceled leaves no trace" {
+  tab = open_tab("/")
+  press_tie(tab, "B")
+  tab.finger_down(canvas, pixels(tab, 180), pixels(tab, 162))
+  tab.finger_move(canvas, pixels(tab, 280), pixels(tab, 120))
+  tab.finger_down(canvas, pixels(tab, 60), pixels(tab, 220), finger: 2)
+  tab.finger_move(canvas, pixels(tab, 60), pixels(tab, 100), finger: 2)
+  tab.finger_up(finger: 2)
+  expect ties(tab) == ["free", "Rose at 45°", "free"]
+  tab.cancel_touch()
+  expect ties(tab) == ["free", "Rose at 0°", "free"]
+}
