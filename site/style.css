@@ -84,6 +84,8 @@ h1 { margin: 0 auto 0 0.5rem; font-size: 1.75rem; font-weight: 500 }
   white-space: nowrap;
 }
 
+.grown .tie:not([data-parent], :focus-visible), .grown .tie small { opacity: 0 }
+
 /* The controls under the frame */
 
 .dock {
@@ -98,6 +100,9 @@ h1 { margin: 0 auto 0 0.5rem; font-size: 1.75rem; font-weight: 500 }
 .selection { flex: 1; display: flex; align-items: center; gap: 0.5rem; min-height: 2.75rem; outline: none }
 .selection output { min-width: 8.5rem; text-align: center; font-variant-numeric: tabular-nums }
 .selection p { margin: 0 }
+.selection input { flex: 1; min-width: 0 }
+.date { min-width: 5.5rem; font-variant-numeric: tabular-nums; white-space: nowrap }
+.dock > button { min-width: 11rem; min-height: 2.75rem }
 .dock .icon { background: var(--line); border-color: transparent }
 
 /* The diver's slate */
@@ -130,6 +135,30 @@ h1 { margin: 0 auto 0 0.5rem; font-size: 1.75rem; font-weight: 500 }
 .basket button:disabled { opacity: 0.7 }
 .basket small { display: block; font-size: 0.75rem }
 .spare { margin-left: auto; font-size: 0.85rem; white-space: nowrap }
+
+.slate p { margin: 0 }
+.slate [role="status"]:empty { position: absolute }
+
+.stars { display: inline-flex; flex: none; color: rgb(190 230 240 / 0.45) }
+.stars span { display: flex }
+.stars .earned { color: #ffd766 }
+.stars .earned svg { fill: currentColor }
+
+.goals p, .findings p { display: flex; align-items: center; gap: 0.6rem; font-size: 0.9rem }
+.findings .sprig { width: 1.6rem }
+.findings small { margin-left: auto }
+.findings label { margin-top: 0.3rem }
+
+.verdict { display: grid; justify-items: center; gap: 0.6rem; padding: 0.9rem; border-radius: var(--radius); background: var(--line); text-align: center }
+.verdict .stars { gap: 0.3rem; font-size: 1.8rem }
+
+@media (prefers-reduced-motion: no-preference) {
+  .verdict .earned { animation: bloom 0.45s backwards }
+  .verdict .earned:nth-child(2) { animation-delay: 0.2s }
+  .verdict .earned:nth-child(3) { animation-delay: 0.4s }
+}
+
+@keyframes bloom { from { scale: 0 } 70% { scale: 1.3 } }
 
 .edits { display: flex; flex-wrap: wrap; justify-content: space-between }
 .edits button { padding-inline: 0.45rem }

@@ -5,9 +5,11 @@ import ./frame { tie_letter }
 import ./game
 import ./geometry { degrees_per_step }
 import ./layout { Spot, margin, picture_height, picture_width, spot_of }
+import ./paint/branches { paint_coral }
 import ./paint/brush { fresh_pen }
 import ./paint/mesh { paint_frame }
 import ./paint/plan { paint_carried, paint_cutting }
+import ./years
 
 live width = picture_width(game.level.frame)
 live height = picture_height(game.level.frame)
@@ -15,13 +17,24 @@ live height = picture_height(game.level.frame)
 var resizes = 0
 
 task repaint {
-  restart on game.level_index, game.draft, game.drag, game.selected, @resizes
+  restart on game.level_index,
+    game.draft,
+    game.drag,
+    game.selected,
+    years.reef is none,
+    years.time,
+    @resizes
 
   await next_draw()
   canvas = document.element("canvas#frame")
   pen = fresh_pen(canvas, @width) else return
   pen.translate(margin, margin)
-  paint_plan(pen)
+  if years.reef is some(reef) and years.survey is some(survey) {
+    paint_frame(pen, game.level.frame, survey.covered)
+    paint_coral(pen, reef.polyps, reef.contacts, years.time)
+  } else {
+    paint_plan(pen)
+  }
 }
 
 fn paint_plan(pen: CanvasRenderingContext2D) {
@@ -45,7 +58,12 @@ fn spot_under(event: PointerEvent) -> Spot {
 pub view Board() {
   var can_grab = false
 
-  <div class="board" style.--width={@width} style.--height={@height}>
+  <div
+    class="board"
+    class.grown={years.reef is not none}
+    style.--width={@width}
+    style.--height={@height}
+  >
     <canvas
       id="frame"
       role="img"

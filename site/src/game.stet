@@ -6,6 +6,8 @@ import ./geometry { turned }
 import ./layout { Spot, inward_heading }
 import ./levels { levels }
 import ./placement { Placement, Tied }
+import ./reef { grow }
+import ./years
 
 pub var level_index = 0
 pub live level = levels[@level_index]
@@ -27,10 +29,25 @@ pub live selected = @placement.taken_ties().first_where(tie => @chosen_tie == ti
 pub live in_hand =
   ([@chosen_parent] + @level.parents()).first_where(parent => @placement.spare(parent) > 0)
 
+// This is none until the five years are over.
+pub live stars = if years.is_over {
+  years.survey.map(it => @level.stars(@placement, it))
+} else {
+  none
+}
+
+pub fn grow_or_replant() {
+  was_planting = years.reef is none
+  interrupt()
+  cuttings = @placement.cuttings(@level.frame)
+  if was_planting and not cuttings.is_empty() { years.watch(grow(@level.frame, cuttings)) }
+}
+
 pub fn pick_up(parent: Parent) { @chosen_parent = parent }
 
 // Selects a tie point, and ties the cutting in hand there if it's free.
 pub fn choose_tie(tie: Int) {
+  interrupt()
   @chosen_tie = tie
   parent = @in_hand else return
   cutting = Tied { parent, heading: inward_heading(@level.frame, tie) }
@@ -95,4 +112,7 @@ fn change(make_change: fn(edit Placement)) {
 }
 
 // Ends whatever relies on the placement staying as it is.
-fn interrupt() { @drag = none }
+fn interrupt() {
+  @drag = none
+  years.rewind()
+}

@@ -36,3 +36,22 @@ pub fn is_rose_at(tab: BrowserTab, x: Int, y: Int) -> Bool {
   color = tab.color_at(canvas, pixels(tab, x), pixels(tab, y))
   color.a > 100 and color.r > 220 and color.r > color.g + 30
 }
+
+// On the first frame, A and B face each other along the bottom row.
+pub fn plant_face_to_face(tab: BrowserTab) {
+  drag(tab, (60, 220), (120, 220))
+  drag(tab, (180, 220), (100, 220))
+}
+
+pub fn skip_five_years(tab: BrowserTab) {
+  tab.click("Let five years pass")
+  tab.type("Month", "60")
+}
+
+pub fn findings(tab: BrowserTab) -> List<Text> { tab.texts(css(".findings strong")) }
+
+// This is the diver's own placement for the first frame: A at 30°, and B at 60°.
+pub fn plant_like_the_diver(tab: BrowserTab) {
+  drag(tab, (60, 220), (110, 133))
+  drag(tab, (180, 220), (267, 170))
+}

@@ -1,0 +1,89 @@
+// What the diver writes on the slate.
+import icons { Icon }
+import ./basket { Sprig }
+import ./coral { Parent }
+import ./frame { tie_letter }
+import ./game
+import ./survey { Survey }
+
+pub view StarRow(earned: Int, out_of: Int = 3) {
+  <span class="stars" role="img" aria-label="{earned} of {out_of.with_noun("star", "stars")}">
+    for star in 0..out_of {
+      <span class.earned={star < earned}><Icon name={icons.star}/></span>
+    }
+  </span>
+}
+
+pub view Goals() {
+  earned = game.stars else 0
+  goals: List<Text> = [
+    "Tie every cutting, and grow one colony per parent",
+    "Also cover {game.level.goal()} squares",
+    "Match the diver's {game.level.record} squares",
+  ]
+
+  <section class="goals">
+    <h2>"Goals"</h2>
+    for i, goal in goals key i {
+      <p>
+        <StarRow earned={if i < earned { 1 } else { 0 }} out_of={1}/>{goal}
+      </p>
+    }
+  </section>
+}
+
+pub view Verdict(stars: Int, survey: Survey) {
+  <div class="verdict">
+    <StarRow earned={stars}/>
+    <p>{verdict(stars, survey)}</p>
+  </div>
+}
+
+fn verdict(stars: Int, survey: Survey) -> Text {
+  (level, cover) = (game.level, survey.covered.size)
+  apart =
+    level.parents().filter(parent => survey.colony_count(parent) > 1).map(parent => parent.title)
+  match stars {
+    0 if not game.placement.is_complete() =>
+      "The basket isn't empty yet. Replant, and tie the rest."
+    0 => "Still in pieces: {apart.join(", ")}. Replant, and turn relatives toward each other."
+    1 => "Joined! Cover {more_squares(level.goal() - cover)} for a second star."
+    2 => "A thriving frame! Cover {more_squares(level.record - cover)} to match the diver."
+    _ if cover > level.record =>
+      "You covered {more_squares(cover - level.record)} than the diver ever has!"
+    else => "That's as fine a reef as the diver's own!"
+  }
+}
+
+fn more_squares(count: Int) -> Text { count.with_noun("more square", "more squares") }
+
+pub view Findings(survey: Survey) {
+  squares = game.level.frame.squares.size
+
+  <section class="findings">
+    <h2>"Survey"</h2>
+    for parent in game.level.parents() {
+      <p data-parent={parent.name}>
+        <Sprig parent={parent}/>
+        <strong>
+          "{parent.title}: {survey.colony_count(parent).with_noun("colony", "colonies")}"
+        </strong>
+        <small>{members(survey, parent)}</small>
+      </p>
+    }
+    <label>
+      <strong>"{survey.covered.size} of {squares} squares covered"</strong>
+      <progress value={survey.covered.size} max={squares}></progress>
+    </label>
+  </section>
+}
+
+// Says which cuttings have joined, as in "A+C, F".
+fn members(survey: Survey, parent: Parent) -> Text {
+  survey.colonies
+    .filter(colony => colony.parent == parent)
+    .map(colony => colony.cuttings.map(cutting => letter_of(cutting)).join("+"))
+    .join(", ")
+}
+
+fn letter_of(cutting: Int) -> Text { tie_letter(game.placement.taken_ties()[cutting]) }

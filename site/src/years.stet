@@ -1,0 +1,57 @@
+// The five years, as the player watches them pass.
+import ./coral { last_month }
+import ./reef { Reef }
+import ./survey { Survey }
+
+const months_a_second = 12.0
+
+// This is none while the player is planting.
+pub var reef: Reef? = none
+pub var is_playing = false
+
+// The reef has already been grown, so time only decides how much of it shows.
+pub var time = 0.0
+pub live month = @time.floor().to_int_clamped(0, last_month)
+pub live survey = @reef.map(it => Survey(it, @month))
+pub live is_over = @month == last_month
+
+task pass_time {
+  run while @is_playing
+
+  var last_frame = await Window.next_frame()
+  while not @is_over {
+    now = await Window.next_frame()
+
+    // A hidden tab gets no frames, so a long gap is cut short.
+    seconds = min(now - last_frame, 250.0) / 1000.0
+    last_frame = now
+    @time = min(@time + seconds * months_a_second, F64(last_month))
+  }
+
+  @is_playing = false
+}
+
+pub fn watch(take grown: Reef) {
+  @reef = grown
+  @time = 0.0
+  if Window.matches_media("(prefers-reduced-motion: reduce)") {
+    go_to(last_month)
+  } else {
+    @is_playing = true
+  }
+}
+
+pub fn play_or_pause() {
+  if @is_over { @time = 0.0 }
+  @is_playing = not @is_playing
+}
+
+pub fn go_to(chosen_month: Int) {
+  @is_playing = false
+  @time = F64(chosen_month)
+}
+
+pub fn rewind() {
+  @reef = none
+  go_to(0)
+}

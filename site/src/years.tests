@@ -1,0 +1,74 @@
+import test_tabs { css, open_tab, wait }
+import ./player {
+  drag, findings, is_rose_at, plant_face_to_face, plant_like_the_diver, press_tie, skip_five_years,
+}
+
+with test_tabs
+
+test "five years pass in five seconds, and only then is there a verdict" {
+  tab = open_tab("/")
+  tab.set_frame_rate(5)
+  expect tab.is_disabled("Let five years pass")
+  plant_face_to_face(tab)
+  tab.click("Let five years pass")
+  wait(2s)
+  tab.click("Pause")
+  wait(5s)
+  expect tab.count(css(".verdict")) == 0
+  tab.click("Play")
+  wait(4s)
+  expect tab.is_visible("5 yr 0 mo")
+  expect findings(tab) == ["Rose: 1 colony", "4 of 52 squares covered"]
+  expect tab.is_visible("Joined! Cover 33 more squares for a second star.")
+  expect tab.count(css(".goals .earned")) == 1
+}
+
+test "the survey and the picture follow the month" {
+  tab = open_tab("/")
+  plant_face_to_face(tab)
+  tab.click("Let five years pass")
+  tab.type("Month", "4")
+  expect findings(tab) == ["Rose: 2 colonies", "2 of 52 squares covered"]
+  expect is_rose_at(tab, 73, 220) and not is_rose_at(tab, 90, 220)
+  tab.type("Month", "14")
+  expect tab.is_visible("A, B") and tab.is_visible("1 yr 2 mo") and is_rose_at(tab, 90, 220)
+  tab.type("Month", "15")
+  expect tab.is_visible("A+B")
+}
+
+test "the diver's placement earns three stars" {
+  tab = open_tab("/")
+  expect tab.is_visible("Also cover 37 squares") and tab.is_visible("Match the diver's 43 squares")
+  plant_like_the_diver(tab)
+  skip_five_years(tab)
+  expect findings(tab) == ["Rose: 1 colony", "43 of 52 squares covered"]
+  expect tab.count(css(".verdict .earned")) == 3
+}
+
+test "a planting that earns nothing is told why" {
+  tab = open_tab("/")
+  drag(tab, (60, 220), (60, 280))
+  skip_five_years(tab)
+  expect tab.is_visible("The basket isn't empty yet. Replant, and tie the rest.")
+  tab.click("Replant")
+  drag(tab, (300, 220), (300, 280))
+  skip_five_years(tab)
+  expect tab.is_visible("Still in pieces: Rose. Replant, and turn relatives toward each other.")
+  expect tab.is_visible("A, C") and tab.count(css(".earned")) == 0
+}
+
+test "a change while the reef is growing goes back to planting" {
+  tab = open_tab("/")
+  plant_face_to_face(tab)
+  tab.click("Let five years pass")
+  if each(true, false) { tab.click("Undo") } else { press_tie(tab, "A") }
+  expect tab.is_visible("Let five years pass") and findings(tab).is_empty()
+}
+
+test "someone who prefers less motion gets the result at once" {
+  tab = open_tab("/")
+  tab.set_reduced_motion(true)
+  press_tie(tab, "A")
+  tab.click("Let five years pass")
+  expect tab.is_visible("5 yr 0 mo")
+}
