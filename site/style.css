@@ -34,7 +34,24 @@ main {
 main > header { grid-column: 1 / -1; display: flex; flex-wrap: wrap; align-items: center; gap: 0.5rem 1rem }
 h1 { margin: 0 auto 0 0.5rem; font-size: 1.75rem; font-weight: 500 }
 
-.stage { display: grid; grid-template: minmax(0, 1fr) auto / minmax(0, 1fr); gap: 0.5rem }
+[role="tablist"] { gap: 2px; padding: 3px; border: 0; border-radius: 15px; background: var(--glass); box-shadow: none }
+
+[role="tab"] {
+  flex: 1;
+  display: grid;
+  justify-items: center;
+  gap: 0;
+  margin: 0;
+  padding: 0.25rem 0.55rem 0.4rem;
+  border: 0;
+  border-radius: var(--radius);
+  box-shadow: none;
+}
+
+[role="tab"][aria-selected="true"] { background: var(--line); color: var(--sand) }
+[role="tab"] svg { width: 10px; height: 10px }
+
+.stage { padding: 0; display: grid; grid-template: minmax(0, 1fr) auto / minmax(0, 1fr); gap: 0.5rem }
 .water { container-type: size; display: grid; place-items: end center }
 
 .dock, .slate { background: var(--glass); border: 1px solid var(--line); border-radius: 18px }
@@ -166,6 +183,8 @@ h1 { margin: 0 auto 0 0.5rem; font-size: 1.75rem; font-weight: 500 }
 @media (max-width: 56rem) {
   main { grid-template: none / minmax(0, 1fr); align-content: start; height: auto; min-height: 100dvh; padding: 0.5rem }
   h1 { font-size: 1.4rem }
+  [role="tablist"] { order: 1; width: 100% }
+  [role="tab"] { padding-inline: 0 }
   .water { height: min(88vw, 72dvh); margin-inline: -0.5rem }
   .dock { flex-direction: column; align-items: stretch; width: 100% }
   .selection { justify-content: center }

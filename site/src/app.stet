@@ -1,30 +1,56 @@
+import widgets/tabs
 import ./basket { Basket, Edits }
 import ./board { Board }
 import ./dock { Dock }
 import ./game
-import ./report { Findings, Goals, Verdict }
+import ./levels { levels }
+import ./progress
+import ./report { Findings, Goals, StarRow, Verdict }
 import ./years
 
 view Page() {
   <main class="dark">
-    <header><h1>"The Coral Frame"</h1></header>
-    <div class="stage">
+    <header>
+      <h1>"The Coral Frame"</h1>
+      <LevelTabs/>
+    </header>
+    <tabs.Panel id="levels" class="stage">
       <div class="water"><Board/></div>
       <Dock/>
-    </div>
-    <aside class="slate">
-      <hgroup>
-        <h2>{game.level.name}</h2>
-        if game.stars is none { <p>{game.level.advice}</p> }
-      </hgroup>
-      <div role="status">
-        if game.stars is some(stars) and years.survey is some(survey) {
-          <Verdict stars={stars} survey={survey}/>
-        }
-      </div>
-      if years.survey is some(survey) { <Findings survey={survey}/> } else { <Basket/> }
-      <Goals/>
-      <Edits/>
-    </aside>
+    </tabs.Panel>
+    <Slate/>
   </main>
+}
+
+view LevelTabs() {
+  <tabs.Tabs
+    id="levels"
+    aria-label="Frames"
+    items={List.filled_by(levels.size, i => i)}
+    selected={game.level_index}
+    on.select={game.open_level(value)}
+  >
+    view label(index) {
+      "{index + 1}"
+      <span class="sr-only">" {levels[index].name}"</span>
+      <StarRow earned={progress.most_stars(levels[index])}/>
+    }
+  </tabs.Tabs>
+}
+
+view Slate() {
+  <aside class="slate">
+    <hgroup>
+      <h2>{game.level.name}</h2>
+      if game.stars is none { <p>{game.level.advice}</p> }
+    </hgroup>
+    <div role="status">
+      if game.stars is some(stars) and years.survey is some(survey) {
+        <Verdict stars={stars} survey={survey}/>
+      }
+    </div>
+    if years.survey is some(survey) { <Findings survey={survey}/> } else { <Basket/> }
+    <Goals/>
+    <Edits/>
+  </aside>
 }

@@ -6,13 +6,14 @@ import ./geometry { turned }
 import ./layout { Spot, inward_heading }
 import ./levels { levels }
 import ./placement { Placement, Tied }
+import ./progress
 import ./reef { grow }
 import ./years
 
-pub var level_index = 0
+pub var level_index = progress.last_level_index()
 pub live level = levels[@level_index]
 
-pub var placement = levels[0].empty_placement()
+pub var placement = progress.saved_placement(@level)
 pub var history = undo.History<Placement>.new()
 
 // A drag changes only the draft, so it's one step to undo, and leaves no trace if it's interrupted.
@@ -34,6 +35,22 @@ pub live stars = if years.is_over {
   years.survey.map(it => @level.stars(@placement, it))
 } else {
   none
+}
+
+task keep_stars {
+  restart on @stars
+
+  if @stars is some(stars) { progress.save_stars(@level, stars) }
+}
+
+pub fn open_level(index: Int) {
+  if index == @level_index { return }
+  interrupt()
+  @level_index = index
+  @placement = progress.saved_placement(@level)
+  @history.clear()
+  @chosen_tie = none
+  progress.save_level(@level)
 }
 
 pub fn grow_or_replant() {
@@ -75,11 +92,13 @@ pub fn clear() {
 pub fn undo_change() {
   interrupt()
   @history.undo(edit @placement)
+  progress.save_placement(@level, @placement)
 }
 
 pub fn redo_change() {
   interrupt()
   @history.redo(edit @placement)
+  progress.save_placement(@level, @placement)
 }
 
 // A press on a free tie point ties a cutting there, and the rest of that drag aims it.
@@ -109,6 +128,7 @@ pub fn cancel_drag() { @drag = none }
 fn change(make_change: fn(edit Placement)) {
   interrupt()
   @history.change(edit @placement, make_change)
+  progress.save_placement(@level, @placement)
 }
 
 // Ends whatever relies on the placement staying as it is.

@@ -55,3 +55,7 @@ pub fn plant_like_the_diver(tab: BrowserTab) {
   drag(tab, (60, 220), (110, 133))
   drag(tab, (180, 220), (267, 170))
 }
+
+pub fn choose_frame(tab: BrowserTab, number: Int) {
+  tab.click(css("[role=tab]:nth-of-type({number})"))
+}

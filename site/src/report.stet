@@ -4,6 +4,7 @@ import ./basket { Sprig }
 import ./coral { Parent }
 import ./frame { tie_letter }
 import ./game
+import ./levels { levels }
 import ./survey { Survey }
 
 pub view StarRow(earned: Int, out_of: Int = 3) {
@@ -36,6 +37,11 @@ pub view Verdict(stars: Int, survey: Survey) {
   <div class="verdict">
     <StarRow earned={stars}/>
     <p>{verdict(stars, survey)}</p>
+    if stars > 0 and game.level_index + 1 < levels.size {
+      <button class="primary" on.click={game.open_level(game.level_index + 1)}>"Next frame"</button>
+    } else if stars > 0 {
+      <small>"That was the last frame. Thank you for diving."</small>
+    }
   </div>
 }
 

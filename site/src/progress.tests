@@ -1,0 +1,57 @@
+import test_tabs { css, open_tab }
+import ./player {
+  choose_frame, plant_face_to_face, plant_like_the_diver, press_tie, skip_five_years, ties,
+}
+
+with test_tabs
+
+test "each frame keeps its own planting, even after a reload" {
+  tab = open_tab("/")
+  plant_face_to_face(tab)
+  skip_five_years(tab)
+  tab.click("Next frame")
+  expect tab.is_disabled("Undo")
+  tab.click(css(".basket [data-parent=gold]"))
+  press_tie(tab, "A")
+  tab.reload()
+  expect ties(tab) == ["Gold at 120°", "free", "free", "free", "free", "free"]
+  expect tab.count(css("header .earned")) == 1
+  choose_frame(tab, 1)
+  expect ties(tab) == ["Rose at 90°", "Rose at 270°", "free"]
+}
+
+test "a worse attempt takes no stars away" {
+  tab = open_tab("/")
+  plant_like_the_diver(tab)
+  skip_five_years(tab)
+  tab.click("Undo")
+  skip_five_years(tab)
+  expect tab.count(css(".verdict .earned")) == 1
+  expect tab.count(css("header .earned")) == 3
+}
+
+test "two windows on different frames keep each other's work" {
+  (one, other) = (open_tab("/"), open_tab("/"))
+  choose_frame(other, 2)
+  plant_face_to_face(one)
+  press_tie(other, "A")
+  skip_five_years(one)
+  other.reload()
+  expect ties(other)[0] == "Rose at 120°" and other.count(css("header .earned")) == 1
+  choose_frame(other, 1)
+  expect ties(other) == ["Rose at 90°", "Rose at 270°", "free"]
+}
+
+test "a save can't add cuttings or tie points to a level" {
+  tab = open_tab("/")
+  (rose, mint) = (Tied { parent: :rose, heading: 1 }, Tied { parent: :mint, heading: 1 })
+  attempt = Attempt { slots: [mint, rose, rose, rose] }
+  edited = Progress {
+    last_level: "Gone",
+    attempts: Map.of([attempt], it => (Text("First Tie"), it)),
+  }
+
+  tab.store(:local, "coral-frame", json.encode(edited))
+  tab.reload()
+  expect ties(tab) == ["free", "Rose at 15°", "Rose at 15°"]
+}
