@@ -31,6 +31,8 @@ main {
   background: #0a4660;
 }
 
+.sea, .sea canvas { position: absolute; inset: 0; z-index: -1; width: 100%; height: 100% }
+
 main > header { grid-column: 1 / -1; display: flex; flex-wrap: wrap; align-items: center; gap: 0.5rem 1rem }
 h1 { margin: 0 auto 0 0.5rem; font-size: 1.75rem; font-weight: 500 }
 

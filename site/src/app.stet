@@ -6,10 +6,12 @@ import ./game
 import ./levels { levels }
 import ./progress
 import ./report { Findings, Goals, StarRow, Verdict }
+import ./sea { Sea }
 import ./years
 
 view Page() {
   <main class="dark">
+    <Sea/>
     <header>
       <h1>"The Coral Frame"</h1>
       <LevelTabs/>

@@ -7,6 +7,7 @@ import ./geometry { degrees_per_step }
 import ./layout { Spot, margin, picture_height, picture_width, spot_of }
 import ./paint/branches { paint_coral }
 import ./paint/brush { fresh_pen }
+import ./paint/marks { paint_marks }
 import ./paint/mesh { paint_frame }
 import ./paint/plan { paint_carried, paint_cutting }
 import ./years
@@ -32,6 +33,7 @@ task repaint {
   if years.reef is some(reef) and years.survey is some(survey) {
     paint_frame(pen, game.level.frame, survey.covered)
     paint_coral(pen, reef.polyps, reef.contacts, years.time)
+    paint_marks(pen, reef.contacts, years.time, years.is_playing)
   } else {
     paint_plan(pen)
   }

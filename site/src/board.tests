@@ -59,3 +59,15 @@ test "a second finger is ignored, and a touch that's canceled leaves no trace" {
   tab.cancel_touch()
   expect ties(tab) == ["free", "Rose at 0°", "free"]
 }
+
+test "a ring marks a fusion, and a square darkens, from the month that each happens" {
+  tab = open_tab("/")
+  player.plant_face_to_face(tab)
+  tab.click("Let five years pass")
+  for month in [4, 5, 14, 15] {
+    tab.type("Month", "{month}")
+    expect (tab.color_at(canvas, pixels(tab, 90), pixels(tab, 205)).a > 128) == (month >= 5)
+    ring = tab.color_at(canvas, pixels(tab, 128), pixels(tab, 206))
+    expect (ring.a > 128 and ring.g > 128) == (month >= 15)
+  }
+}

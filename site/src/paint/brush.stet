@@ -35,10 +35,9 @@ pub fn ring(pen: CanvasRenderingContext2D, center: Spot, radius: F64, width: F64
 }
 
 // A number from 0 to 1 that looks random, but is always the same for the same seed.
-pub fn scatter(seed: F64) -> F64 {
-  wave = (seed * 12.9898).sin() * 43758.5453
-  wave - wave.floor()
-}
+pub fn scatter(seed: F64) -> F64 { fraction((seed * 12.9898).sin() * 43758.5453) }
+
+pub fn fraction(number: F64) -> F64 { number - number.floor() }
 
 // Wipes a canvas, gives it a pixel for each of the screen's, and makes it `units_across` wide.
 pub fn fresh_pen(canvas: HTMLCanvasElement, units_across: F64) -> CanvasRenderingContext2D? {

@@ -1,0 +1,45 @@
+// The sea behind the page. Fish gather as the coral covers the frame.
+import browser
+import ./game
+import ./paint/brush { fresh_pen }
+import ./paint/fish { paint_bubbles, paint_shoal }
+import ./paint/seabed { Scene, paint_seabed }
+import ./years
+
+live cover = F64(years.survey?.covered.size else 0) / F64(game.level.frame.squares.size)
+live fish_due = 3.0 + (36.0 * @cover).round()
+
+var scene: Scene? = none
+
+fn measure() {
+  sea = document.element("canvas#seabed").get_bounding_client_rect()
+  frame = document.element("canvas#frame").get_bounding_client_rect()
+  @scene = Scene { width: sea.width, height: sea.height, floor: frame.bottom - sea.top }
+}
+
+task paint_sea {
+  restart on @scene
+
+  here = @scene else return
+  paint_seabed(fresh_pen(document.element("canvas#seabed"), here.width) else return, here)
+}
+
+fn swim(canvas: HTMLCanvasElement) {
+  if Window.matches_media("(prefers-reduced-motion: reduce)") { return }
+  var fish = @fish_due
+  loop {
+    seconds = (await Window.next_frame()) / 1000.0
+    here = @scene else continue
+    pen = fresh_pen(canvas, here.width) else return
+    fish += (@fish_due - fish) * 0.05
+    paint_shoal(pen, here, fish, seconds)
+    paint_bubbles(pen, here, seconds)
+  }
+}
+
+pub view Sea() {
+  <div class="sea" aria-hidden="true" on.mount={ResizeObserver(_ => measure()).observe(element)}>
+    <canvas id="seabed"></canvas>
+    <canvas on.mount={await swim(element)}></canvas>
+  </div>
+}
