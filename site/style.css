@@ -182,6 +182,12 @@ h1 { margin: 0 auto 0 0.5rem; font-size: 1.75rem; font-weight: 500 }
 .edits { display: flex; flex-wrap: wrap; justify-content: space-between }
 .edits button { padding-inline: 0.45rem }
 
+/* The help sheet */
+
+.help { border: 0; background: var(--glass) }
+dialog { width: 36rem; background: var(--deep) }
+dialog h2 { outline: none }
+
 @media (max-width: 56rem) {
   main { grid-template: none / minmax(0, 1fr); align-content: start; height: auto; min-height: 100dvh; padding: 0.5rem }
   h1 { font-size: 1.4rem }

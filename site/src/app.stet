@@ -3,6 +3,7 @@ import ./basket { Basket, Edits }
 import ./board { Board }
 import ./dock { Dock }
 import ./game
+import ./help { Help, press_key }
 import ./levels { levels }
 import ./progress
 import ./report { Findings, Goals, StarRow, Verdict }
@@ -10,10 +11,11 @@ import ./sea { Sea }
 import ./years
 
 view Page() {
-  <main class="dark">
+  <main class="dark" on.keydown={press_key(event)}>
     <Sea/>
     <header>
       <h1>"The Coral Frame"</h1>
+      <Help/>
       <LevelTabs/>
     </header>
     <tabs.Panel id="levels" class="stage">

@@ -89,5 +89,12 @@ pub view Edits() {
     >
       <Icon name={icons.eraser}/>"Clear"
     </button>
+    <button
+      class="ghost small"
+      disabled={game.level.next_hint(game.placement) is none}
+      on.click={game.take_hint()}
+    >
+      <Icon name={icons.lightbulb}/>"Hint"
+    </button>
   </div>
 }

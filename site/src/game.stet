@@ -84,6 +84,12 @@ pub fn untie_selected() {
   change(it => it.untie(tie))
 }
 
+pub fn take_hint() {
+  tie = @level.next_hint(@placement) else return
+  @chosen_tie = tie
+  change(it => @level.follow_hint(edit it, tie))
+}
+
 pub fn clear() {
   empty = @level.empty_placement()
   change(it => { it = empty })

@@ -59,3 +59,21 @@ pub fn Level.stars(self, placement: Placement, survey: Survey) -> Stars {
   if survey.covered.size >= @record { return 3 }
   if survey.covered.size >= @goal() { 2 } else { 1 }
 }
+
+// The first tie point at which the diver has a cutting, and the player has anything else.
+pub fn Level.next_hint(self, placement: Placement) -> Int? {
+  @tested.taken_ties().first_where(tie => placement.slots[tie] != @tested.slots[tie])
+}
+
+// Copies the diver's cutting at one tie point. If the basket has run out, a misplaced one is used.
+pub fn Level.follow_hint(self, edit placement: Placement, tie: Int) {
+  wanted = @tested.slots[tie] else return
+  placement.untie(tie)
+  for other in placement.taken_ties() {
+    is_misplaced = placement.slots[other]?.parent == wanted.parent
+      and @tested.slots[other]?.parent != wanted.parent
+    if is_misplaced and placement.spare(wanted.parent) == 0 { placement.untie(other) }
+  }
+
+  placement.tie(tie, wanted)
+}

@@ -1,4 +1,5 @@
 import ./level { survey_after_five_years }
+import ./placement { Tied }
 
 test "each tested placement makes one colony per parent, and leaves little of the frame bare" {
   level = levels[each(0..levels.size)]
@@ -12,3 +13,17 @@ test "each tested placement makes one colony per parent, and leaves little of th
 
 // Progress is saved under a level's name.
 expect Set.of(levels.map(level => level.name)).size == levels.size
+
+test "hints lead from any planting to the diver's, in one for each cutting" (
+  moves: List<(u8, Tied)>,
+) {
+  for level in levels {
+    var placement = level.empty_placement()
+    for (tie, cutting) in moves { placement.tie(Int(tie) % placement.slots.size, cutting) }
+    for _ in level.tested.basket {
+      if level.next_hint(placement) is some(tie) { level.follow_hint(edit placement, tie) }
+    }
+
+    expect placement == level.tested
+  }
+}

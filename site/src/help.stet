@@ -1,0 +1,64 @@
+// The keyboard's shortcuts, and the sheet that explains the game.
+import widgets/dialog
+import widgets/shortcuts { Command }
+import ./game
+import ./years
+
+type Action = turn_left | turn_right | untie | grow | undo | redo | let_go
+
+const commands = [
+  Command { id: Action.turn_left, label: "Turn the cutting left", keys: "left" },
+  Command { id: Action.turn_right, label: "Turn the cutting right", keys: "right" },
+  Command { id: Action.untie, label: "Untie the cutting", keys: "backspace" },
+  Command { id: Action.grow, label: "Let five years pass, or replant", keys: "g" },
+  Command { id: Action.undo, label: "Undo", keys: "mod+z" },
+  Command { id: Action.redo, label: "Redo", keys: "mod+shift+z" },
+  Command { id: Action.let_go, label: "Abandon a drag", keys: "escape" },
+]
+
+// While the reef grows, the arrow keys are left to the timeline.
+live available = commands.filter(it => years.reef is none or it.id is :grow | :undo | :redo)
+
+var listener = shortcuts.Listener()
+
+pub fn press_key(event: KeyEvent) {
+  chosen = @listener.press(event, @available) else return
+  match chosen {
+    :turn_left => game.turn_selected(-1)
+    :turn_right => game.turn_selected(1)
+    :untie => game.untie_selected()
+    :grow => game.grow_or_replant()
+    :undo => game.undo_change()
+    :redo => game.redo_change()
+    :let_go => game.cancel_drag()
+  }
+}
+
+pub view Help() {
+  var is_open = false
+
+  <button class="help" on.click={@is_open = true}>"How to play"</button>
+  if @is_open {
+    <dialog.Dialog aria-label="Rules" on.close={@is_open = false}>
+      <h2 tabindex="-1" autofocus>"One colony per parent"</h2>
+      <p>
+        "Tie every cutting to the frame, and let five years pass. Join each parent's cuttings into one colony, and leave as few squares bare as you can."
+      </p>
+      <ul>
+        <li>"Each tip grows straight ahead, and forks at its parent's interval."</li>
+        <li>
+          "A tip that reaches its own kind merges into it. A ring marks where two cuttings fused."
+        </li>
+        <li>
+          "A tip that reaches any other kind stops, at a white bar. Whoever was there first grows on."
+        </li>
+        <li>"A tip that would leave the mesh is trimmed."</li>
+      </ul>
+      <p>
+        "Drag a cutting's round handle to turn it. Drag its letter to another tie point to move it, or off the frame to untie it. The thin sketch is how it would grow alone, with a dot for each year. Hint ties one cutting as the diver did."
+      </p>
+      <shortcuts.Sheet class="wide-only" commands={commands}/>
+      <button class="primary" on.click={@is_open = false}>"Back to the frame"</button>
+    </dialog.Dialog>
+  }
+}

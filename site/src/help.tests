@@ -1,0 +1,52 @@
+import test_tabs { css, open_tab }
+import ./player { choose_frame, findings, point, press_tie, skip_five_years, ties }
+
+with test_tabs
+
+test "a frame can be played with the keyboard" {
+  tab = open_tab("/")
+  press_tie(tab, "B")
+  for key in ["right", "right", "right", "left", "backspace", "ctrl+z"] { tab.press(key) }
+  expect ties(tab) == ["free", "Rose at 30°", "free"]
+  tab.press("g")
+  tab.type("Month", "10")
+  tab.press_in("Month", "right")
+  expect tab.is_visible("0 yr 11 mo")
+}
+
+test "arrow keys in the tabs, or under the help sheet, turn nothing" {
+  tab = open_tab("/")
+  press_tie(tab, "B")
+  tab.click("How to play")
+  expect tab.is_visible("One colony per parent")
+  tab.press("right")
+  tab.click("Back to the frame")
+  choose_frame(tab, 1)
+  tab.press("right")
+  expect ties(tab).size == 6
+  tab.press("left")
+  expect ties(tab) == ["free", "Rose at 0°", "free"]
+}
+
+test "a key that interrupts a drag abandons it" {
+  tab = open_tab("/")
+  press_tie(tab, "B")
+  point(tab, 180, 162)
+  tab.pointer_down()
+  point(tab, 280, 220)
+  tab.press(each("escape", "g"))
+  tab.pointer_up()
+  expect ties(tab) == ["free", "Rose at 0°", "free"]
+}
+
+test "following every hint on the last frame grows the diver's reef" {
+  tab = open_tab("/")
+  choose_frame(tab, 8)
+  press_tie(tab, "B")
+  for _ in 0..9 { tab.click("Hint") }
+  expect tab.is_disabled("Hint")
+  skip_five_years(tab)
+  expect tab.texts(css(".findings small")) == ["C+E+N", "L+M", "A+I", "D+H"]
+  expect findings(tab).last() == "160 of 189 squares covered"
+  expect tab.is_visible("That was the last frame. Thank you for diving.")
+}
