@@ -6,10 +6,11 @@
   --radius: 12px;
   --font-heading: "Iowan Old Style", "Palatino Linotype", Palatino, Georgia, serif;
   --deep: #06283a;
-  --glass: rgb(4 28 43 / 0.8);
+  --glass: rgb(4 28 43 / 0.88);
   --line: rgb(190 230 240 / 0.16);
   --soft: #a9ccd6;
   --sand: #ffd9a0;
+  --font-size: 15px;
 }
 
 [data-parent="rose"] { --coral: #ff6f8e }
@@ -48,6 +49,7 @@ h1 { margin: 0 auto 0 0.5rem; font-size: 1.75rem; font-weight: 500 }
   border: 0;
   border-radius: var(--radius);
   box-shadow: none;
+  color: var(--soft);
 }
 
 [role="tab"][aria-selected="true"] { background: var(--line); color: var(--sand) }
@@ -103,6 +105,17 @@ h1 { margin: 0 auto 0 0.5rem; font-size: 1.75rem; font-weight: 500 }
   white-space: nowrap;
 }
 
+.tie small.above { top: auto; bottom: 135% }
+
+@media (prefers-reduced-motion: no-preference) {
+  .inviting { animation: invite 2.4s infinite }
+}
+
+@keyframes invite {
+  from { box-shadow: 0 0 0 0 rgb(255 217 160 / 0.6) }
+  70%, to { box-shadow: 0 0 0 1em transparent }
+}
+
 .grown .tie:not([data-parent], :focus-visible), .grown .tie small { opacity: 0 }
 
 /* The controls under the frame */
@@ -122,12 +135,12 @@ h1 { margin: 0 auto 0 0.5rem; font-size: 1.75rem; font-weight: 500 }
 .selection input { flex: 1; min-width: 0 }
 .date { min-width: 5.5rem; font-variant-numeric: tabular-nums; white-space: nowrap }
 .dock > button { min-width: 11rem; min-height: 2.75rem }
-.dock .icon { background: var(--line); border-color: transparent }
+.dock .icon, .dock > button:not(.primary) { background: var(--line); border-color: transparent }
 
 /* The diver's slate */
 
 .slate { align-self: start; display: grid; gap: 1.1rem; max-height: 100%; padding: 1.25rem; overflow-y: auto }
-.slate hgroup h2 { font-size: 1.6rem; font-weight: 500 }
+.slate hgroup h2 { font: 500 1.7rem var(--font-heading) }
 .slate hgroup p, .slate small { color: var(--soft) }
 .slate section { display: grid; gap: 0.4rem }
 
@@ -197,4 +210,5 @@ dialog h2 { outline: none }
   .dock { flex-direction: column; align-items: stretch; width: 100% }
   .selection { justify-content: center }
   .slate { max-height: none }
+  .basket { order: -1 }
 }

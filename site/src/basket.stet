@@ -59,7 +59,7 @@ pub view Selection() {
       </button>
       <button class="ghost" on.click={game.untie_selected()}>"Untie"</button>
     } else if game.in_hand is some(parent) {
-      <p>"Press a tie point to tie a {parent.title} cutting."</p>
+      <p>"Press a tie point to tie a {parent.title} cutting, and drag to aim it."</p>
     } else {
       <p>"Choose a cutting to turn it."</p>
     }

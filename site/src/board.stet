@@ -3,7 +3,7 @@ import browser
 import ./drag { grip_at }
 import ./frame { tie_letter }
 import ./game
-import ./geometry { degrees_per_step }
+import ./geometry { Heading, degrees_per_step }
 import ./layout { Spot, margin, picture_height, picture_width, spot_of }
 import ./paint/branches { paint_coral }
 import ./paint/brush { fresh_pen }
@@ -41,7 +41,7 @@ task repaint {
 
 fn paint_plan(pen: CanvasRenderingContext2D) {
   frame = game.level.frame
-  paint_frame(pen, frame, Set())
+  paint_frame(pen, frame, none)
   for tie in 0..frame.ties.size {
     cutting = game.draft.cutting(frame, tie) else continue
     paint_cutting(pen, frame, cutting, game.selected == tie)
@@ -87,6 +87,8 @@ pub view Board() {
   </div>
 }
 
+fn points_down(heading: Heading) -> Bool { 90 < heading * degrees_per_step < 270 }
+
 // The pointer passes through these buttons to the canvas. They serve keyboards and screen readers.
 view TiePoint(tie: Int) {
   spot = spot_of(game.level.frame.ties[tie])
@@ -95,6 +97,7 @@ view TiePoint(tie: Int) {
 
   <button
     class="tie plain"
+    class.inviting={slot is none and game.in_hand is not none}
     data-parent={slot?.parent.name}
     style.left="{100.0 * (spot.x + margin) / @width}%"
     style.top="{100.0 * (spot.y + margin) / @height}%"
@@ -102,6 +105,8 @@ view TiePoint(tie: Int) {
     on.click={game.choose_tie(tie)}
   >
     {tie_letter(tie)}
-    if slot is some(cutting) { <small>{cutting.parent.title}</small> }
+    if slot is some(cutting) {
+      <small class.above={points_down(cutting.heading)}>{cutting.parent.title}</small>
+    }
   </button>
 }

@@ -28,7 +28,7 @@ const first_tie = Level(
 
 const strangers = Level(
   "Strangers",
-  "A tip stops when it reaches another parent's coral. Give each pair its own side of the frame.",
+  "A tip stops when it reaches another parent's coral. Give each pair its own part of the frame.",
   """
     .##########.
     #o####o###o#
@@ -44,7 +44,7 @@ const strangers = Level(
 
 const long_reach = Level(
   "The Long Reach",
-  "Violet grows fast and hardly spreads. It can cross a gap that Gold never could.",
+  "Violet grows fast and hardly spreads. Gold is slower, but opens much wider.",
   """
     ..###o###o###..
     .#############.
@@ -59,7 +59,7 @@ const long_reach = Level(
 
 const arch = Level(
   "The Arch",
-  "Tips that leave the mesh are trimmed, so the only way across is over the top.",
+  "Tips that leave the mesh are trimmed, so nothing grows across the opening.",
   """
     ...########...
     .#####o######.

@@ -1,13 +1,20 @@
 // The sea behind the page. Fish gather as the coral covers the frame.
 import browser
 import ./game
+import ./layout { Spot }
 import ./paint/brush { fresh_pen }
+import ./paint/diver { paint_diver }
 import ./paint/fish { paint_bubbles, paint_shoal }
 import ./paint/seabed { Scene, paint_seabed }
 import ./years
 
+const room_for_a_diver = 1100.0
+
 live cover = F64(years.survey?.covered.size else 0) / F64(game.level.frame.squares.size)
 live fish_due = 3.0 + (36.0 * @cover).round()
+
+live basket =
+  game.level.parents().flat_map(parent => List.filled(game.placement.spare(parent), parent))
 
 var scene: Scene? = none
 
@@ -34,6 +41,9 @@ fn swim(canvas: HTMLCanvasElement) {
     fish += (@fish_due - fish) * 0.05
     paint_shoal(pen, here, fish, seconds)
     paint_bubbles(pen, here, seconds)
+    if here.width >= room_for_a_diver {
+      paint_diver(pen, Spot { x: here.width * 0.07, y: 150.0 }, @basket, seconds)
+    }
   }
 }
 

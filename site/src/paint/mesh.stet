@@ -8,19 +8,21 @@ const half = square_size / 2.0
 const steel = "#8fb3bd"
 const dark_steel = "#24505f"
 
-// Bare squares are pale, so that what's left to cover stands out.
-pub fn paint_frame(pen: CanvasRenderingContext2D, frame: Frame, covered: Set<Square>) {
+// Sketches need an even, dark ground. On a reef, bare squares are pale so that they stand out.
+table tint(is_covered: Bool?) -> Str {
+  none        => "rgb(3 26 44 / 0.45)"
+  some(true)  => "rgb(3 26 44 / 0.66)"
+  some(false) => "rgb(190 230 240 / 0.1)"
+}
+
+// `covered` is none while the frame is being planted.
+pub fn paint_frame(pen: CanvasRenderingContext2D, frame: Frame, covered: Set<Square>?) {
   paint_legs(pen, frame)
   pen.stroke_style = "rgb(190 225 232 / 0.26)"
   pen.line_width = 1
   for square in frame.squares {
     center = spot_of(square.center())
-    pen.fill_style = if covered.has(square) {
-      "rgb(3 26 44 / 0.62)"
-    } else {
-      "rgb(190 230 240 / 0.1)"
-    }
-
+    pen.fill_style = tint(covered.map(it => it.has(square)))
     pen.fill_rect(center.x - half, center.y - half, square_size, square_size)
     pen.stroke_rect(center.x - half, center.y - half, square_size, square_size)
   }

@@ -21,7 +21,7 @@ pub fn paint_cutting(
   polyps = grow(frame, [cutting]).polyps
   pen.stroke_style = shades(cutting.parent).body
   pen.fill_style = shades(cutting.parent).light
-  pen.global_alpha = if is_selected { 0.95 } else { 0.6 }
+  pen.global_alpha = if is_selected { 0.95 } else { 0.65 }
   paint_sketch(pen, polyps)
   pen.global_alpha = 1
 
@@ -42,9 +42,10 @@ fn paint_handle(pen: CanvasRenderingContext2D, cutting: Cutting) {
   pen.stroke_style = shades(cutting.parent).light
   ring(pen, center, 9.0, 1.2)
   for side in [-1.0, 1.0] {
-    point = center.moved(angle + side * tau / 4.0, 5.5)
-    line(pen, point, center.moved(angle + side * tau / 8.0, 3.8), 1.4)
-    line(pen, point, center.moved(angle + side * tau * 3.0 / 8.0, 3.8), 1.4)
+    point = center.moved(angle + side * tau / 4.0, 6.0)
+    line(pen, point, center.moved(angle + side * tau / 7.0, 4.2), 1.2)
+    line(pen, point, center.moved(angle + side * tau * 5.0 / 14.0, 4.2), 1.2)
+    line(pen, point, center, 1.2)
   }
 }
 

@@ -1,0 +1,21 @@
+import test_tabs { css, open_tab }
+import ./player { choose_frame, skip_five_years }
+
+with test_tabs
+
+test "the largest frame fits a phone, before and after it grows" {
+  tab = open_tab("/")
+  tab.resize(340, 700)
+  choose_frame(tab, 8)
+  tab.click("Hint")
+  expect not tab.overflows_horizontally(css("html"))
+  skip_five_years(tab)
+  expect not tab.overflows_horizontally(css("html"))
+}
+
+test "pressing things at random breaks nothing" {
+  set_time_limit(120s)
+  tab = open_tab("/")
+  tab.set_frame_rate(2)
+  tab.run_random_steps(60)
+}
