@@ -97,14 +97,12 @@ pub fn clear() {
 
 pub fn undo_change() {
   interrupt()
-  @history.undo(edit @placement)
-  progress.save_placement(@level, @placement)
+  if @history.undo(edit @placement) { progress.save_placement(@level, @placement) }
 }
 
 pub fn redo_change() {
   interrupt()
-  @history.redo(edit @placement)
-  progress.save_placement(@level, @placement)
+  if @history.redo(edit @placement) { progress.save_placement(@level, @placement) }
 }
 
 // A press on a free tie point ties a cutting there, and the rest of that drag aims it.
@@ -133,8 +131,9 @@ pub fn cancel_drag() { @drag = none }
 
 fn change(make_change: fn(edit Placement)) {
   interrupt()
+  before = copy @placement
   @history.change(edit @placement, make_change)
-  progress.save_placement(@level, @placement)
+  if @placement != before { progress.save_placement(@level, @placement) }
 }
 
 // Ends whatever relies on the placement staying as it is.

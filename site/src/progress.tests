@@ -55,3 +55,14 @@ test "a save can't add cuttings or tie points to a level" {
   tab.reload()
   expect ties(tab) == ["free", "Rose at 15°", "Rose at 15°"]
 }
+
+test "a press that changes nothing doesn't overwrite another window's planting" {
+  one = open_tab("/")
+  press_tie(one, "A")
+  other = open_tab("/")
+  press_tie(one, "B")
+  press_tie(other, "A")
+  other.press("ctrl+z")
+  other.reload()
+  expect ties(other) == ["Rose at 45°", "Rose at 0°", "free"]
+}
