@@ -71,3 +71,21 @@ test "a ring marks a fusion, and a square darkens, from the month that each happ
     expect (ring.a > 128 and ring.g > 128) == (month >= 15)
   }
 }
+
+test "strangers stop each other at a white bar, and only the split parent is blamed" {
+  tab = open_tab("/")
+  player.choose_frame(tab, 2)
+  drag(tab, (420, 60), (350, 60))
+  drag(tab, (60, 260), (60, 330))
+  drag(tab, (260, 60), (330, 60))
+  drag(tab, (60, 60), (130, 60))
+  player.skip_five_years(tab)
+  expect player.findings(tab)[..2] == ["Rose: 2 colonies", "Gold: 1 colony"]
+  expect tab.is_visible("Still in pieces: Rose. Replant, and turn relatives toward each other.")
+
+  // Gold B and Rose C meet in month 21, just short of (339, 41).
+  gold = tab.color_at(canvas, pixels(tab, 300), pixels(tab, 60))
+  bar = tab.color_at(canvas, pixels(tab, 339), pixels(tab, 41))
+  expect (gold.r, gold.g, gold.b) == (255, 190, 61) and is_rose_at(tab, 390, 60)
+  expect (bar.r, bar.g, bar.b) == (255, 255, 255)
+}
