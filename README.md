@@ -34,7 +34,7 @@ The brief left these open, and this is what was chosen:
 These hold for every call that returns. The proofs about growth also assume that `Polyp.touches` and `Polyp.buds` return.
 
 - Contacts are listed in order of their months. Each is between a tip and a polyp that had grown by then, and no touch between polyps is missed. Nothing grows on from a tip that touched something (reef.stet).
-- Only cuttings from the same parent fuse, every contact between relatives is a fusion, and no chain of fusions joins different parents (survey.stet).
+- Only cuttings from the same parent fuse, they fuse just when they have touched, and no chain of fusions joins different parents (survey.stet).
 - There's exactly one colony for each connected group of cuttings (survey.stet, groups.stet).
 - No more cuttings are tied than the basket held (placement.stet).
 - No star is given unless the basket is empty, and the survey shows one colony per parent (level.stet).
@@ -44,7 +44,7 @@ These hold for every call that returns. The proofs about growth also assume that
 - The shape of growth: its directions, forks and trimming, and that a tip with nothing in its way does grow on.
 - That the order of the cuttings makes no difference. Growth uses whole numbers, and no clock or chance.
 - That each level's tested placement joins every parent, and covers at least 70% of its frame. It's the best that a search found, and you may beat it.
-- The count of covered squares, the month from which a fusion counts, which cuttings a colony lists, when stars are earned, and the hints.
+- The count of covered squares, which cuttings a colony lists, when stars are earned, and the hints.
 - The page: dragging, touch, keys, undo, saving, the figures that it shows, and sample pixels of the frame. The fish and the diver have only been looked at.
 
 ## The code

@@ -15,8 +15,8 @@ pub fn ties(tab: BrowserTab) -> List<Text> {
 
 pub const canvas = css("#frame")
 
-// Turns millimeters into pixels, on either of the first two frames. They're 360 and 480 across, with
-// 56 on each side. The first has its tie points at x = 60, 180 and 300, and y = 220.
+// Turns millimeters into pixels, on either of the first two frames. They're 360 and 480 across,
+// with 56 on each side. The first has its tie points at x = 60, 180 and 300, and y = 220.
 pub fn pixels(tab: BrowserTab, millimeters: Int) -> F64 {
   across = if tab.has_text(css("hgroup h2"), "Strangers") { 592.0 } else { 472.0 }
   F64(millimeters + 56) * tab.bounding_box(canvas).width / across

@@ -24,6 +24,13 @@ fn fusions(reef: Reef, month: Int) -> List<Link> {
       and reef.cuttings[link.one].parent == reef.cuttings[link.other].parent
   }
 
+  claim every link in result {
+    any contact in reef.contacts {
+      contact.tip.month <= month
+        and link == Link { one: contact.tip.cutting, other: contact.met.cutting }
+    }
+  }
+
   claim every contact in reef.contacts {
     if contact.tip.parent == contact.met.parent and contact.tip.month <= month {
       result.has(Link { one: contact.tip.cutting, other: contact.met.cutting })
