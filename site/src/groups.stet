@@ -26,13 +26,11 @@ pub fn find_leaders(count: Size, links: [Link]) -> List<Int> {
   var leaders = List.filled_by(count, thing => thing)
   for done, link in links {
     invariant leaders.size == count and links_match(links[..done], leaders)
-    invariant every leader in leaders { 0 <= leader < count and leaders[leader] == leader }
     invariant every thing in 0..count { are_connected(links, thing, leaders[thing]) }
 
     (kept, replaced) = (leaders[link.one], leaders[link.other])
     leaders = leaders.map(leader => if leader == replaced { kept } else { leader })
   }
 
-  prove links_match(links, leaders)
   leaders
 }

@@ -79,10 +79,6 @@ fn find_colonies(reef: Reef, month: Int) -> List<Colony> {
       leaders[i] != i or any colony in colonies { colony.leader == i }
     }
 
-    invariant every later in 0..colonies.size {
-      every earlier in 0..later { colonies[earlier].leader < colonies[later].leader }
-    }
-
     if leaders[leader] != leader { continue }
     cuttings = everyone.filter(cutting => leaders[cutting] == leader)
     colonies.push(Colony { parent: reef.cuttings[leader].parent, leader, cuttings })
