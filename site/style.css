@@ -108,7 +108,7 @@ h1 { margin: 0 auto 0 0.5rem; font-size: 1.75rem; font-weight: 500 }
 .tie small.above { top: auto; bottom: 135% }
 
 @media (prefers-reduced-motion: no-preference) {
-  .inviting { animation: invite 2.4s infinite }
+  .inviting { animation: invite 2.4s 4 }
 }
 
 @keyframes invite {
