@@ -17,7 +17,7 @@ The first star is for tying every cutting and growing one colony per parent. The
 ## The rules
 
 - A tip grows straight ahead by one polyp a month, and forks at its parent's interval. Angles go in steps of 15°.
-- A tip ends when it comes within 10 mm of another branch. It fuses with its own kind, and is stopped by any other.
+- A tip ends when it comes within 10 mm of another branch. It fuses with its own kind, and is stopped by any other. The other branches of its own cutting count too, except for those around one fork: a branch doesn't meet the one it forked from, the other side of that fork, or the two that it forks into.
 - The same placement always grows the same reef, with earlier contacts settled first.
 - The colony count is exactly the number of connected groups.
 - Each level's basket and goal are worked out from a tested placement.

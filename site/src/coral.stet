@@ -1,6 +1,6 @@
 // How one coral grows when nothing is in its way. A branch is a chain of polyps, one for each
 // month.
-import ./geometry { Heading, Point, millimeter, turned }
+import ./geometry { Heading, Point, millimeter, squared_distance, turned }
 
 pub const last_month = 60
 
@@ -18,10 +18,13 @@ pub table Parent | title: Str | pace: Int | fork_months: Int | spread: Int {
 
 pub data Cutting { parent: Parent, at: Point, heading: Heading }
 
+// The trunk is branch 1, and branch n forks into 2n and 2n + 1.
+pub type Branch = Int where it >= 1
+
 pub data Polyp {
   cutting: Int,  // This is its cutting's position in the reef's list.
   parent: Parent,
-  branch: Int,  // The trunk is branch 1, and branch n forks into 2n and 2n + 1.
+  branch: Branch,
   month: Int,
   at: Point,
   heading: Heading,
@@ -45,18 +48,31 @@ pub fn Polyp.buds(self) -> List<Polyp> {
   [left, right]
 }
 
-fn Polyp.bud(self, branch: Int, heading: Heading) -> Polyp {
+fn Polyp.bud(self, branch: Branch, heading: Heading) -> Polyp {
   Polyp { ..self, branch, heading, month: @month + 1, at: @at.moved(heading, @parent.pace) }
 }
 
-// Neighbors along a branch, or around a fork, are close without having met.
+// Polyps within 10 millimeters have met, even if they're of one cutting. The only exception is for
+// neighbors along a branch, or among the three branches around one fork.
+pub spec fn are_in_contact(one: Polyp, other: Polyp) -> Bool {
+  squared_distance(one.at, other.at) <= 10_000 * 10_000
+    and not (one.cutting == other.cutting and are_around_one_fork(one.branch, other.branch))
+}
+
+spec fn are_around_one_fork(one: Int, other: Int) -> Bool {
+  (low, high) = (min(one, other), max(one, other))
+  is_left_and_right = low % 2 == 0 and high == low + 1
+  low == high or high == 2 * low or high == 2 * low + 1 or is_left_and_right
+}
+
 pub fn Polyp.touches(self, other: Polyp) -> Bool {
+  claim result == are_in_contact(self, other)
   claim if @cutting != other.cutting { result == @at.is_within(contact_distance, other.at) }
 
   @at.is_within(contact_distance, other.at)
     and not (@cutting == other.cutting and share_a_fork(@branch, other.branch))
 }
 
-fn share_a_fork(one: Int, other: Int) -> Bool {
+fn share_a_fork(one: Branch, other: Branch) -> Bool {
   one / 2 == other / 2 or one / 2 == other or one == other / 2
 }

@@ -27,7 +27,13 @@ pub fn Point.moved(self, heading: Heading, millimeters: Int) -> Point {
   Point { x: @x + sines[heading] * millimeters, y: @y - cosine * millimeters }
 }
 
+pub spec fn squared_distance(one: Point, other: Point) -> Int {
+  (one.x - other.x) * (one.x - other.x) + (one.y - other.y) * (one.y - other.y)
+}
+
 pub fn Point.is_within(self, distance: Int, other: Point) -> Bool {
+  claim result == (squared_distance(self, other) <= distance * distance)
+
   (across, down) = (@x - other.x, @y - other.y)
   across * across + down * down <= distance * distance
 }

@@ -48,6 +48,15 @@ test "tips that meet head on both end, and fuse only if they're relatives" {
   expect reef.contacts.map(contact => contact.is_fusion()) == [other == :rose, other == :rose]
 }
 
+test "a cutting's own branches end where they meet, and its others grow on" {
+  // After the third fork, in month 36, branches 11 and 12 are 48 millimeters apart. They close by 4
+  // a month.
+  reef = grow(open_frame, [cutting_at(:rose, 300, 500, up)])
+  first = reef.contacts[..2].map(it => (it.tip.month, Int(it.tip.branch), Int(it.met.branch)))
+  expect first == [(46, 11, 12), (46, 12, 11)]
+  expect [46, 47, 49].map(month => places_in(reef, month).size) == [8, 6, 12]
+}
+
 type Millimeters = Int where 200 <= it <= 400
 data Spot { parent: Parent, x: Millimeters, y: Millimeters, heading: Heading }
 
