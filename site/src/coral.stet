@@ -1,6 +1,6 @@
 // How one coral grows when nothing is in its way. A branch is a chain of polyps, one for each
 // month.
-import ./geometry { Heading, Point, millimeter, squared_distance, turned }
+import ./geometry { Heading, Point, is_move, millimeter, squared_distance, turned }
 
 pub const last_month = 60
 
@@ -36,8 +36,30 @@ pub fn Cutting.first_polyp(self, cutting: Int) -> Polyp {
 
 pub fn Polyp.is_fork(self) -> Bool { @month > 0 and @month % @parent.fork_months == 0 }
 
+// A tip grows straight ahead, except that at its parent's interval it forks to both sides.
+pub spec fn is_bud_of(bud: Polyp, tip: Polyp) -> Bool {
+  opaque
+
+  claim if result {
+    bud.cutting == tip.cutting and bud.parent == tip.parent and bud.month == tip.month + 1
+  }
+
+  spread = tip.parent.spread
+  is_straight = bud.branch == tip.branch and bud.heading == tip.heading
+  is_left = bud.branch == 2 * tip.branch and bud.heading == (tip.heading + 24 - spread) % 24
+  is_right = bud.branch == 2 * tip.branch + 1 and bud.heading == (tip.heading + spread) % 24
+  is_due = tip.month > 0 and tip.month % tip.parent.fork_months == 0
+
+  bud.cutting == tip.cutting
+    and bud.parent == tip.parent
+    and bud.month == tip.month + 1
+    and is_move(tip.at, bud.at, bud.heading, tip.parent.pace)
+    and if is_due { is_left or is_right } else { is_straight }
+}
+
 // What grows from this polyp in the next month.
 pub fn Polyp.buds(self) -> List<Polyp> {
+  claim every bud: Polyp { result.has(bud) == is_bud_of(bud, self) }
   claim every bud in result {
     bud.cutting == @cutting and bud.parent == @parent and bud.month == @month + 1
   }

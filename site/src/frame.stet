@@ -24,9 +24,20 @@ pub fn Frame.new(drawing: Str) -> Frame {
   frame
 }
 
-pub fn Frame.holds(self, point: Point) -> Bool { @squares.has(square_at(point)) }
+pub fn Frame.holds(self, point: Point) -> Bool {
+  claim result == any square in @squares { lies_in(point, square) }
+
+  @squares.has(square_at(point))
+}
+
+// A square is 40 millimeters each way, and includes its left and top edges.
+pub spec fn lies_in(point: Point, square: Square) -> Bool {
+  0 <= point.x - 40_000 * square.column < 40_000 and 0 <= point.y - 40_000 * square.row < 40_000
+}
 
 pub fn square_at(point: Point) -> Square {
+  claim every square: Square { (square == result) == lies_in(point, square) }
+
   Square { column: point.x.floor_div(square_side), row: point.y.floor_div(square_side) }
 }
 

@@ -22,7 +22,15 @@ pub fn turned(heading: Heading, steps: Int) -> Heading {
   (heading + steps).floor_mod(heading_count)
 }
 
+// Straight up is toward a smaller y, and a quarter turn is six steps.
+pub spec fn is_move(from: Point, to: Point, heading: Heading, millimeters: Int) -> Bool {
+  to.x - from.x == millimeters * sines[heading]
+    and from.y - to.y == millimeters * sines[(heading + 6) % 24]
+}
+
 pub fn Point.moved(self, heading: Heading, millimeters: Int) -> Point {
+  claim is_move(self, result, heading, millimeters)
+
   cosine = sines[turned(heading, heading_count / 4)]
   Point { x: @x + sines[heading] * millimeters, y: @y - cosine * millimeters }
 }
