@@ -2,10 +2,10 @@
 import random
 import ./coral { Cutting, Parent, Polyp }
 import ./frame { Frame }
-import ./geometry { Heading }
+import ./geometry { Point }
 import ./levels { levels }
 import ./plain_reef { Dot, grow_plainly }
-import ./reef { grow }
+import ./reef { Reef, grow }
 import ./survey { Survey }
 
 fn dot_of(polyp: Polyp) -> Dot {
@@ -54,4 +54,56 @@ test "a drawn planting grows the reef that the plain rules give" (seed: u64) {
   var dice = random.new(seed)
   frame = levels[dice.below(levels.size)].frame
   expect_the_plain_reef(frame, drawn_planting(frame, edit dice))
+}
+
+// All that a reef shows, with cutting i renamed to names[i].
+fn summary(reef: Reef, names: [Int]) -> (List<Dot>, List<(Dot, Dot)>, List<List<List<Int>>>) {
+  polyps = reef.polyps.map(polyp => renamed(polyp, names))
+  contacts = reef.contacts.map(it => (renamed(it.tip, names), renamed(it.met, names)))
+  colonies = List.filled_by(61, month => {
+    Survey(reef, month).colonies.map(it => it.cuttings.map(i => names[i]).sorted()).sorted()
+  })
+
+  (polyps.sorted(), contacts.sorted(), colonies)
+}
+
+fn renamed(polyp: Polyp, names: [Int]) -> Dot {
+  Dot { ..dot_of(polyp), cutting: names[polyp.cutting] }
+}
+
+test "shuffled cuttings grow the same polyps, contacts and colonies" (seed: u64) {
+  var dice = random.new(seed)
+  frame = levels[dice.below(levels.size)].frame
+  cuttings = drawn_planting(frame, edit dice)
+  in_order = List.filled_by(cuttings.size, i => Int(i))
+  var shuffled = copy in_order
+  dice.shuffle(edit shuffled)
+  expect summary(grow(frame, shuffled.map(i => cuttings[i])), shuffled)
+    == summary(grow(frame, cuttings), in_order)
+}
+
+// A polyp's limb reaches back to where its tip was a month before.
+fn limb_of(polyp: Polyp) -> (Point, Point) {
+  (polyp.at.moved(polyp.heading, -polyp.parent.pace), polyp.at)
+}
+
+fn is_left_of(point: Point, limb: (Point, Point)) -> Bool {
+  (from, to) = limb
+  (to.x - from.x) * (point.y - from.y) < (to.y - from.y) * (point.x - from.x)
+}
+
+fn straddles(limb: (Point, Point), other: (Point, Point)) -> Bool {
+  is_left_of(limb.0, other) != is_left_of(limb.1, other)
+}
+
+test "no branch grows across a stranger's" (seed: u64) {
+  var dice = random.new(seed)
+  frame = levels[dice.below(levels.size)].frame
+  polyps = grow(frame, drawn_planting(frame, edit dice)).polyps.filter(polyp => polyp.month > 0)
+  limbs = polyps.map(polyp => (polyp.parent, limb_of(polyp)))
+  for (parent, limb) in limbs {
+    expect not limbs.any(((other_parent, other)) => {
+      parent != other_parent and straddles(limb, other) and straddles(other, limb)
+    })
+  }
 }

@@ -2,6 +2,8 @@
 import ./coral { Cutting, Polyp, are_in_contact, is_bud_of, last_month }
 import ./frame { Frame }
 
+part proofs/order
+
 // A growing tip reached a polyp that was already there, or that arrived in the same month.
 pub data Contact { tip: Polyp, met: Polyp }
 
@@ -10,6 +12,7 @@ pub type Reef {
   pub readonly polyps: List<Polyp>,
   pub readonly contacts: List<Contact>,
 }
+  claim every polyp in @polyps { grew_from(polyp, @cuttings) }
   claim every contact in @contacts {
     grew_from(contact.tip, @cuttings) and grew_from(contact.met, @cuttings)
   }
