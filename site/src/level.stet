@@ -22,6 +22,10 @@ pub type Level {
 // A level is made from its tested placement, which decides both the basket and the goal. Each entry
 // of `tested` is a tie point's letter, and the cutting that goes there.
 pub fn Level.new(name: Str, advice: Str, drawing: Str, tested: [(u8, Parent, Heading)]) -> Level {
+  claim result.tested.basket == tested.map(entry => entry.1)
+  claim result.record
+    == Survey(grow(result.frame, result.tested.cuttings(result.frame)), 60).covered.size
+
   frame = Frame(drawing)
   var placement = Placement(tested.map(entry => entry.1), frame.ties.size)
   for (letter, parent, heading) in tested { placement.tie(letter - 'A', Tied { parent, heading }) }
@@ -34,7 +38,11 @@ pub fn survey_after_five_years(frame: Frame, placement: Placement) -> Survey {
   Survey(grow(frame, placement.cuttings(frame)), last_month)
 }
 
-pub fn Level.goal(self) -> Int { (@record * goal_percent).ceil_div(100) }
+pub fn Level.goal(self) -> Int {
+  claim every cover: Int { (cover >= result) == (100 * cover >= 85 * @record) }
+
+  (@record * goal_percent).ceil_div(100)
+}
 
 pub fn Level.parents(self) -> List<Parent> {
   Parent.all.filter(parent => @tested.basket.has(parent))

@@ -17,6 +17,8 @@ pub type Placement { pub readonly basket: List<Parent>, pub readonly slots: List
 fn tied_count(slots: [Tied?], parent: Parent) -> Int { slots.count(slot => slot?.parent == parent) }
 
 pub fn Placement.new(basket: [Parent], tie_count: Size) -> Placement {
+  claim result.basket == basket and result.slots == List.filled(tie_count, none)
+
   Placement { basket, slots: List.filled(tie_count, none) }
 }
 
@@ -27,30 +29,59 @@ pub fn Placement.spare(self, parent: Parent) -> Int {
   @basket.count(it => it == parent) - tied_count(@slots, parent)
 }
 
-pub fn Placement.is_complete(self) -> Bool { Parent.all.all(parent => @spare(parent) == 0) }
+pub fn Placement.is_complete(self) -> Bool {
+  claim result == every parent: Parent { @spare(parent) == 0 }
+
+  Parent.all.all(parent => @spare(parent) == 0)
+}
+
+// Only this slot is different, and the basket began with the same cuttings.
+spec fn sets_slot(before: Placement, after: Placement, tie: Int, slot: Tied?) -> Bool {
+  after.basket == before.basket
+    and 0 <= tie < before.slots.size
+    and after.slots == before.slots.with_item_at(tie, slot)
+}
 
 // Returns false if the point is taken, or the basket has no such cutting left.
 pub fn Placement.tie(edit self, tie: Int, cutting: Tied) -> ignorable Bool {
   require 0 <= tie < @slots.size
   claim result == old (@slots[tie] is none and @spare(cutting.parent) > 0)
-  claim if result { @slots[tie] == cutting } else { identical(self, old self) }
+  claim if result { sets_slot(old self, self, tie, cutting) } else { identical(self, old self) }
 
   if @slots[tie] is not none or @spare(cutting.parent) == 0 { return false }
   @slots[tie] = cutting
   true
 }
 
-pub fn Placement.untie(edit self, tie: Int) { @slots[tie] = none }
+pub fn Placement.untie(edit self, tie: Int) {
+  claim sets_slot(old self, self, tie, none)
+
+  @slots[tie] = none
+}
 
 pub fn Placement.aim(edit self, tie: Int, heading: Heading) {
+  claim sets_slot(old self, self, tie, old @slots[tie].map(it => Tied {
+    parent: it.parent,
+    heading,
+  }))
+
   if @slots[tie] is some(cutting) { @slots[tie] = Tied { ..cutting, heading } }
 }
 
 // Moves a cutting to another point. Whatever was there takes its place.
-pub fn Placement.swap(edit self, from: Int, to: Int) { @slots.swap(from, to) }
+pub fn Placement.swap(edit self, from: Int, to: Int) {
+  claim @basket == old @basket
+  claim @slots == old @slots.with_item_at(from, @slots[to]).with_item_at(to, @slots[from])
+
+  @slots.swap(from, to)
+}
 
 // The points that have a cutting, in the same order as `cuttings`.
 pub fn Placement.taken_ties(self) -> List<Int> {
+  claim every tie: Int {
+    result.has(tie) == (0 <= tie < @slots.size and @slots[tie] is not none)
+  }
+
   List.filled_by(@slots.size, tie => tie).filter(tie => @slots[tie] is not none)
 }
 
@@ -60,5 +91,26 @@ pub fn Placement.cutting(self, frame: Frame, tie: Int) -> Cutting? {
 }
 
 pub fn Placement.cuttings(self, frame: Frame) -> List<Cutting> {
-  @taken_ties().filter_map(tie => @cutting(frame, tie))
+  // They're the cuttings that were tied, each at its own tie point and at its own angle.
+  claim every cutting: Cutting {
+    result.has(cutting) == any tie, slot in @slots {
+      slot == Tied { parent: cutting.parent, heading: cutting.heading }
+        and frame.ties.get(tie) == cutting.at
+    }
+  }
+
+  claim every parent: Parent {
+    result.count(it => it.parent == parent) + @spare(parent) == @basket.count(it => it == parent)
+  }
+
+  var cuttings = List<Cutting>()
+  for tie in 0..@slots.size {
+    invariant every parent: Parent {
+      cuttings.count(it => it.parent == parent) == tied_count(@slots[..tie], parent)
+    }
+
+    if @cutting(frame, tie) is some(cutting) { cuttings.push(cutting) }
+  }
+
+  cuttings
 }

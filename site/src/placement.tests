@@ -23,3 +23,11 @@ test "a cutting keeps its heading when it's moved" {
   expect cuttings == [("gold", 20_000, 9), ("rose", 100_000, 20)]
   expect placement.taken_ties() == [0, 2]
 }
+
+test "the cuttings come in the order of the taken ties" (moves: List<(u8, Tied)>) {
+  frame = Frame("ooo\nooo")
+  var placement = Placement([:rose, :rose, :gold, :violet, :mint], 6)
+  for (tie, cutting) in moves { placement.tie(Int(tie) % 6, cutting) }
+  expect placement.cuttings(frame).map(it => it.at)
+    == placement.taken_ties().map(tie => frame.ties[tie])
+}
