@@ -6,7 +6,7 @@ import ./game
 import ./help { Help, press_key }
 import ./levels { levels }
 import ./progress
-import ./report { Findings, Goals, StarRow, Verdict }
+import ./report { Findings, Goals, Outcome, StarRow }
 import ./sea { Sea }
 import ./years
 
@@ -49,9 +49,7 @@ view Slate() {
       if game.stars is none { <p>{game.level.advice}</p> }
     </hgroup>
     <div role="status">
-      if game.stars is some(stars) and years.survey is some(survey) {
-        <Verdict stars={stars} survey={survey}/>
-      }
+      if years.verdict is some(verdict) { <Outcome verdict={verdict}/> }
     </div>
     if years.survey is some(survey) { <Findings survey={survey}/> } else { <Basket/> }
     <Goals/>

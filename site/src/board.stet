@@ -22,7 +22,7 @@ task repaint {
     game.draft,
     game.drag,
     game.selected,
-    years.reef is none,
+    years.trial is none,
     years.time,
     @resizes
 
@@ -30,7 +30,7 @@ task repaint {
   canvas = document.element("canvas#frame")
   pen = fresh_pen(canvas, @width) else return
   pen.translate(margin, margin)
-  if years.reef is some(reef) and years.survey is some(survey) {
+  if years.trial?.reef is some(reef) and years.survey is some(survey) {
     paint_frame(pen, game.level.frame, survey.covered)
     paint_coral(pen, reef.polyps, reef.contacts, years.time)
     paint_marks(pen, reef.contacts, years.time, years.is_playing)
@@ -62,7 +62,7 @@ pub view Board() {
 
   <div
     class="board"
-    class.grown={years.reef is not none}
+    class.grown={years.trial is not none}
     style.--width={@width}
     style.--height={@height}
   >

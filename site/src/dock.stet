@@ -7,14 +7,14 @@ import ./years
 
 pub view Dock() {
   <div class="dock">
-    if years.reef is none { <Selection/> } else { <Timeline/> }
+    if years.trial is none { <Selection/> } else { <Timeline/> }
     // One button does both jobs, so that it keeps the focus.
     <button
-      class.primary={years.reef is none and game.placement.is_complete()}
+      class.primary={years.trial is none and game.placement.is_complete()}
       disabled={game.placement.taken_ties().is_empty()}
       on.click={game.grow_or_replant()}
     >
-      if years.reef is none { "Let five years pass" } else { "Replant" }
+      if years.trial is none { "Let five years pass" } else { "Replant" }
     </button>
   </div>
 }

@@ -7,7 +7,7 @@ import ./layout { Spot, inward_heading }
 import ./levels { levels }
 import ./placement { Placement, Tied }
 import ./progress
-import ./reef { grow }
+import ./trial { Trial }
 import ./years
 
 pub var level_index = progress.last_level_index()
@@ -31,10 +31,11 @@ pub live in_hand =
   ([@chosen_parent] + @level.parents()).first_where(parent => @placement.spare(parent) > 0)
 
 // This is none until the five years are over.
-pub live stars = if years.is_over {
-  years.survey.map(it => @level.stars(@placement, it))
-} else {
-  none
+pub live stars = years.verdict?.stars()
+
+// The reef on show is always the one that this level's placement grows.
+tested claim if years.trial is some(trial) {
+  trial.level.name == @level.name and trial.placement == @placement
 }
 
 task keep_stars {
@@ -54,10 +55,11 @@ pub fn open_level(index: Int) {
 }
 
 pub fn grow_or_replant() {
-  was_planting = years.reef is none
+  was_planting = years.trial is none
   interrupt()
-  cuttings = @placement.cuttings(@level.frame)
-  if was_planting and not cuttings.is_empty() { years.watch(grow(@level.frame, cuttings)) }
+  if was_planting and not @placement.taken_ties().is_empty() {
+    years.watch(Trial(@level, @placement))
+  }
 }
 
 pub fn pick_up(parent: Parent) { @chosen_parent = parent }

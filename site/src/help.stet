@@ -17,7 +17,7 @@ const commands = [
 ]
 
 // While the reef grows, the arrow keys are left to the timeline.
-live available = commands.filter(it => years.reef is none or it.id is :grow | :undo | :redo)
+live available = commands.filter(it => years.trial is none or it.id is :grow | :undo | :redo)
 
 var listener = shortcuts.Listener()
 

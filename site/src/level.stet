@@ -1,4 +1,4 @@
-// A frame to plant, and how a planting of it is judged.
+// A frame to plant, and the goals that the diver has set on it.
 import ./coral { Parent, last_month }
 import ./frame { Frame }
 import ./geometry { Heading }
@@ -16,7 +16,7 @@ pub type Level {
   pub readonly advice: Text,
   pub readonly frame: Frame,
   pub readonly tested: Placement,
-  pub readonly record: Int,
+  pub readonly record: Size,
 }
 
 // A level is made from its tested placement, which decides both the basket and the goal. Each entry
@@ -45,28 +45,12 @@ pub fn Level.goal(self) -> Int {
 }
 
 pub fn Level.parents(self) -> List<Parent> {
+  claim every parent: Parent { result.has(parent) == @tested.basket.has(parent) }
+
   Parent.all.filter(parent => @tested.basket.has(parent))
 }
 
 pub fn Level.empty_placement(self) -> Placement { Placement(@tested.basket, @frame.ties.size) }
-
-// The first star is for one colony per parent, the second for the goal, and the third for the
-// record.
-pub fn Level.stars(self, placement: Placement, survey: Survey) -> Stars {
-  // Leaving a cutting in the basket is no way to make a parent's colony whole.
-  claim if result > 0 {
-    every parent: Parent { placement.spare(parent) == 0 }
-  }
-
-  claim if result > 0 {
-    every parent in @tested.basket { survey.colony_count(parent) == 1 }
-  }
-
-  is_joined = @parents().all(parent => survey.colony_count(parent) == 1)
-  if not (placement.is_complete() and is_joined) { return 0 }
-  if survey.covered.size >= @record { return 3 }
-  if survey.covered.size >= @goal() { 2 } else { 1 }
-}
 
 // The first tie point at which the diver has a cutting, and the player has anything else.
 pub fn Level.next_hint(self, placement: Placement) -> Int? {

@@ -1,12 +1,13 @@
 import ./level { survey_after_five_years }
 import ./placement { Tied }
+import ./trial { Trial }
 
 test "each tested placement makes one colony per parent, and leaves little of the frame bare" {
   level = levels[each(0..levels.size)]
   survey = survey_after_five_years(level.frame, level.tested)
   expect level.tested.is_complete()
   expect survey.colonies.size == level.parents().size
-  expect level.stars(level.tested, survey) == 3
+  expect Trial(level, level.tested).verdict(60) == :matched_the_diver
   expect level.goal() < level.record
   expect 10 * level.record >= 7 * level.frame.squares.size
 }

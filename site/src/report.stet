@@ -6,6 +6,7 @@ import ./frame { tie_letter }
 import ./game
 import ./levels { levels }
 import ./survey { Survey }
+import ./trial { Verdict }
 
 pub view StarRow(earned: Int, out_of: Int = 3) {
   <span class="stars" role="img" aria-label="{earned} of {out_of.with_noun("star", "stars")}">
@@ -33,10 +34,12 @@ pub view Goals() {
   </section>
 }
 
-pub view Verdict(stars: Int, survey: Survey) {
+pub view Outcome(verdict: Verdict) {
+  stars = verdict.stars()
+
   <div class="verdict">
     <StarRow earned={stars}/>
-    <p>{verdict(stars, survey)}</p>
+    <p>{in_words(verdict)}</p>
     if stars > 0 and game.level_index + 1 < levels.size {
       <button class="primary" on.click={game.open_level(game.level_index + 1)}>"Next frame"</button>
     } else if stars > 0 {
@@ -45,19 +48,17 @@ pub view Verdict(stars: Int, survey: Survey) {
   </div>
 }
 
-fn verdict(stars: Int, survey: Survey) -> Text {
-  (level, cover) = (game.level, survey.covered.size)
-  apart =
-    level.parents().filter(parent => survey.colony_count(parent) > 1).map(parent => parent.title)
-  match stars {
-    0 if not game.placement.is_complete() =>
-      "The basket isn't empty yet. Replant, and tie the rest."
-    0 => "Still in pieces: {apart.join(", ")}. Replant, and turn relatives toward each other."
-    1 => "Joined! Cover {more_squares(level.goal() - cover)} for a second star."
-    2 => "A thriving frame! Cover {more_squares(level.record - cover)} to match the diver."
-    _ if cover > level.record =>
-      "You covered {more_squares(cover - level.record)} than the diver ever has!"
-    else => "That's as fine a reef as the diver's own!"
+fn in_words(verdict: Verdict) -> Text {
+  match verdict {
+    :basket_not_empty => "The basket isn't empty yet. Replant, and tie the rest."
+    :in_pieces(parents) => {
+      apart = parents.map(parent => parent.title).join(", ")
+      "Still in pieces: {apart}. Replant, and turn relatives toward each other."
+    }
+    :joined(short) => "Joined! Cover {more_squares(short)} for a second star."
+    :thriving(short) => "A thriving frame! Cover {more_squares(short)} to match the diver."
+    :matched_the_diver => "That's as fine a reef as the diver's own!"
+    :beat_the_diver(margin) => "You covered {more_squares(margin)} than the diver ever has!"
   }
 }
 

@@ -31,6 +31,19 @@ pub fn Survey.new(reef: Reef, month: Int) -> Survey {
     result.colony_count(parent) == group_count(reef, month, parent)
   }
 
+  // A parent that has any cuttings has a colony, and it only has just one if they're all joined.
+  claim every parent: Parent {
+    (result.colony_count(parent) > 0) == any cutting in reef.cuttings { cutting.parent == parent }
+  }
+
+  claim every i, one in reef.cuttings {
+    every j, other in reef.cuttings {
+      if one.parent == other.parent and result.colony_count(one.parent) == 1 {
+        are_joined(reef, month, i, j)
+      }
+    }
+  }
+
   // Two cuttings are listed together just when they're joined, and under their own parent.
   claim every one in 0..reef.cuttings.size {
     every other in 0..reef.cuttings.size {

@@ -1,18 +1,19 @@
 // The five years, as the player watches them pass.
 import ./coral { last_month }
-import ./reef { Reef }
 import ./survey { Survey }
+import ./trial { Trial }
 
 const months_a_second = 12.0
 
 // This is none while the player is planting.
-pub var reef: Reef? = none
+pub var trial: Trial? = none
 pub var is_playing = false
 
 // The reef has already been grown, so time only decides how much of it shows.
 pub var time = 0.0
 pub live month = @time.floor().to_int_clamped(0, last_month)
-pub live survey = @reef.map(it => Survey(it, @month))
+pub live survey = @trial.map(it => Survey(it.reef, @month))
+pub live verdict = @trial?.verdict(@month)
 pub live is_over = @month == last_month
 
 task pass_time {
@@ -31,8 +32,8 @@ task pass_time {
   @is_playing = false
 }
 
-pub fn watch(take grown: Reef) {
-  @reef = grown
+pub fn watch(take grown: Trial) {
+  @trial = grown
   @time = 0.0
   if Window.matches_media("(prefers-reduced-motion: reduce)") {
     go_to(last_month)
@@ -52,6 +53,6 @@ pub fn go_to(chosen_month: Int) {
 }
 
 pub fn rewind() {
-  @reef = none
+  @trial = none
   go_to(0)
 }

@@ -43,6 +43,33 @@ test "the diver's placement earns three stars" {
   skip_five_years(tab)
   expect findings(tab) == ["Rose: 1 colony", "43 of 52 squares covered"]
   expect tab.count(css(".verdict .earned")) == 3
+  expect tab.is_visible("That's as fine a reef as the diver's own!")
+}
+
+test "two stars come with how far the player's own cover is from the diver's" {
+  tab = open_tab("/")
+  plant_like_the_diver(tab)
+  tab.click("Turn left")
+  skip_five_years(tab)
+  expect findings(tab) == ["Rose: 1 colony", "41 of 52 squares covered"]
+  expect tab.is_visible("A thriving frame! Cover 2 more squares to match the diver.")
+  expect [".verdict", ".goals", "header"].map(it => tab.count(css("{it} .earned"))) == [2, 2, 2]
+}
+
+test "no star is shown or saved before the last month" {
+  tab = open_tab("/")
+  plant_face_to_face(tab)
+  tab.click("Let five years pass")
+  for month in [15, 30, 59] {
+    tab.type("Month", "{month}")
+    expect findings(tab)[0] == "Rose: 1 colony"
+    expect tab.count(css(".verdict, .earned")) == 0
+  }
+
+  tab.type("Month", "60")
+  expect [".verdict", ".goals", "header"].map(it => tab.count(css("{it} .earned"))) == [1, 1, 1]
+  tab.type("Month", "59")
+  expect tab.count(css(".verdict, .goals .earned")) == 0
 }
 
 test "a planting that earns nothing is told why" {
