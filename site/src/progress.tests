@@ -1,4 +1,4 @@
-import test_tabs { css, open_tab }
+import test_tabs { BrowserTab, css, open_tab }
 import ./player {
   choose_frame, plant_face_to_face, plant_like_the_diver, press_tie, skip_five_years, ties,
 }
@@ -18,6 +18,25 @@ test "each frame keeps its own planting, even after a reload" {
   expect tab.count(css("header .earned")) == 1
   choose_frame(tab, 1)
   expect ties(tab) == ["Rose at 90°", "Rose at 270°", "free"]
+}
+
+fn reloaded_after(tab: BrowserTab, letter: Str, buttons: [Str]) -> List<Text> {
+  press_tie(tab, letter)
+  for button in buttons { tab.click(button) }
+  tab.reload()
+  ties(tab)
+}
+
+test "every kind of change is still there after a reload" {
+  set_time_limit(120s)
+  tab = open_tab("/")
+  expect reloaded_after(tab, "A", ["Turn left", "Turn left", "Undo"])
+    == ["Rose at 30°", "free", "free"]
+  expect reloaded_after(tab, "B", ["Undo", "Redo"]) == ["Rose at 30°", "Rose at 0°", "free"]
+  expect reloaded_after(tab, "B", ["Hint"]) == ["Rose at 30°", "Rose at 60°", "free"]
+  expect reloaded_after(tab, "A", ["Untie"]) == ["free", "Rose at 60°", "free"]
+  expect reloaded_after(tab, "B", ["Turn right"]) == ["free", "Rose at 75°", "free"]
+  expect reloaded_after(tab, "B", ["Clear"]) == ["free", "free", "free"]
 }
 
 test "a worse attempt takes no stars away" {

@@ -23,6 +23,25 @@ test "five years pass in five seconds, and only then is there a verdict" {
   expect tab.count(css(".goals .earned")) == 1
 }
 
+test "Play carries on from the month on show, but starts again once the years are over" {
+  tab = open_tab("/")
+  tab.set_frame_rate(10)
+  plant_face_to_face(tab)
+  skip_five_years(tab)
+  tab.click("Play")
+  expect tab.is_visible("0 yr 0 mo") and tab.count(css(".verdict")) == 0
+  tab.type("Month", "30")
+  wait(1s)
+  expect tab.value("Month") == "30"
+
+  // At twelve months a second, this adds 10.8.
+  tab.click("Play")
+  wait(900ms)
+  expect tab.value("Month") == "40"
+  wait(2s)
+  expect tab.is_visible("Play") and tab.count(css(".verdict")) == 1
+}
+
 test "the survey and the picture follow the month" {
   tab = open_tab("/")
   plant_face_to_face(tab)
