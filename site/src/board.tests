@@ -1,4 +1,4 @@
-import test_tabs { open_tab }
+import test_tabs { css, open_tab }
 import ./player { canvas, drag, is_rose_at, pixels, point, press_tie, ties }
 
 with test_tabs
@@ -88,4 +88,33 @@ test "strangers stop each other at a white bar, and only the split parent is bla
   bar = tab.color_at(canvas, pixels(tab, 339), pixels(tab, 41))
   expect (gold.r, gold.g, gold.b) == (255, 190, 61) and is_rose_at(tab, 390, 60)
   expect (bar.r, bar.g, bar.b) == (255, 255, 255)
+}
+
+test "no tissue is painted from a stopped tip to the stranger that stopped it" {
+  tab = open_tab("/")
+  player.choose_frame(tab, 2)
+  drag(tab, (420, 60), (350, 130))
+  tab.click(css(".basket [data-parent=gold]"))
+  drag(tab, (260, 60), (330, 60))
+  player.skip_five_years(tab)
+
+  // A Rose tip comes up to (268, 68) in month 45, and touches Gold's trunk at (268, 60).
+  bar = tab.color_at(canvas, pixels(tab, 267), pixels(tab, 66))
+  trunk = tab.color_at(canvas, pixels(tab, 268), pixels(tab, 60))
+  expect (bar.r, bar.g, bar.b) == (255, 255, 255)
+  expect (trunk.r, trunk.g, trunk.b) == (255, 190, 61)
+}
+
+test "a cutting that meets itself is joined by tissue, but gets no ring" {
+  tab = open_tab("/")
+  press_tie(tab, "B")
+  tab.click("Let five years pass")
+
+  // Two of its branches meet in month 46, either side of (180, 48). A ring would be 11 from there.
+  for month in [45, 46, 60] {
+    tab.type("Month", "{month}")
+    expect is_rose_at(tab, 180, 48) == (month >= 46)
+    ring = tab.color_at(canvas, pixels(tab, 180), pixels(tab, 37))
+    expect not (ring.a > 128 and ring.g > 128)
+  }
 }

@@ -10,8 +10,8 @@ data Limb { polyp: Polyp, from: Spot, to: Spot, width: F64 }
 
 pub fn paint_coral(pen: CanvasRenderingContext2D, polyps: [Polyp], contacts: [Contact], time: F64) {
   limbs = polyps.filter(polyp => age(polyp, time) > -1.0).map(polyp => limb(polyp, time))
-  welds = contacts
-    .filter(contact => contact.is_fusion() and age(contact.tip, time) >= 0.0)
+  welds = welded(contacts)
+    .filter(contact => age(contact.tip, time) >= 0.0)
     .map(contact => Limb { ..limb(contact.tip, time), from: spot_of(contact.met.at) })
   tissue = limbs + welds
 
@@ -27,6 +27,15 @@ pub fn paint_coral(pen: CanvasRenderingContext2D, polyps: [Polyp], contacts: [Co
   }
 
   for part in limbs { paint_cup(pen, part) }
+}
+
+fn welded(contacts: [Contact]) -> List<Contact> {
+  // Tissue is painted between relatives that have touched, and never between strangers.
+  claim every contact: Contact {
+    result.has(contact) == (contacts.has(contact) and contact.tip.parent == contact.met.parent)
+  }
+
+  contacts.filter(contact => contact.is_fusion())
 }
 
 fn age(polyp: Polyp, time: F64) -> F64 { time - F64(polyp.month) }

@@ -1,7 +1,7 @@
 // Marks the places where one cutting met another.
 import browser
 import math { tau }
-import ../geometry { millimeter }
+import ../geometry { millimeter, squared_distance }
 import ../layout { Spot, angle_of, spot_of }
 import ../reef { Contact }
 import ./brush { line, ring }
@@ -27,6 +27,19 @@ pub fn paint_marks(
 
 // Several polyps often touch in one place, which needs only one mark.
 fn meetings(contacts: [Contact]) -> List<Contact> {
+  // A cutting that meets only itself gets no mark.
+  claim every mark in result { contacts.has(mark) and mark.tip.cutting != mark.met.cutting }
+
+  // Any other contact has a mark of its own kind nearby, which doesn't come later than it does.
+  claim every i, contact in contacts {
+    contact.tip.cutting == contact.met.cutting or any mark in result {
+      contacts[..i + 1].has(mark)
+        and (mark.tip.parent == mark.met.parent) == (contact.tip.parent == contact.met.parent)
+        and mark.tip.parent == contact.tip.parent
+        and squared_distance(mark.tip.at, contact.tip.at) <= 14_000 * 14_000
+    }
+  }
+
   var kept = List<Contact>()
   for contact in contacts {
     if contact.tip.cutting == contact.met.cutting { continue }
@@ -43,12 +56,17 @@ fn share_a_mark(one: Contact, other: Contact) -> Bool {
 }
 
 fn paint_fusion(pen: CanvasRenderingContext2D, contact: Contact) {
+  proved require contact.tip.parent == contact.met.parent
+    and contact.tip.cutting != contact.met.cutting
+
   (tip, met) = (spot_of(contact.tip.at), spot_of(contact.met.at))
   pen.stroke_style = "rgb(255 255 255 / 0.85)"
   ring(pen, Spot { x: (tip.x + met.x) / 2.0, y: (tip.y + met.y) / 2.0 }, 11.0, 1.3)
 }
 
 fn paint_stop(pen: CanvasRenderingContext2D, contact: Contact) {
+  proved require contact.tip.parent != contact.met.parent
+
   angle = angle_of(contact.tip.heading)
   end = spot_of(contact.tip.at).moved(angle, 2.5)
   (left, right) = (end.moved(angle - tau / 4.0, 5.5), end.moved(angle + tau / 4.0, 5.5))
