@@ -103,6 +103,10 @@ test "no tissue is painted from a stopped tip to the stranger that stopped it" {
   trunk = tab.color_at(canvas, pixels(tab, 268), pixels(tab, 60))
   expect (bar.r, bar.g, bar.b) == (255, 255, 255)
   expect (trunk.r, trunk.g, trunk.b) == (255, 190, 61)
+
+  // Cups are painted last and could hide a join at any one pixel, so look along the trunk's side.
+  expect is_rose_at(tab, 269, 72)
+  for x in 264..=272 { expect not is_rose_at(tab, x, 62) }
 }
 
 test "a cutting that meets itself is joined by tissue, but gets no ring" {

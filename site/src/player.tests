@@ -35,7 +35,7 @@ pub fn drag(tab: BrowserTab, from: (Int, Int), to: (Int, Int)) {
 
 pub fn is_rose_at(tab: BrowserTab, x: Int, y: Int) -> Bool {
   color = tab.color_at(canvas, pixels(tab, x), pixels(tab, y))
-  color.a > 100 and color.r > 220 and color.r > color.g + 30
+  color.a > 100 and color.r > 220 and color.r > color.g + 30 and color.b > color.g
 }
 
 // On the first frame, A and B face each other along the bottom row.
