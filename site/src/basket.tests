@@ -1,5 +1,5 @@
 import test_tabs { css, open_tab }
-import ./player { press_tie, ties }
+import ./player { choose_frame, press_tie, ties }
 
 with test_tabs
 
@@ -34,4 +34,26 @@ test "clearing the frame can be undone and redone" {
   expect ties(tab) == ["Rose at 45°", "free", "free"]
   tab.click("Redo")
   expect ties(tab) == ["free", "free", "free"]
+}
+
+test "a cutting that's untied is the next to be tied" {
+  tab = open_tab("/")
+  choose_frame(tab, 2)
+  tab.click(css(".basket [data-parent=gold]"))
+  press_tie(tab, "A")
+  tab.click(css(".basket [data-parent=rose]"))
+  tab.click("Untie")
+  press_tie(tab, "A")
+  expect ties(tab)[0] == "Gold at 120°"
+}
+
+test "the selection and the steps to undo last until another frame is chosen" {
+  tab = open_tab("/")
+  press_tie(tab, "A")
+  choose_frame(tab, 1)
+  expect tab.is_visible("Rose at A, 45°") and tab.is_enabled("Undo")
+  choose_frame(tab, 2)
+  press_tie(tab, "A")
+  choose_frame(tab, 1)
+  expect not tab.is_visible("Rose at A, 45°") and tab.is_disabled("Undo")
 }

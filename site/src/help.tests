@@ -14,6 +14,15 @@ test "a frame can be played with the keyboard" {
   expect tab.is_visible("0 yr 11 mo")
 }
 
+test "keys redo a change, but don't grow a bare frame or untie a growing cutting" {
+  tab = open_tab("/")
+  press_tie(tab, "B")
+  for key in ["ctrl+z", "g"] { tab.press(key) }
+  expect tab.is_visible("Let five years pass")
+  for key in ["ctrl+shift+z", "g", "backspace"] { tab.press(key) }
+  expect tab.is_visible("Replant") and ties(tab) == ["free", "Rose at 0°", "free"]
+}
+
 test "arrow keys in the tabs, or under the help sheet, turn nothing" {
   tab = open_tab("/")
   press_tie(tab, "B")

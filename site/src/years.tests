@@ -21,6 +21,7 @@ test "five years pass in five seconds, and only then is there a verdict" {
   expect findings(tab) == ["Rose: 1 colony", "4 of 52 squares covered"]
   expect tab.is_visible("Joined! Cover 33 more squares for a second star.")
   expect tab.count(css(".goals .earned")) == 1
+  expect tab.texts(css(".verdict button")) == ["Next frame"]
 }
 
 test "Play carries on from the month on show, but starts again once the years are over" {
@@ -101,6 +102,7 @@ test "a planting that earns nothing is told why" {
   skip_five_years(tab)
   expect tab.is_visible("Still in pieces: Rose. Replant, and turn relatives toward each other.")
   expect tab.is_visible("A, C") and tab.count(css(".earned")) == 0
+  expect tab.count(css(".verdict button")) == 0
 }
 
 test "a change while the reef is growing goes back to planting" {
@@ -109,6 +111,44 @@ test "a change while the reef is growing goes back to planting" {
   tab.click("Let five years pass")
   if each(true, false) { tab.click("Undo") } else { press_tie(tab, "A") }
   expect tab.is_visible("Let five years pass") and findings(tab).is_empty()
+}
+
+test "whichever button changes the planting, the old reef and its stars go" {
+  tab = open_tab("/")
+  plant_face_to_face(tab)
+  tab.click("Turn left")
+  tab.click("Undo")
+  for button in ["Redo", "Hint", "Clear"] {
+    skip_five_years(tab)
+    expect tab.count(css(".verdict")) == 1
+    tab.click(button)
+    expect tab.is_visible("Let five years pass") and tab.count(css(".verdict, .findings")) == 0
+  }
+}
+
+test "Replant takes the coral off the picture, even before any time has passed" {
+  tab = open_tab("/")
+  plant_face_to_face(tab)
+  tab.click("Let five years pass")
+  tab.click("Pause")
+  expect tab.is_visible("0 yr 0 mo") and not is_rose_at(tab, 76, 220)
+  tab.click("Replant")
+  expect is_rose_at(tab, 76, 220)
+}
+
+test "the years don't pass while the tab is hidden" {
+  tab = open_tab("/")
+  tab.set_frame_rate(10)
+  plant_face_to_face(tab)
+  tab.click("Let five years pass")
+  wait(500ms)
+  tab.hide()
+  wait(1m)
+  tab.show()
+  wait(200ms)
+
+  // That's 6 months before the gap and 2.4 after it, and the gap itself is cut down to 3.
+  expect tab.value("Month") == "11"
 }
 
 test "someone who prefers less motion gets the result at once" {
