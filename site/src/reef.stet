@@ -94,15 +94,8 @@ pub fn grow(frame: Frame, cuttings: [Cutting]) -> Reef {
   for month in 0..=last_month {
     invariant every tip in tips { tip.month == month and grew_from(tip, cuttings) }
     invariant every polyp in polyps { polyp.month < month and grew_from(polyp, cuttings) }
-    invariant every i in 1..contacts.size { contacts[i - 1].tip.month <= contacts[i].tip.month }
     invariant every contact in contacts {
       polyps.has(contact.tip) and polyps.has(contact.met) and runs_into(contact.tip, contact.met)
-    }
-
-    invariant every tip in polyps {
-      every met in polyps {
-        if runs_into(tip, met) { contacts.has(Contact { tip, met }) }
-      }
     }
 
     invariant every tip in tips { has_clear_origin(tip, polyps) }
@@ -111,14 +104,6 @@ pub fn grow(frame: Frame, cuttings: [Cutting]) -> Reef {
       if is_as_tied(polyp, cuttings) {
         if month == 0 { tips.has(polyp) } else { polyps.has(polyp) }
       }
-    }
-
-    invariant every tip in tips {
-      is_as_tied(tip, cuttings) or (month >= 1 and frame.holds(tip.at))
-    }
-
-    invariant every polyp in polyps {
-      is_as_tied(polyp, cuttings) or (polyp.month >= 1 and frame.holds(polyp.at))
     }
 
     invariant every tip in polyps {

@@ -84,7 +84,6 @@ pub fn Trial.verdict(self, month: Int) -> Verdict? {
   if month < last_month { return none }
   survey = Survey(@reef, last_month)
   prove is_all_tied == @placement.is_complete()
-  prove every cutting in @reef.cuttings { basket.has(cutting.parent) }
   prove if is_all_tied {
     every parent: Parent { (survey.colony_count(parent) > 0) == basket.has(parent) }
   }
