@@ -61,6 +61,15 @@ test "two windows on different frames keep each other's work" {
   expect ties(other) == ["Rose at 90°", "Rose at 270°", "free"]
 }
 
+test "if two windows change the same frame, the later change is kept" {
+  (one, other) = (open_tab("/"), open_tab("/"))
+  press_tie(one, "A")
+  press_tie(other, "B")
+  one.click("Turn left")
+  other.reload()
+  expect ties(other) == ["Rose at 30°", "free", "free"]
+}
+
 test "a save can't add cuttings or tie points to a level" {
   tab = open_tab("/")
   (rose, mint) = (Tied { parent: :rose, heading: 1 }, Tied { parent: :mint, heading: 1 })
