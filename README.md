@@ -31,24 +31,33 @@ The brief left these open, and this is what was chosen:
 
 ## What's proved
 
-These hold for every call that returns. The proofs about growth also assume that `Polyp.touches` and `Polyp.buds` return.
+These hold for every call that returns. Nothing is proved about overflow or other panics.
 
-- Contacts are listed in order of their months. Each is between a tip and a polyp that had grown by then, and no touch between polyps is missed. Nothing grows on from a tip that touched something (reef.stet).
-- Only cuttings from the same parent fuse, they fuse just when they have touched, and no chain of fusions joins different parents (survey.stet).
-- There's exactly one colony for each connected group of cuttings (survey.stet, groups.stet).
-- No more cuttings are tied than the basket held (placement.stet).
-- No star is given unless the basket is empty, and the survey shows one colony per parent (level.stet).
+- **Growth** (coral.stet, reef.stet). Each cutting starts where it was tied. A tip with nothing in its way grows straight on, or forks at its parent's interval, until month 60 or the edge of the mesh. Nothing else grows, and nothing grows on from a tip that touched something.
+- **Contacts** (coral.stet, reef.stet). A tip meets just those polyps that have grown by its month and are within 10 mm, except around one fork of its own cutting. Contacts are listed in order of their months.
+- **Order** (site/src/proofs/order.stet). The same cuttings, in any order, grow the same polyps and make the same contacts.
+- **Colonies** (survey.stet, groups.stet). Only cuttings from the same parent fuse, they fuse just when they have touched, and no chain of fusions joins different parents. In any month, a parent's colony count is the number of its connected groups, and two cuttings are listed together just when they're connected.
+- **Cover** (survey.stet). A square counts as covered just when the center of a polyp is in it.
+- **Placements** (placement.stet). No more cuttings are tied than the basket held, and the cuttings that are grown are the ones that were tied. Tying, untying, turning or moving one changes only the tie points concerned.
+- **Goals** (level.stet). A level's record is what its tested placement covers after five years, and its goal is 85% of that, rounded up.
+- **Stars** (trial.stet). A verdict is about the reef that the placement grows on the level's frame, and there's none before month 60. Each star is given just when it's earned, and never while two relatives are apart. The squares and the parents that a verdict names are right for that reef.
+- **Marks** (paint/). The contacts that are picked for joining tissue are just those between relatives. A fusion's ring is only for two different cuttings of one parent, and a bar only for strangers. For every meeting of two cuttings, a contact of the same kind within 14 mm is picked to be marked.
+
+The proofs take the table of sines, each parent's pace, interval and spread, and a frame's squares and tie points as given. They stop short of the page: its vars, its words and its pixels. The claims about order, goals and stars suppose that growing and surveying the reef return, and those on rings and bars rely on Stet's experimental model of pages.
 
 ## What's only tested
 
-- The shape of growth: its directions, forks and trimming, and that a tip with nothing in its way does grow on.
-- That the order of the cuttings makes no difference. Growth uses whole numbers, and no clock or chance.
-- That each level's tested placement joins every parent, and covers at least 70% of its frame. It's the best that a search found, and you may beat it.
-- The count of covered squares, which cuttings a colony lists, when stars are earned, and the hints.
-- The page: dragging, touch, keys, undo, saving, the figures that it shows, and sample pixels of the frame. The fish and the diver have only been looked at.
+- The sines, the parents' numbers, and reading a frame's drawing.
+- That no polyp or contact is listed twice, that the order of the cuttings doesn't change the colonies, and that no branch crosses a stranger's. plantings.tests tries these on drawn plantings, and compares whole reefs with plain_reef.tests, a plain model that shares no code with the game's rules.
+- That each level's tested placement ties its whole basket, joins every parent, and covers at least 70% of its frame. It's the best that a search found, and you may beat it.
+- The hints, and which tie point's letter stands for each cutting in a colony.
+- That the reef on show belongs to the level and the placement on show. That's checked after every event in the page tests.
+- The rest of the page: dragging, touch, keys, the timeline, undo, saving, the words and figures that it shows, and sample pixels of the frame. The fish and the diver have only been looked at.
+
+One rule is checked as the page runs: a placement is only grown on a level with the same basket.
 
 ## The code
 
-In site/src, the rules have no vars or views. Read geometry, frame, coral, reef, groups, survey, placement and level, in that order. The state is in game, years and progress, and paint/ draws the canvases. To add a level, put it in levels.stet with any placement, and design/search.stet will look for a better one.
+In site/src, the rules have no vars or views. Read geometry, frame, coral, reef, groups, survey, placement, level and trial, in that order. The longer proofs are in site/src/proofs. The state is in game, years and progress, and paint/ draws the canvases. To add a level, put it in levels.stet with any placement, and design/search.stet will look for a better one.
 
 The page uses Stet's look, icons, tabs, dialog, shortcuts and extra/undo. It leaves out extra/zoomable, since the whole frame always fits and a drag already turns a cutting; toasts, since a verdict should stay on the slate; and tooltips, since the few buttons without words are for turning and playing.
