@@ -61,13 +61,34 @@ test "two windows on different frames keep each other's work" {
   expect ties(other) == ["Rose at 90°", "Rose at 270°", "free"]
 }
 
-test "if two windows change the same frame, the later change is kept" {
+test "a press in a window that was left open keeps what another has planted since" {
+  (one, other) = (open_tab("/"), open_tab("/"))
+  plant_like_the_diver(one)
+  press_tie(other, "A")
+  other.click("Turn left")
+  one.reload()
+  expect ties(one) == ["Rose at 15°", "Rose at 60°", "free"]
+}
+
+test "Undo doesn't take back another window's planting" {
   (one, other) = (open_tab("/"), open_tab("/"))
   press_tie(one, "A")
-  press_tie(other, "B")
-  one.click("Turn left")
   other.reload()
-  expect ties(other) == ["Rose at 30°", "free", "free"]
+  press_tie(other, "B")
+  one.press("ctrl+z")
+  other.reload()
+  expect ties(other) == ["Rose at 45°", "Rose at 0°", "free"]
+}
+
+test "a window that slept through another's planting shows it, and doesn't save over it" {
+  (tab, elsewhere) = (open_tab("/"), open_tab("/", browser: "elsewhere"))
+  plant_like_the_diver(elsewhere)
+  press_tie(tab, "C")
+  tab.store(:local, "coral-frame", elsewhere.stored(:local, "coral-frame"), is_heard: false)
+  tab.click(each("Turn left", "Undo", "Clear"))
+  expect ties(tab) == ["Rose at 30°", "Rose at 60°", "free"]
+  tab.reload()
+  expect ties(tab) == ["Rose at 30°", "Rose at 60°", "free"]
 }
 
 test "a save can't add cuttings or tie points to a level" {
