@@ -33,6 +33,9 @@ pub live in_hand =
 // This is none until the five years are over.
 pub live stars = years.verdict?.stars()
 
+// The planting on show is always the saved one, whichever window or button last changed it.
+tested claim @placement == progress.saved_placement(@level)
+
 // The reef on show is always the one that this level's placement grows.
 tested claim if years.trial is some(trial) {
   trial.level.name == @level.name and trial.placement == @placement

@@ -1,4 +1,4 @@
-import test_tabs { BrowserTab, css, open_tab }
+import test_tabs { BrowserTab, css, open_tab, role }
 import ./player {
   choose_frame, plant_face_to_face, plant_like_the_diver, press_tie, skip_five_years, ties,
 }
@@ -89,6 +89,42 @@ test "a window that slept through another's planting shows it, and doesn't save 
   expect ties(tab) == ["Rose at 30°", "Rose at 60°", "free"]
   tab.reload()
   expect ties(tab) == ["Rose at 30°", "Rose at 60°", "free"]
+}
+
+type Move = tie_a | tie_b | turn | untie | hint | undo | redo | grow | look_away
+type Turns = List<(Bool, Move)> where it.size <= 8
+
+fn play(tab: BrowserTab, move: Move) {
+  match move {
+    :tie_a => press_tie(tab, "A")
+    :tie_b => press_tie(tab, "B")
+    :turn => tab.press_in(role(:tabpanel), "right")
+    :untie => tab.press_in(role(:tabpanel), "backspace")
+    :hint => if tab.is_enabled("Hint") { tab.click("Hint") }
+    :undo => tab.press("ctrl+z")
+    :redo => tab.press("ctrl+shift+z")
+    :grow => tab.press("g")
+    :look_away => for number in [2, 1] { choose_frame(tab, number) }
+  }
+}
+
+test "two windows that take turns always show the same planting, which is saved" (turns: Turns) {
+  set_time_limit(120s)
+  (one, other) = (open_tab("/"), open_tab("/"))
+  for tab in [one, other] { tab.set_frame_rate(2) }
+  for (is_one, move) in turns {
+    (active, idle) = if is_one { (one, other) } else { (other, one) }
+    before = ties(active)
+    play(active, move)
+    expect ties(idle) == ties(active)
+
+    // The idle window's steps were made on a planting that has gone.
+    if ties(active) != before { expect idle.is_disabled("Undo") and idle.is_disabled("Redo") }
+  }
+
+  planting = ties(one)
+  one.reload()
+  expect ties(one) == planting
 }
 
 test "a save can't add cuttings or tie points to a level" {
