@@ -12,7 +12,7 @@ It's written in Stet. Stet's pages are experimental, and this one has only been 
 
 Pick a parent in the basket, press a tie point, and drag to aim. Later, drag a cutting's round handle to turn it, or its letter to move it. The thin sketch shows how it would grow alone. **Let five years pass** grows the reef, and the timeline goes back to any month. **Hint** ties one cutting as the diver did. **How to play** lists the keys.
 
-The first star is for tying every cutting and growing one colony per parent. The second is for also covering 85% as many squares as the diver did, and the third for covering as many. The browser keeps your plantings and best stars. If two windows change the same frame, the later change is kept.
+The first star is for tying every cutting and growing one colony per parent. The second is for also covering 85% as many squares as the diver did, and the third for covering as many. The browser keeps your plantings and best stars. Two windows on one frame show the same planting, and a change in one clears the other's Undo.
 
 ## The rules
 
@@ -51,7 +51,7 @@ The proofs take the table of sines, each parent's pace, interval and spread, and
 - That no polyp or contact is listed twice, that the order of the cuttings doesn't change the colonies, and that no branch crosses a stranger's. plantings.tests tries these on drawn plantings, and compares whole reefs with plain_reef.tests, a plain model that shares no code with the game's rules.
 - That each level's tested placement ties its whole basket, joins every parent, and covers at least 70% of its frame. It's the best that a search found, and you may beat it.
 - The hints, and which tie point's letter stands for each cutting in a colony.
-- That the reef on show belongs to the level and the placement on show. That's checked after every event in the page tests.
+- That the planting on show is the saved one, and that the reef on show belongs to it and its level. Both are checked after every event in the page tests.
 - The rest of the page: dragging, touch, keys, the timeline, undo, saving, the words and figures that it shows, and sample pixels of the frame. The fish and the diver have only been looked at.
 
 One rule is checked as the page runs: a placement is only grown on a level with the same basket.

@@ -57,6 +57,15 @@ pub fn open_level(index: Int) {
   progress.save_level(@level)
 }
 
+// Shows what another window has planted on this frame. The steps to undo would wipe that out.
+pub fn catch_up() {
+  saved = progress.saved_placement(@level)
+  if saved == @placement { return }
+  interrupt()
+  @placement = saved
+  @history.clear()
+}
+
 pub fn grow_or_replant() {
   was_planting = years.trial is none
   interrupt()
@@ -102,12 +111,16 @@ pub fn clear() {
 
 pub fn undo_change() {
   interrupt()
-  if @history.undo(edit @placement) { progress.save_placement(@level, @placement) }
+  before = copy @placement
+  @history.undo(edit @placement)
+  save(before)
 }
 
 pub fn redo_change() {
   interrupt()
-  if @history.redo(edit @placement) { progress.save_placement(@level, @placement) }
+  before = copy @placement
+  @history.redo(edit @placement)
+  save(before)
 }
 
 // A press on a free tie point ties a cutting there, and the rest of that drag aims it.
@@ -138,7 +151,11 @@ fn change(make_change: fn(edit Placement)) {
   interrupt()
   before = copy @placement
   @history.change(edit @placement, make_change)
-  if @placement != before { progress.save_placement(@level, @placement) }
+  save(before)
+}
+
+fn save(before: Placement) {
+  if @placement != before { progress.save_change(@level, before, @placement) }
 }
 
 // Ends whatever relies on the placement staying as it is.

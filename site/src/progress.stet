@@ -1,6 +1,7 @@
 // What the browser remembers between visits.
 import json { Json }
 import storage
+import ./game
 import ./level { Level, Stars }
 import ./levels { levels }
 import ./placement { Placement, Tied }
@@ -12,7 +13,7 @@ Attempt is Json
 data Progress { last_level: Text = "", attempts: Map<Text, Attempt> = Map() }
 Progress is Json
 
-live saved = storage.slot("coral-frame", Progress {})
+live saved = storage.slot("coral-frame", Progress {}, on.outside_change: game.catch_up())
 
 pub fn last_level_index() -> Int {
   levels.find_where(level => level.name == @saved.value.last_level) else 0
@@ -22,10 +23,12 @@ pub fn most_stars(level: Level) -> Stars {
   @saved.value.attempts.get(level.name)?.most_stars else 0
 }
 
+pub fn saved_placement(level: Level) -> Placement { @saved.value.placement(level) }
+
 // The saved cuttings are tied afresh, which drops any that the level has no room for.
-pub fn saved_placement(level: Level) -> Placement {
+fn Progress.placement(self, level: Level) -> Placement {
   var placement = level.empty_placement()
-  attempt = @saved.value.attempts.get(level.name) else return placement
+  attempt = @attempts.get(level.name) else return placement
   for tie, slot in attempt.slots {
     if tie < placement.slots.size and slot is some(cutting) { placement.tie(tie, cutting) }
   }
@@ -35,8 +38,13 @@ pub fn saved_placement(level: Level) -> Placement {
 
 pub fn save_level(level: Level) { @saved.change(it => it.last_level = level.name) }
 
-pub fn save_placement(level: Level, placement: Placement) {
-  @saved.change(it => it.attempts.get_or_insert(level.name, Attempt {}).slots = placement.slots)
+// A frozen window can miss another's save, so this only replaces the planting that was changed.
+pub fn save_change(level: Level, before: Placement, after: Placement) {
+  @saved.change(it => {
+    if it.placement(level) == before {
+      it.attempts.get_or_insert(level.name, Attempt {}).slots = after.slots
+    }
+  })
 }
 
 pub fn save_stars(level: Level, stars: Stars) {

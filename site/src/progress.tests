@@ -1,6 +1,7 @@
+import random
 import test_tabs { BrowserTab, css, open_tab, role }
 import ./player {
-  choose_frame, plant_face_to_face, plant_like_the_diver, press_tie, skip_five_years, ties,
+  choose_frame, plant_face_to_face, plant_like_the_diver, point, press_tie, skip_five_years, ties,
 }
 
 with test_tabs
@@ -92,7 +93,6 @@ test "a window that slept through another's planting shows it, and doesn't save 
 }
 
 type Move = tie_a | tie_b | turn | untie | hint | undo | redo | grow | look_away
-type Turns = List<(Bool, Move)> where it.size <= 8
 
 fn play(tab: BrowserTab, move: Move) {
   match move {
@@ -108,12 +108,16 @@ fn play(tab: BrowserTab, move: Move) {
   }
 }
 
-test "two windows that take turns always show the same planting, which is saved" (turns: Turns) {
+// A run takes seconds in Chromium, so there are just a few, and each has every move three times.
+test "two windows that take turns always show the same planting, which is saved" {
   set_time_limit(120s)
+  var dice = random.new(each(1, 2, 3))
+  var moves = Move.all.flat_map(move => List.filled(3, move))
+  dice.shuffle(edit moves)
   (one, other) = (open_tab("/"), open_tab("/"))
   for tab in [one, other] { tab.set_frame_rate(2) }
-  for (is_one, move) in turns {
-    (active, idle) = if is_one { (one, other) } else { (other, one) }
+  for move in moves {
+    (active, idle) = if dice.below(2) == 0 { (one, other) } else { (other, one) }
     before = ties(active)
     play(active, move)
     expect ties(idle) == ties(active)
@@ -125,6 +129,35 @@ test "two windows that take turns always show the same planting, which is saved"
   planting = ties(one)
   one.reload()
   expect ties(one) == planting
+}
+
+test "another window's planting ends a reef or a drag, but its other work doesn't" {
+  (one, other) = (open_tab("/"), open_tab("/"))
+  plant_face_to_face(one)
+  skip_five_years(one)
+  choose_frame(other, 2)
+  press_tie(other, "A")
+  expect one.is_visible("Replant") and one.is_enabled("Undo")
+  choose_frame(other, 1)
+  other.click("Hint")
+  expect one.is_visible("Let five years pass")
+  point(one, 180, 220)
+  one.pointer_down()
+  point(one, 300, 220)
+  other.click("Hint")
+  one.pointer_up()
+  expect ties(one) == ["Rose at 30°", "Rose at 60°", "free"]
+}
+
+test "a browser that can save nothing still keeps plantings and stars for the visit" {
+  tab = open_tab("/")
+  press_tie(tab, "A")
+  tab.set_storage_full(true)
+  for _ in 0..2 { tab.click("Hint") }
+  skip_five_years(tab)
+  for number in [2, 1] { choose_frame(tab, number) }
+  expect ties(tab) == ["Rose at 30°", "Rose at 60°", "free"]
+  expect tab.count(css("header .earned")) == 3
 }
 
 test "a save can't add cuttings or tie points to a level" {
