@@ -1,4 +1,4 @@
-import test_tabs { css, open_tab }
+import test_tabs { BrowserTab, css, open_tab, wait }
 import ./player { canvas, drag, is_rose_at, pixels, point, press_tie, ties }
 
 with test_tabs
@@ -121,4 +121,32 @@ test "a cutting that meets itself is joined by tissue, but gets no ring" {
     ring = tab.color_at(canvas, pixels(tab, 180), pixels(tab, 37))
     expect not (ring.a > 128 and ring.g > 128)
   }
+}
+
+// Gold B and Rose C stop each other in month 21, near (339, 41). This plays on to month 22.
+fn watch_strangers_meet(tab: BrowserTab) {
+  tab.set_frame_rate(10)
+  player.choose_frame(tab, 2)
+  drag(tab, (420, 60), (350, 60))
+  tab.click(css(".basket [data-parent=gold]"))
+  drag(tab, (260, 60), (330, 60))
+  tab.click("Let five years pass")
+  tab.type("Month", "20")
+  tab.click("Play")
+  wait(200ms)
+}
+
+fn has_ring_above_the_strangers(tab: BrowserTab) -> Bool {
+  List.filled_by(8, i => 22 + i).any(y => {
+    color = tab.color_at(canvas, pixels(tab, 339), pixels(tab, y))
+    color.a > 128 and color.r > 200
+  })
+}
+
+test "pausing leaves no ring around strangers, where it would look like a fusion" {
+  tab = open_tab("/")
+  watch_strangers_meet(tab)
+  expect has_ring_above_the_strangers(tab)
+  tab.click("Pause")
+  expect not has_ring_above_the_strangers(tab)
 }
