@@ -1,4 +1,4 @@
-import test_tabs { BrowserTab, css, open_tab, wait }
+import test_tabs { BrowserTab, TestColor, css, open_tab, wait }
 import ./player { canvas, drag, is_rose_at, pixels, point, press_tie, ties }
 
 with test_tabs
@@ -136,11 +136,14 @@ fn watch_strangers_meet(tab: BrowserTab) {
   wait(200ms)
 }
 
+// The colors every other millimeter down a line through the strangers' meeting and C's sketch.
+fn cross_section(tab: BrowserTab, from: Int, to: Int) -> List<TestColor> {
+  (x, top, step) = (pixels(tab, 339), pixels(tab, from), pixels(tab, 2) - pixels(tab, 0))
+  List.filled_by((to - from) / 2, i => tab.color_at(canvas, x, top + F64(i) * step))
+}
+
 fn has_ring_above_the_strangers(tab: BrowserTab) -> Bool {
-  List.filled_by(8, i => 22 + i).any(y => {
-    color = tab.color_at(canvas, pixels(tab, 339), pixels(tab, y))
-    color.a > 128 and color.r > 200
-  })
+  cross_section(tab, 22, 30).any(color => color.a > 100 and color.r > 200)
 }
 
 test "pausing leaves no ring around strangers, where it would look like a fusion" {
@@ -149,4 +152,20 @@ test "pausing leaves no ring around strangers, where it would look like a fusion
   expect has_ring_above_the_strangers(tab)
   tab.click("Pause")
   expect not has_ring_above_the_strangers(tab)
+}
+
+test "after any button, the picture is the one that a fresh painting would give" {
+  set_time_limit(120s)
+  tab = open_tab("/")
+  watch_strangers_meet(tab)
+  for button in ["Pause", "Replant", "Turn left", "Undo", "Redo", "Untie", "Hint", "Clear"] {
+    tab.click(button)
+    shown = cross_section(tab, 20, 48)
+    for height in [700, 800] {
+      tab.resize(1280, height)
+      wait(100ms)
+    }
+
+    expect (button, cross_section(tab, 20, 48)) == (button, shown)
+  }
 }
