@@ -24,6 +24,7 @@ task repaint {
     game.selected,
     years.trial is none,
     years.time,
+    years.is_playing,
     @resizes
 
   await next_draw()
