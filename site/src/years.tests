@@ -1,6 +1,7 @@
 import test_tabs { css, open_tab, wait }
 import ./player {
   drag, findings, is_rose_at, plant_face_to_face, plant_like_the_diver, press_tie, skip_five_years,
+  ties,
 }
 
 with test_tabs
@@ -157,4 +158,22 @@ test "someone who prefers less motion gets the result at once" {
   press_tie(tab, "A")
   tab.click("Let five years pass")
   expect tab.is_visible("5 yr 0 mo")
+}
+
+test "a swipe across the grown reef doesn't turn a cutting by a handle that isn't shown" {
+  tab = open_tab("/")
+  plant_like_the_diver(tab)
+  skip_five_years(tab)
+
+  // While planting, A's handle is at (89, 170).
+  drag(tab, (89, 170), (89, 60))
+  expect ties(tab) == ["Rose at 30°", "Rose at 60°", "free"] and tab.is_visible("Replant")
+}
+
+test "the key for Redo leaves the reef alone when there's nothing to redo" {
+  tab = open_tab("/")
+  plant_like_the_diver(tab)
+  skip_five_years(tab)
+  tab.press("ctrl+shift+z")
+  expect tab.is_disabled("Redo") and tab.is_visible("Replant")
 }
