@@ -177,3 +177,30 @@ test "the key for Redo leaves the reef alone when there's nothing to redo" {
   tab.press("ctrl+shift+z")
   expect tab.is_disabled("Redo") and tab.is_visible("Replant")
 }
+
+test "with nothing to undo, a reef is only ended by G or a press on a tie point" {
+  set_time_limit(120s)
+  tab = open_tab("/")
+  tab.set_frame_rate(2)
+  plant_like_the_diver(tab)
+  tab.reload()
+  skip_five_years(tab)
+  if each(true, false) {
+    for key in ["ctrl+z", "ctrl+shift+z", "left", "right", "backspace", "escape"] {
+      tab.press_in("Replant", key)
+      expect (key, tab.count(css(".verdict"))) == (key, 1)
+    }
+  } else {
+    // These are all the squares that are over 32 millimeters from a tie point.
+    for y in 20..240 by 40 {
+      for x in 20..360 by 40 {
+        if y == 220 and x is 60 | 180 | 300 { continue }
+        drag(tab, (x, y), (x, y + 50))
+        expect (x, y, tab.count(css(".verdict"))) == (x, y, 1)
+      }
+    }
+  }
+
+  drag(tab, (60, 220), (300, 220))
+  expect ties(tab) == ["free", "Rose at 60°", "Rose at 30°"] and tab.count(css(".verdict")) == 0
+}
