@@ -1,6 +1,5 @@
 // The canvas that shows the frame, with a button over each tie point.
 import browser
-import ./drag { grip_at }
 import ./frame { tie_letter }
 import ./game
 import ./geometry { Heading, degrees_per_step }
@@ -76,7 +75,7 @@ pub view Board() {
       on.pointerdown={if event.button == 0 { game.start_drag(event.id, spot_under(event)) }}
       on.pointermove={
         game.move_drag(event.id, spot_under(event))
-        @can_grab = grip_at(game.level.frame, game.draft, spot_under(event)) is not none
+        @can_grab = game.grip_under(spot_under(event)) is not none
       }
       on.pointerup={game.finish_drag(event.id)}
       on.pointercancel={game.cancel_drag()}

@@ -110,6 +110,7 @@ pub fn clear() {
 }
 
 pub fn undo_change() {
+  if not @history.can_undo() { return }
   interrupt()
   before = copy @placement
   @history.undo(edit @placement)
@@ -117,16 +118,23 @@ pub fn undo_change() {
 }
 
 pub fn redo_change() {
+  if not @history.can_redo() { return }
   interrupt()
   before = copy @placement
   @history.redo(edit @placement)
   save(before)
 }
 
+// A grown reef shows no handles, so there only the tie points can be pressed.
+pub fn grip_under(spot: Spot) -> Grip? {
+  with_handles = if years.trial is none { @draft } else { @level.empty_placement() }
+  grip_at(@level.frame, with_handles, spot)
+}
+
 // A press on a free tie point ties a cutting there, and the rest of that drag aims it.
 pub fn start_drag(pointer: Int, spot: Spot) {
   if @drag is some(drag) and drag.pointer != pointer { return }
-  grip = grip_at(@level.frame, @placement, spot) else return
+  grip = grip_under(spot) else return
   was_free = @placement.slots[grip.tie] is none
   choose_tie(grip.tie)
   @drag = Drag { pointer, grip: if was_free { Grip { ..grip, part: :handle } } else { grip } }
