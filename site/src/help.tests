@@ -1,5 +1,5 @@
 import test_tabs { css, open_tab }
-import ./player { choose_frame, findings, point, press_tie, skip_five_years, ties }
+import ./player { canvas, choose_frame, findings, pixels, point, press_tie, skip_five_years, ties }
 
 with test_tabs
 
@@ -35,6 +35,16 @@ test "arrow keys in the tabs, or under the help sheet, turn nothing" {
   expect ties(tab).size == 6
   tab.press("left")
   expect ties(tab) == ["free", "Rose at 0°", "free"]
+}
+
+test "after a finger aims a cutting, an arrow key turns it and doesn't change the frame" {
+  tab = open_tab("/")
+  choose_frame(tab, 2)
+  tab.finger_down(canvas, pixels(tab, 60), pixels(tab, 60))
+  tab.finger_move(canvas, pixels(tab, 130), pixels(tab, 60))
+  tab.finger_up()
+  tab.press("right")
+  expect ties(tab)[0] == "Rose at 105°"
 }
 
 test "a key that interrupts a drag abandons it" {
