@@ -57,6 +57,13 @@ fn spot_under(event: PointerEvent) -> Spot {
   Spot { x: event.x * scale - margin, y: event.y * scale - margin }
 }
 
+fn press(event: PointerEvent) {
+  // A finger's drag doesn't move the focus as a mouse's does, so the tabs would keep the arrow
+  // keys.
+  document.element("div.stage").focus(prevent_scroll: true)
+  game.start_drag(event.id, spot_under(event))
+}
+
 pub view Board() {
   var can_grab = false
 
@@ -72,7 +79,7 @@ pub view Board() {
       aria-label="A frame of {game.level.frame.squares.size} squares"
       class.can-grab={@can_grab}
       class.grabbing={game.drag is not none}
-      on.pointerdown={if event.button == 0 { game.start_drag(event.id, spot_under(event)) }}
+      on.pointerdown={if event.button == 0 { press(event) }}
       on.pointermove={
         game.move_drag(event.id, spot_under(event))
         @can_grab = game.grip_under(spot_under(event)) is not none
