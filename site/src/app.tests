@@ -19,3 +19,10 @@ test "pressing things at random breaks nothing" {
   tab.set_frame_rate(2)
   tab.run_random_steps(60)
 }
+
+test "the buttons under the frame stay in their box in a window that's 900 pixels wide" {
+  tab = open_tab("/")
+  tab.resize(900, 700)
+  tab.click("Hint")
+  expect not tab.overflows_horizontally(css(".dock"))
+}
