@@ -26,3 +26,16 @@ test "the buttons under the frame stay in their box in a window that's 900 pixel
   tab.click("Hint")
   expect not tab.overflows_horizontally(css(".dock"))
 }
+
+test "nothing spills out of its box at any width, while planting or after the verdict" {
+  set_time_limit(120s)
+  tab = open_tab("/")
+  tab.set_frame_rate(2)
+  choose_frame(tab, 8)
+  tab.click("Hint")
+  if each(false, true) { skip_five_years(tab) }
+  for width in 320..1300 by 20 {
+    tab.resize(width, 700)
+    expect (width, tab.overflows_horizontally(css("html, header, .dock, .slate"))) == (width, false)
+  }
+}
