@@ -201,7 +201,7 @@ h1 { margin: 0 auto 0 0.5rem; font-size: 1.75rem; font-weight: 500 }
 dialog { width: 36rem; background: var(--deep) }
 dialog h2 { outline: none }
 
-@media (max-width: 56rem) {
+@media (max-width: 60rem) {
   main { grid-template: none / minmax(0, 1fr); align-content: start; height: auto; min-height: 100dvh; padding: 0.5rem }
   h1 { font-size: 1.4rem }
   [role="tablist"] { order: 1; width: 100% }
