@@ -73,6 +73,11 @@ fn main() -> u8 {
     return 2
   }
 
+  if not (1 <= number <= levels.size) {
+    Log.line("The levels go from 1 to {levels.size}.")
+    return 2
+  }
+
   search(levels[number - 1], rounds)
   0
 }
