@@ -25,7 +25,7 @@ The first star is for tying every cutting and growing one colony per parent. The
 The brief left these open, and this is what was chosen:
 
 - A tip that fuses merges into its relative, and doesn't grow out of the far side.
-- Contacts in the same month happen together, so two tips that meet head on both end.
+- Contacts in the same month happen together, so two tips that meet both end, even if one was first to the crossing. A tip that meets a stranger and a relative in one month fuses.
 - A tip is trimmed where it would leave the mesh.
 - A square is covered once the center of a polyp is in it.
 

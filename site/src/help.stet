@@ -50,7 +50,7 @@ pub view Help() {
           "A tip that reaches its own kind merges into it. A ring marks where two cuttings fused."
         </li>
         <li>
-          "A tip that reaches any other kind stops, at a white bar. Whoever was there first grows on."
+          "A tip that reaches any other kind stops, at a white bar. Whoever was there first grows on, unless its own tip is still near enough to touch."
         </li>
         <li>"A tip that would leave the mesh is trimmed."</li>
       </ul>

@@ -76,7 +76,7 @@ const arch = Level(
 
 const three_families = Level(
   "Three Families",
-  "Whoever reaches a crossing first grows on. Count the dots in the sketches, one for each year.",
+  "Whoever reaches a crossing well ahead grows on. Count the dots in the sketches, one for each year.",
   """
     ...#o####o#...
     ..##########..

@@ -33,6 +33,12 @@ test "whoever gets to a crossing first grows on, and the stranger stops" {
   expect reef.contacts[0].tip.cutting == 0 and not reef.contacts[0].is_fusion()
 }
 
+test "a tip that's only just past a crossing is stopped along with the stranger" {
+  // Rose passes (300, 480) in month 5. A month later it's 4 millimeters on, and Gold is 8 short.
+  reef = grow(open_frame, [cutting_at(:gold, 268, 480, right), cutting_at(:rose, 300, 500, up)])
+  expect (last_month_of(reef, 0), last_month_of(reef, 1)) == (some(6), some(6))
+}
+
 test "a branch that was stopped earlier isn't there to stop anyone later" {
   gold = cutting_at(:gold, 280, 490, right)
   violet = cutting_at(:violet, 335, 570, up)
