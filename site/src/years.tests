@@ -204,3 +204,19 @@ test "with nothing to undo, a reef is only ended by G or a press on a tie point"
   drag(tab, (60, 220), (300, 220))
   expect ties(tab) == ["free", "Rose at 60°", "Rose at 30°"] and tab.count(css(".verdict")) == 0
 }
+
+test "a reef that's larger than the diver's earns three stars, and is told by how much" {
+  set_time_limit(120s)
+  tab = open_tab("/")
+  tab.set_frame_rate(2)
+  player.choose_frame(tab, 8)
+  for _ in 0..9 { tab.click("Hint") }
+  press_tie(tab, "A")
+  tab.click("Untie")
+  press_tie(tab, "J")
+  expect tab.is_visible("Violet at J, 315°")
+  skip_five_years(tab)
+  expect findings(tab).last() == "163 of 189 squares covered"
+  expect tab.is_visible("You covered 3 more squares than the diver ever has!")
+  expect [".verdict", ".goals", "header"].map(it => tab.count(css("{it} .earned"))) == [3, 3, 3]
+}
