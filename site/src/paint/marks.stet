@@ -16,7 +16,7 @@ pub fn paint_marks(
 ) {
   for contact in meetings(contacts) {
     age = time - F64(contact.tip.month)
-    if age < 0.0 { return }
+    if age < 0.0 { continue }
     if contact.is_fusion() { paint_fusion(pen, contact) } else { paint_stop(pen, contact) }
     if has_ripples and age < ripple_months {
       pen.stroke_style = "rgb(255 255 255 / {1.0 - age / ripple_months})"
