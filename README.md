@@ -8,6 +8,12 @@ A puzzle in eight frames. Tie a diver's coral cuttings to a steel frame, turn th
 
 It's written in Stet. Stet's pages are experimental, and this one has only been tried in Chromium.
 
+## Open questions
+
+- **Should contacts within one month be settled in order?** They happen together now. So a tip that's only just past a crossing is stopped with the stranger, and a tip that reaches a stranger a few days before a relative still fuses. Finer steps would change reefs, so the levels would need searching again.
+- **Should a frame's best planting be kept?** Only its latest is, with the best stars. Undo brings back one that Clear or Hint replaced, but only until a reload, a change of frame, or a change in another window.
+- **Should saves be harder to lose?** A browser that's killed can lose the last minute. A save that has been edited so that any part can't be read starts all eight frames afresh, without a word.
+
 ## Playing
 
 Pick a parent in the basket, press a tie point, and drag to aim. Later, drag a cutting's round handle to turn it, or its letter to move it. The thin sketch shows how it would grow alone. **Let five years pass** grows the reef, and the timeline goes back to any month. **Hint** ties one cutting as the diver did. **How to play** lists the keys.
@@ -41,7 +47,7 @@ These hold for every call that returns. Nothing is proved about overflow or othe
 - **Placements** (placement.stet). No more cuttings are tied than the basket held, and the cuttings that are grown are the ones that were tied. Tying, untying, turning or moving one changes only the tie points concerned.
 - **Goals** (level.stet). A level's record is what its tested placement covers after five years, and its goal is 85% of that, rounded up.
 - **Stars** (trial.stet). A verdict is about the reef that the placement grows on the level's frame, and there's none before month 60. Each star is given just when it's earned, and never while two relatives are apart. The squares and the parents that a verdict names are right for that reef.
-- **Marks** (paint/). The contacts that are picked for joining tissue are just those between relatives. A fusion's ring is only for two different cuttings of one parent, and a bar only for strangers. For every meeting of two cuttings, a contact of the same kind within 14 mm is picked to be marked.
+- **Marks** (paint/). The contacts that are picked for joining tissue are just those between relatives. A fusion's ring is only for two different cuttings of one parent, and a bar only for strangers. For every meeting of two cuttings, a contact of the same kind within 14 mm is picked to be marked. While the years play, a ripple spreads from either kind, and it's only tested that none stays after a pause.
 
 The proofs take the table of sines, each parent's pace, interval and spread, and a frame's squares and tie points as given. They stop short of the page: its vars, its words and its pixels. The claims about order, goals and stars suppose that growing and surveying the reef return, and those on rings and bars rely on Stet's experimental model of pages.
 
@@ -52,7 +58,7 @@ The proofs take the table of sines, each parent's pace, interval and spread, and
 - That each level's tested placement ties its whole basket, joins every parent, and covers at least 70% of its frame. It's the best that a search found, and you may beat it.
 - The hints, and which tie point's letter stands for each cutting in a colony.
 - That the planting on show is the saved one, and that the reef on show belongs to it and its level. Both are checked after every event in the page tests.
-- The rest of the page: dragging, touch, keys, the timeline, undo, saving, the words and figures that it shows, and sample pixels of the frame. The fish and the diver have only been looked at.
+- The rest of the page: dragging, touch, keys, the timeline, undo, saving, two windows at once, the words and figures that it shows, and sample pixels of the frame. The fish and the diver have only been looked at.
 
 One rule is checked as the page runs: a placement is only grown on a level with the same basket.
 

@@ -17,6 +17,7 @@ pub var placement = progress.saved_placement(@level)
 pub var history = undo.History<Placement>.new()
 
 // A drag changes only the draft, so it's one step to undo, and leaves no trace if it's interrupted.
+// If its press tied a cutting, that was a step of its own, and stays.
 pub var drag: Drag? = none
 pub live draft = @drag.map(it => it.outcome(@level.frame, @placement)) else @placement
 
