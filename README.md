@@ -8,23 +8,26 @@ A puzzle in eight frames. Tie a diver's coral cuttings to a steel frame, turn th
 
 It's written in Stet. Stet's pages are experimental, and this one has only been tried in Chromium.
 
-## Open questions
-
-- **Should contacts within one month be settled in order?** They happen together now. So a tip that's only just past a crossing is stopped with the stranger, and a tip that reaches a stranger a few days before a relative still fuses. Finer steps would change reefs, so the levels would need searching again.
-- **Should a frame's best planting be kept?** Only its latest is, with the best stars. Undo brings back one that Clear or Hint replaced, but only until a reload, a change of frame, or a change in another window.
-- **Should saves be harder to lose?** A browser that's killed can lose the last minute. A save that has been edited so that any part can't be read starts all eight frames afresh, without a word.
-
 ## Playing
 
-Pick a parent in the basket, press a tie point, and drag to aim. Later, drag a cutting's round handle to turn it, or its letter to move it. The thin sketch shows how it would grow alone. **Let five years pass** grows the reef, and the timeline goes back to any month. **Hint** ties one cutting as the diver did. **How to play** lists the keys.
+The basket gives each parent's pace, in millimeters a month, and how it forks. Pick one, press a tie point, and drag to aim. Later, drag a cutting's round handle to turn it, or its letter to move it. The thin sketch shows how it would grow alone. **Let five years pass** grows the reef, and the timeline goes back to any month. **Hint** ties one cutting as the diver did. **How to play** lists the keys. On a phone of 390 by 800, the whole frame is in view with Undo, Redo, Clear and Hint.
 
-The first star is for tying every cutting and growing one colony per parent. The second is for also covering 85% as many squares as the diver did, and the third for covering as many. The browser keeps your plantings and best stars. Two windows on one frame show the same planting, and a change in one clears the other's Undo.
+The first star is for tying every cutting and growing one colony per parent. The second is for also covering 85% as many squares as the diver did, and the third for covering as many.
+
+A planting counts once its five years are over and it has earned a star. Your best on a frame is the one of those that covers the most squares, and on a tie the earlier stays. The slate gives its squares, and **Bring back my best** puts it on the frame, as one step to undo. Nothing that you do in the game, in any window, lowers a frame's best or its stars.
+
+## Saving
+
+The browser keeps each frame's planting, its most stars and its best. Two windows on one frame show the same planting, and a change in one clears the other's Undo.
+
+- A browser that's killed may lose the last minute.
+- A save from before bests were kept has no best until a planting counts.
 
 ## The rules
 
 - A tip grows straight ahead by one polyp a month, and forks at its parent's interval. Angles go in steps of 15°.
 - A tip ends when it comes within 10 mm of another branch. It fuses with its own kind, and is stopped by any other. The other branches of its own cutting count too, except for those around one fork: a branch doesn't meet the one it forked from, the other side of that fork, or the two that it forks into.
-- The same placement always grows the same reef, with earlier contacts settled first.
+- The same placement always grows the same reef, with earlier contacts settled first. A month is the reef's smallest step of time, so "earlier" means an earlier month.
 - The colony count is exactly the number of connected groups.
 - Each level's basket and goal are worked out from a tested placement.
 
