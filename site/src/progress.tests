@@ -1,5 +1,5 @@
 import random
-import test_tabs { BrowserTab, css, open_tab, role }
+import test_tabs { BrowserTab, css, open_tab, role, wait }
 import ./player {
   choose_frame, plant_face_to_face, plant_like_the_diver, point, press_tie, skip_five_years, ties,
 }
@@ -183,4 +183,49 @@ test "a press that changes nothing doesn't overwrite another window's planting" 
   other.press("ctrl+z")
   other.reload()
   expect ties(other) == ["Rose at 45°", "Rose at 0°", "free"]
+}
+
+const strangers_reset = "Your saved progress on Strangers couldn't be read, so it starts afresh."
+const nothing_read = "The page couldn't read your saved progress, so every frame starts afresh."
+
+// This earns three stars on the first frame, and none on the second, whose stars then become 9.
+fn spoil_the_second_frame(tab: BrowserTab, is_heard: Bool) {
+  plant_like_the_diver(tab)
+  skip_five_years(tab)
+  choose_frame(tab, 2)
+  press_tie(tab, "A")
+  skip_five_years(tab)
+  text = tab.stored(:local, "coral-frame") else panic("the plantings were saved")
+  spoiled = text.replace(`"most_stars":0`, `"most_stars":9`)
+  tab.store(:local, "coral-frame", spoiled, is_heard: is_heard)
+}
+
+test "a bad value resets only its own frame, and a notice names it" {
+  tab = open_tab("/")
+  spoil_the_second_frame(tab, each(true, false))
+  tab.reload()
+  expect tab.count(css("header .earned")) == 3
+  expect tab.is_visible(strangers_reset) and ties(tab) == List.filled(6, Text("free"))
+  press_tie(tab, "B")
+  tab.reload()
+  expect not tab.is_visible(strangers_reset) and ties(tab)[..2] == ["free", "Rose at 195°"]
+  choose_frame(tab, 1)
+  expect ties(tab) == ["Rose at 30°", "Rose at 60°", "free"]
+  expect tab.count(css("header .earned")) == 3
+}
+
+test "a save that can't be read at all gets a notice until it's dismissed, unlike a first visit" {
+  tab = open_tab("/")
+  tab.set_frame_rate(2)
+  expect not tab.is_visible("Dismiss")
+  tab.store(:local, "coral-frame", "not a save")
+  tab.reload()
+  press_tie(tab, "A")
+  wait(1m)
+  expect tab.is_visible(nothing_read)
+  tab.click("Dismiss")
+  wait(1s)
+  expect not tab.is_visible(nothing_read)
+  tab.reload()
+  expect ties(tab) == ["Rose at 45°", "free", "free"] and not tab.is_visible("Dismiss")
 }
