@@ -1,5 +1,7 @@
+import json
 import random
 import test_tabs { BrowserTab, css, open_tab, role, wait }
+import ./placement { Tied }
 import ./player {
   choose_frame, plant_face_to_face, plant_like_the_diver, point, press_tie, skip_five_years, ties,
 }
@@ -163,13 +165,12 @@ test "a browser that can save nothing still keeps plantings and stars for the vi
 test "a save can't add cuttings or tie points to a level" {
   tab = open_tab("/")
   (rose, mint) = (Tied { parent: :rose, heading: 1 }, Tied { parent: :mint, heading: 1 })
-  attempt = Attempt { slots: [mint, rose, rose, rose] }
-  edited = Progress {
-    last_level: "Gone",
-    attempts: Map.of([attempt], it => (Text("First Tie"), it)),
-  }
+  edited = json.fill(
+    `{"last_level": "Gone", "attempts": {"First Tie": {"slots": ?, "most_stars": 0}}}`,
+    [mint, rose, rose, rose],
+  )
 
-  tab.store(:local, "coral-frame", json.encode(edited))
+  tab.store(:local, "coral-frame", edited)
   tab.reload()
   expect ties(tab) == ["free", "Rose at 15°", "Rose at 15°"]
 }
