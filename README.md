@@ -20,6 +20,7 @@ A planting counts once its five years are over and it has earned a star. Your be
 
 The browser keeps each frame's planting, its most stars and its best. Two windows on one frame show the same planting, and a change in one clears the other's Undo.
 
+- If one frame's part of the save can't be read, only that frame starts afresh, even if the damage stops the save from being JSON. A notice names the frames that were reset, or says that nothing could be read. It stays until it's dismissed, and comes back on a reload until the next save.
 - A browser that's killed may lose the last minute.
 - A save from before bests were kept has no best until a planting counts.
 
@@ -69,4 +70,4 @@ One rule is checked as the page runs: a placement is only grown on a level with 
 
 In site/src, the rules have no vars or views. Read geometry, frame, coral, reef, groups, survey, placement, level and trial, in that order. The longer proofs are in site/src/proofs. The state is in game, years and progress, and paint/ draws the canvases. To add a level, put it in levels.stet with any placement, and design/search.stet will look for a better one.
 
-The page uses Stet's look, icons, tabs, dialog, shortcuts and extra/undo. It leaves out extra/zoomable, since the whole frame always fits and a drag already turns a cutting; toasts, since a verdict should stay on the slate; and tooltips, since the few buttons without words are for turning and playing.
+The page uses Stet's look, icons, tabs, dialog, shortcuts, toasts and extra/undo. It leaves out extra/zoomable, since the whole frame always fits and a drag already turns a cutting, and tooltips, since the few buttons without words are for turning and playing.

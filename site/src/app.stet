@@ -1,4 +1,5 @@
 import widgets/tabs
+import widgets/toasts
 import ./basket { Basket, Edits }
 import ./board { Board }
 import ./dock { Dock }
@@ -23,6 +24,7 @@ view Page() {
       <Dock/>
     </tabs.Panel>
     <Slate/>
+    <toasts.ToastList/>
   </main>
 }
 

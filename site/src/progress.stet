@@ -1,5 +1,6 @@
 // What the browser remembers between visits.
 import storage
+import widgets/toasts
 import ./game
 import ./level { Level, Stars }
 import ./levels { levels }
@@ -12,6 +13,27 @@ live saved = storage.slot(
   from_text: Progress.read,
   on.outside_change: game.catch_up(),
 )
+
+// A window that's already open keeps what it has if the whole save is spoiled, and loses nothing.
+live notice: Text? = if @saved.is_unreadable and @saved.found is none {
+  "The page couldn't read your saved progress, so every frame starts afresh."
+} else {
+  @saved.value.reset.map(names => damage_in_words(names))
+}
+
+task report_damage {
+  restart on @notice
+
+  if @notice is some(text) { toasts.show(text, kind: :warning, duration: 0s) }
+}
+
+fn damage_in_words(reset: [Text]) -> Text {
+  match reset {
+    [] => "Part of your saved progress couldn't be read. The rest has been kept."
+    [name] => "Your saved progress on {name} couldn't be read, so it starts afresh."
+    else => "Your saved progress on these frames couldn't be read, so they start afresh: {reset.join(", ")}."
+  }
+}
 
 pub fn last_level_index() -> Int {
   levels.find_where(level => level.name == @saved.value.last_level) else 0

@@ -230,3 +230,19 @@ test "a save that can't be read at all gets a notice until it's dismissed, unlik
   tab.reload()
   expect ties(tab) == ["Rose at 45°", "free", "free"] and not tab.is_visible("Dismiss")
 }
+
+test "a window that's open when a frame's part is spoiled says so, even if it missed the news" {
+  tab = open_tab("/")
+  tab.set_frame_rate(2)
+  is_heard = each(true, false)
+  spoil_the_second_frame(tab, is_heard)
+  expect tab.is_visible(strangers_reset) == is_heard
+  choose_frame(tab, 1)
+  expect tab.is_visible(strangers_reset) and tab.count("Dismiss") == 1
+  expect ties(tab) == ["Rose at 30°", "Rose at 60°", "free"]
+}
+
+test damage_in_words {
+  []                        => "Part of your saved progress couldn't be read. The rest has been kept."
+  ["Strangers", "The Arch"] => "Your saved progress on these frames couldn't be read, so they start afresh: Strangers, The Arch."
+}

@@ -1,18 +1,68 @@
 // What's saved of a player's work, and how it may change.
-import json { Json }
+import json { Json, RawJson }
 import ./level { Level, Stars }
+import ./levels { levels }
 import ./placement { Placement, Tied }
 
 data Attempt { slots: List<Tied?> = [], most_stars: Stars = 0 }
 Attempt is Json
 
 // Levels are saved by name, so that they can be reordered.
-pub type Progress { pub last_level: Text = "", attempts: Map<Text, Attempt> = Map() }
-pub Progress is Json
+pub type Progress {
+  pub last_level: Text = "",
+  attempts: Map<Text, Attempt> = Map(),
+  pub readonly reset: List<Text>? = none,  // If the save was damaged, this names the frames lost.
+}
+
+pub Progress is Json { skip reset }
+
+// A save whose frames' parts haven't been read yet.
+data Outline { last_level: Text = "", attempts: Map<Text, RawJson> = Map() }
+Outline is Json
 
 pub fn Progress.new() -> Progress { Progress {} }
 
-pub fn Progress.read(text: Str) -> Progress? { json.try_decode<Progress>(text) }
+// Only a frame whose own part can't be read starts afresh. This is none if no part can be found.
+pub fn Progress.read(text: Str) -> Progress? {
+  if json.try_decode<Progress>(text) is some(whole) { return whole }
+
+  outline = json.try_decode<Outline>(text)
+  parts = outline.map(it => Map.of(it.attempts.keys(), name => (name, it.attempts[name].json())))
+    else search_for_parts(text)
+  if parts.is_empty() { return none }
+
+  var attempts = Map<Text, Attempt>()
+  for name, part in parts {
+    if json.try_decode<Attempt>(part) is some(attempt) { attempts[name] = attempt }
+  }
+
+  reset = levels.map(level => level.name).filter(name => parts.has(name) and not attempts.has(name))
+  Progress { last_level: outline?.last_level else "", attempts, reset }
+}
+
+// A stray quote or brace in one part stops the whole save from being JSON, but each of the others
+// still follows its frame's name.
+fn search_for_parts(text: Str) -> Map<Text, Text> {
+  var parts = Map<Text, Text>()
+  for level in levels {
+    rest = text.cut_text("{json.quote(level.name)}:").1 else continue
+    parts[level.name] = up_to_closing_brace(rest)
+  }
+
+  parts
+}
+
+// None of the strings in a sound part has a brace in it.
+fn up_to_closing_brace(text: Str) -> Str {
+  var depth = 0
+  for at, byte in text.bytes {
+    if byte == '{' { depth += 1 }
+    if byte == '}' { depth -= 1 }
+    if byte == '}' and depth == 0 { return text[..=at] }
+  }
+
+  text
+}
 
 pub fn Progress.most_stars(self, level: Level) -> Stars {
   @attempts.get(level.name)?.most_stars else 0

@@ -29,6 +29,7 @@ fn expect_others_kept(progress: Progress, victim: Level, damage: fn(Str) -> Text
   text = json.encode(progress)
   expect text.contains(part)
   var found = Progress.read(text.replace(part, damage(part))) else Progress()
+  expect (found.reset else []).all(name => name == victim.name)
   for _ in 0..2 {
     for level in levels {
       if level.name == victim.name { continue }
@@ -81,4 +82,22 @@ test "a slip of the hand in one frame's part costs no other frame, even if it br
     from = Int(at) % (part.size + 1)
     part[..from] + slip + part[min(from + erased, part.size)..]
   })
+}
+
+fn summary(text: Str) -> (List<Text>, List<Text>?)? {
+  Progress.read(text).map(it => (it.attempts.keys(), it.reset))
+}
+
+// Each answer has the frames that were read, and those that were reset.
+test summary {
+  `{"attempts": {"Strangers": {}}}`        => some((["Strangers"], none))
+  `{"attempts": {"The Arch": 1, "Gone": {}, "Strangers": {"slots": 1}}}` => some((["Gone"], some(["Strangers", "The Arch"])))
+  `{"attempts": {"Strangers": {"most_stars": nine}, "The Arch": {}}}` => some((["The Arch"], some(["Strangers"])))
+  `{"attempts": {"Strangers": {"most_stars": 1, "most_stars": 2}, "The Arch": {}}}` => some((["The Arch"], some(["Strangers"])))
+  `{"attempts": {"Strangers": {}, "The Arch": {"slots": [` => some((["Strangers"], some(["The Arch"])))
+  `{"attempts": {"Strangers": {}, "The Ar` => some((["Strangers"], some([])))
+  `{"last_level": 2, "attempts": {"Strangers": {}}}` => some((["Strangers"], some([])))
+  `{"attempts": 5}`                        => none
+  "not a save"                             => none
+  ""                                       => none
 }
