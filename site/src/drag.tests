@@ -1,5 +1,5 @@
-import test_tabs { css, open_tab }
-import ./player { drag, point, ties }
+import test_tabs { BrowserTab, css, open_tab }
+import ./player { canvas, drag, pixels, point, press_tie, ties }
 
 with test_tabs
 
@@ -24,4 +24,77 @@ test "Escape during a drag that ties a cutting puts it back, and keeps the step 
   expect ties(tab) == ["free", "free", "free"] and tab.texts(css(".spare")) == ["2 left"]
   tab.click("Redo")
   expect ties(tab) == ["Rose at 90°", "free", "free"]
+}
+
+// With one cutting tied at A, these are its knot, its handle, a free tie point and bare mesh.
+const presses = [(60, 220), (101, 179), (180, 220), (260, 60)]
+
+// Another free tie point, bare mesh, and somewhere beyond the picture.
+const destinations: List<(Int, Int)> = [(300, 220), (20, 100), (180, 320)]
+
+// This leaves a cutting at A, one step to undo and one to redo.
+fn open_midway() -> BrowserTab {
+  tab = open_tab("/")
+  tab.set_frame_rate(2)
+  for letter in ["A", "C"] { press_tie(tab, letter) }
+  tab.click("Undo")
+  tab
+}
+
+// The planting, the basket and the save.
+fn work(tab: BrowserTab) -> (List<Text>, List<Text>, Text?) {
+  (ties(tab), tab.texts(css(".spare")), tab.stored(:local, "coral-frame"))
+}
+
+fn expect_steps_untouched(tab: BrowserTab) {
+  tab.click("Redo")
+  expect ties(tab) == ["Rose at 45°", "free", "Rose at 315°"] and tab.is_disabled("Redo")
+  for _ in 0..2 { tab.click("Undo") }
+  expect ties(tab) == ["free", "free", "free"] and tab.is_disabled("Undo")
+  tab.click("Redo")
+}
+
+test "whatever is pressed, and wherever it's let go, that's one step or none" {
+  set_time_limit(120s)
+  tab = open_midway()
+  before = work(tab)
+  from = presses[each(0..presses.size)]
+  for to in [from] + destinations {
+    drag(tab, from, to)
+    after = work(tab)
+    if after == before { continue }
+    tab.click("Undo")
+    expect (to, work(tab)) == (to, before)
+    tab.click("Redo")
+    expect (to, work(tab)) == (to, after) and tab.is_disabled("Redo")
+    tab.click("Undo")
+  }
+
+  tab.click("Undo")
+  expect ties(tab) == ["free", "free", "free"] and tab.is_disabled("Undo")
+}
+
+type Interruption = escape | incoming_call | grow_and_replant
+
+test "whatever is pressed, and however it's abandoned, the work and the steps are as they were" {
+  set_time_limit(120s)
+  tab = open_midway()
+  before = work(tab)
+  interruption = each(Interruption.escape, :incoming_call, :grow_and_replant)
+  for from in presses[..3] {
+    for to in [from, destinations[0], destinations[2]] {
+      tab.finger_down(canvas, pixels(tab, from.0), pixels(tab, from.1))
+      tab.finger_move(canvas, pixels(tab, to.0), pixels(tab, to.1))
+      match interruption {
+        :escape => tab.press("escape")
+        :incoming_call => tab.cancel_touch()
+        :grow_and_replant => for _ in 0..2 { tab.press("g") }
+      }
+
+      if interruption != :incoming_call { tab.finger_up() }
+      expect (from, to, work(tab)) == (from, to, before)
+    }
+  }
+
+  expect_steps_untouched(tab)
 }
