@@ -13,7 +13,7 @@ pub view Basket() {
         class="plain"
         data-parent={parent.name}
         aria-pressed={game.in_hand == parent}
-        disabled={game.placement.spare(parent) == 0}
+        disabled={game.held.spare(parent) == 0}
         on.click={game.pick_up(parent)}
       >
         <Sprig parent={parent}/>
@@ -23,7 +23,7 @@ pub view Basket() {
             "Forks by {2 * parent.spread * degrees_per_step}° every {parent.fork_months} months"
           </small>
         </span>
-        <span class="spare">"{game.placement.spare(parent)} left"</span>
+        <span class="spare">"{game.held.spare(parent)} left"</span>
       </button>
     }
   </section>
@@ -47,7 +47,7 @@ pub view Sprig(parent: Parent) {
 
 pub view Selection() {
   <div class="selection" tabindex="-1">
-    if game.selected is some(tie) and game.placement.slots[tie] is some(cutting) {
+    if game.selected is some(tie) and game.held.slots[tie] is some(cutting) {
       <button class="icon" aria-label="Turn left" on.click={game.turn_selected(-1)}>
         <Icon name={icons.rotate_ccw}/>
       </button>

@@ -2,7 +2,7 @@
 import ./coral { Cutting }
 import ./frame { Frame }
 import ./layout { Spot, angle_of, heading_toward, spot_of }
-import ./placement { Placement }
+import ./placement { Placement, Tied }
 
 const handle_distance = 58.0
 
@@ -13,8 +13,9 @@ const grab_distance = 32.0
 pub type Part = knot | handle
 pub data Grip { tie: Int, part: Part }
 
-// `reached` is none until the pointer has moved.
-pub data Drag { pointer: Int, grip: Grip, reached: Spot? = none }
+// `new_cutting` is what the press took from the basket, and `reached` is none until the pointer has
+// moved.
+pub data Drag { pointer: Int, grip: Grip, new_cutting: Tied? = none, reached: Spot? = none }
 
 pub fn handle_of(cutting: Cutting) -> Spot {
   spot_of(cutting.at).moved(angle_of(cutting.heading), handle_distance)
@@ -30,6 +31,11 @@ pub fn grip_at(frame: Frame, placement: Placement, spot: Spot) -> Grip? {
 
   (grip, distance) = try grips.min_by(entry => entry.1)
   if distance <= grab_distance { grip } else { none }
+}
+
+pub fn Drag.with_new_cutting(self, take placement: Placement) -> Placement {
+  if @new_cutting is some(cutting) { placement.tie(@grip.tie, cutting) }
+  placement
 }
 
 // The placement that there would be if the pointer were let go now.

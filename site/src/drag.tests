@@ -62,6 +62,7 @@ test "whatever is pressed, and wherever it's let go, that's one step or none" {
   for to in [from] + destinations {
     drag(tab, from, to)
     after = work(tab)
+    if from == (180, 220) { expect after.0[1] != "free" }
     if after == before { continue }
     tab.click("Undo")
     expect (to, work(tab)) == (to, before)
@@ -96,5 +97,25 @@ test "whatever is pressed, and however it's abandoned, the work and the steps ar
     }
   }
 
+  expect_steps_untouched(tab)
+}
+
+test "a press shows its cutting as tied, and letting go without a drag ties it" {
+  tab = open_tab("/")
+  point(tab, 60, 220)
+  tab.pointer_down()
+  expect tab.is_visible("Rose at A, 45°") and tab.texts(css(".spare")) == ["1 left"]
+  tab.pointer_up()
+  tab.reload()
+  expect ties(tab) == ["Rose at 45°", "free", "free"] and tab.texts(css(".spare")) == ["1 left"]
+}
+
+test "the key to untie puts back a cutting that's still being aimed" {
+  tab = open_midway()
+  point(tab, 180, 220)
+  tab.pointer_down()
+  tab.press("backspace")
+  tab.pointer_up()
+  expect ties(tab) == ["Rose at 45°", "free", "free"]
   expect_steps_untouched(tab)
 }

@@ -16,20 +16,21 @@ pub live level = levels[@level_index]
 pub var placement = progress.saved_placement(@level)
 pub var history = undo.History<Placement>.new()
 
-// A drag changes only the draft, so it's one step to undo, and leaves no trace if it's interrupted.
-// If its press tied a cutting, that was a step of its own, and stays.
+// A drag changes nothing until it's let go, so it's one step to undo, and leaves no trace if it's
+// interrupted. Meanwhile `held` adds any cutting that its press ties, and `draft` its move too.
 pub var drag: Drag? = none
-pub live draft = @drag.map(it => it.outcome(@level.frame, @placement)) else @placement
+pub live held = @drag.map(it => it.with_new_cutting(@placement)) else @placement
+pub live draft = @drag.map(it => it.outcome(@level.frame, @held)) else @placement
 
 var chosen_tie: Int? = none
 var chosen_parent = Parent.rose
 
 // The tie point whose cutting the buttons and keys act on.
-pub live selected = @placement.taken_ties().first_where(tie => @chosen_tie == tie)
+pub live selected = @held.taken_ties().first_where(tie => @chosen_tie == tie)
 
 // The parent of the next cutting to be tied. When one runs out, the next takes over.
 pub live in_hand =
-  ([@chosen_parent] + @level.parents()).first_where(parent => @placement.spare(parent) > 0)
+  ([@chosen_parent] + @level.parents()).first_where(parent => @held.spare(parent) > 0)
 
 // This is none until the five years are over.
 pub live stars = years.verdict?.stars()
@@ -81,9 +82,12 @@ pub fn pick_up(parent: Parent) { @chosen_parent = parent }
 pub fn choose_tie(tie: Int) {
   interrupt()
   @chosen_tie = tie
-  parent = @in_hand else return
-  cutting = Tied { parent, heading: inward_heading(@level.frame, tie) }
+  cutting = next_cutting(tie) else return
   change(it => { it.tie(tie, cutting) })
+}
+
+fn next_cutting(tie: Int) -> Tied? {
+  Tied { parent: try @in_hand, heading: inward_heading(@level.frame, tie) }
 }
 
 pub fn turn_selected(steps: Int) {
@@ -94,7 +98,7 @@ pub fn turn_selected(steps: Int) {
 
 pub fn untie_selected() {
   tie = @selected else return
-  cutting = @placement.slots[tie] else return
+  cutting = @held.slots[tie] else return
   @chosen_parent = cutting.parent
   change(it => it.untie(tie))
 }
@@ -136,9 +140,13 @@ pub fn grip_under(spot: Spot) -> Grip? {
 pub fn start_drag(pointer: Int, spot: Spot) {
   if @drag is some(drag) and drag.pointer != pointer { return }
   grip = grip_under(spot) else return
-  was_free = @placement.slots[grip.tie] is none
-  choose_tie(grip.tie)
-  @drag = Drag { pointer, grip: if was_free { Grip { ..grip, part: :handle } } else { grip } }
+  interrupt()
+  @chosen_tie = grip.tie
+  @drag = if @placement.slots[grip.tie] is none {
+    Drag { pointer, grip: Grip { ..grip, part: :handle }, new_cutting: next_cutting(grip.tie) }
+  } else {
+    Drag { pointer, grip }
+  }
 }
 
 pub fn move_drag(pointer: Int, spot: Spot) {

@@ -14,7 +14,7 @@ live cover = F64(years.survey?.covered.size else 0) / F64(game.level.frame.squar
 live fish_due = 3.0 + (36.0 * @cover).round()
 
 live basket =
-  game.level.parents().flat_map(parent => List.filled(game.placement.spare(parent), parent))
+  game.level.parents().flat_map(parent => List.filled(game.held.spare(parent), parent))
 
 var scene: Scene? = none
 
