@@ -46,7 +46,8 @@ test "a worse attempt takes no stars away" {
   tab = open_tab("/")
   plant_like_the_diver(tab)
   skip_five_years(tab)
-  tab.click("Undo")
+  press_tie(tab, "B")
+  for _ in 0..4 { tab.click("Turn left") }
   skip_five_years(tab)
   expect tab.count(css(".verdict .earned")) == 1
   expect tab.count(css("header .earned")) == 3
