@@ -43,10 +43,10 @@ tested claim if years.trial is some(trial) {
   trial.level.name == @level.name and trial.placement == @placement
 }
 
-task keep_stars {
-  restart on @stars
+task keep_result {
+  restart on years.verdict
 
-  if @stars is some(stars) { progress.save_stars(@level, stars) }
+  if years.trial is some(trial) and years.is_over { progress.save_result(trial, years.month) }
 }
 
 pub fn open_level(index: Int) {

@@ -6,6 +6,7 @@ import ./level { Level, Stars }
 import ./levels { levels }
 import ./placement { Placement }
 import ./save { Progress }
+import ./trial { Trial }
 
 live saved = storage.slot(
   "coral-frame",
@@ -49,4 +50,4 @@ pub fn save_change(level: Level, before: Placement, after: Placement) {
   @saved.change(it => it.replant(level, before, after))
 }
 
-pub fn save_stars(level: Level, stars: Stars) { @saved.change(it => it.keep_stars(level, stars)) }
+pub fn save_result(trial: Trial, month: Int) { @saved.change(it => it.keep_result(trial, month)) }

@@ -1,10 +1,16 @@
 // What's saved of a player's work, and how it may change.
 import json { Json, RawJson }
+import ./coral { last_month }
 import ./level { Level, Stars }
 import ./levels { levels }
 import ./placement { Placement, Tied }
+import ./survey { Survey }
+import ./trial { Trial }
 
-data Attempt { slots: List<Tied?> = [], most_stars: Stars = 0 }
+// `cover` is in squares.
+pub data Best { placement: Placement, cover: Size }
+
+data Attempt { slots: List<Tied?> = [], most_stars: Stars = 0, best: List<Tied?>? = none }
 Attempt is Json
 
 // Levels are saved by name, so that they can be reordered.
@@ -68,11 +74,35 @@ pub fn Progress.most_stars(self, level: Level) -> Stars {
   @attempts.get(level.name)?.most_stars else 0
 }
 
-// The saved cuttings are tied afresh, which drops any that the level has no room for.
 pub fn Progress.placement(self, level: Level) -> Placement {
+  attempt = @attempts.get(level.name) else return level.empty_placement()
+  tied_afresh(level, attempt.slots)
+}
+
+// The best is grown again rather than believed, so not even an edited save can misreport it.
+pub fn Progress.best(self, level: Level) -> Best? {
+  claim if result is some(best) {
+    again = Trial(level, best.placement)
+    Survey(again.reef, 60).covered.size == best.cover
+      and again.verdict(60) is some(verdict)
+      and verdict.stars() >= 1
+  }
+
+  slots = try @attempts.get(level.name)?.best
+  as_best(Trial(level, tied_afresh(level, slots)))
+}
+
+// This is none if the planting earns no star, and so doesn't count.
+fn as_best(trial: Trial) -> Best? {
+  verdict = try trial.verdict(last_month)
+  if verdict.stars() == 0 { return none }
+  Best { placement: trial.placement, cover: Survey(trial.reef, last_month).covered.size }
+}
+
+// This drops any saved cuttings that the level has no room for.
+fn tied_afresh(level: Level, slots: [Tied?]) -> Placement {
   var placement = level.empty_placement()
-  attempt = @attempts.get(level.name) else return placement
-  for tie, slot in attempt.slots {
+  for tie, slot in slots {
     if tie < placement.slots.size and slot is some(cutting) { placement.tie(tie, cutting) }
   }
 
@@ -86,7 +116,12 @@ pub fn Progress.replant(edit self, level: Level, before: Placement, after: Place
   }
 }
 
-pub fn Progress.keep_stars(edit self, level: Level, stars: Stars) {
-  edit attempt = @attempts.get_or_insert(level.name, Attempt {})
-  attempt.most_stars = max(attempt.most_stars, stars)
+// Keeps what a planting has earned by this month.
+pub fn Progress.keep_result(edit self, trial: Trial, month: Int) {
+  verdict = trial.verdict(month) else return
+  found = as_best(trial) else return
+  is_better = @best(trial.level).map(best => found.cover > best.cover) else true
+  edit attempt = @attempts.get_or_insert(trial.level.name, Attempt {})
+  attempt.most_stars = max(attempt.most_stars, verdict.stars())
+  if is_better { attempt.best = trial.placement.slots }
 }

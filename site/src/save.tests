@@ -1,9 +1,10 @@
 import json { Sample }
+import ./geometry { turned }
 import ./levels { levels }
 import ./placement { Tied }
 
 // What a player has done on one frame.
-data Work { moves: List<(u8, Tied)>, stars: Stars }
+data Work { moves: List<(u8, Tied)>, stars: Stars, has_best: Bool }
 
 fn played(works: [Work; 8]) -> Progress {
   var progress = Progress()
@@ -14,8 +15,13 @@ fn played(works: [Work; 8]) -> Progress {
       placement.tie(Int(tie) % placement.slots.size, cutting)
     }
 
-    progress.replant(level, level.empty_placement(), placement)
-    progress.keep_stars(level, works[i].stars)
+    best: List<Tied?>? = if works[i].has_best { level.tested.slots } else { none }
+    progress.attempts[level.name] = Attempt {
+      slots: placement.slots,
+      most_stars: works[i].stars,
+      best,
+    }
+
     progress.last_level = level.name
   }
 
@@ -36,7 +42,7 @@ fn expect_others_kept(progress: Progress, victim: Level, damage: fn(Str) -> Text
       expect found.attempts.get(level.name) == progress.attempts.get(level.name)
     }
 
-    found.keep_stars(victim, 1)
+    found.replant(victim, found.placement(victim), victim.tested)
     found = Progress.read(json.encode(found)) else Progress()
   }
 }
@@ -58,6 +64,8 @@ test "any value, anywhere in one frame's part, costs no other frame" (
     ["slots", "0"],
     ["slots", "0", "parent"],
     ["slots", "0", "heading"],
+    ["best"],
+    ["best", "0"],
     ["First Tie"],
   )
 
@@ -100,4 +108,85 @@ test summary {
   `{"attempts": 5}`                        => none
   "not a save"                             => none
   ""                                       => none
+}
+
+const first = levels[0]
+
+// Rose at A and at B, on the first frame. The angles are in degrees.
+fn roses(a: Int, b: Int) -> Placement {
+  var placement = first.empty_placement()
+  for tie, degrees in [a, b] {
+    placement.tie(tie, Tied { parent: :rose, heading: degrees / 15 })
+  }
+
+  placement
+}
+
+fn best_after(plantings: [(Int, Int)]) -> Best? {
+  var progress = Progress()
+  for (a, b) in plantings { progress.keep_result(Trial(first, roses(a, b)), 60) }
+  Progress.read(json.encode(progress))?.best(first)
+}
+
+test "the best is the planting with a star that covers the most" {
+  plantings = [(15, 75), (90, 270), (30, 75), (60, 90)]
+  expect best_after(plantings[..1]) is none
+  expect best_after(plantings[..2]) == Best { placement: roses(90, 270), cover: 4 }
+  expect best_after(plantings[..3]) == Best { placement: roses(30, 75), cover: 41 }
+  expect best_after(plantings) == Best { placement: roses(30, 75), cover: 41 }
+}
+
+test "on a tie, the earlier planting stays" {
+  expect best_after([(15, 60), (30, 60)]) == Best { placement: roses(15, 60), cover: 43 }
+  expect best_after([(30, 60), (15, 60)]) == Best { placement: roses(30, 60), cover: 43 }
+}
+
+test "nothing is kept before the five years are over" {
+  var progress = Progress()
+  progress.keep_result(Trial(first, roses(30, 60)), each(0, 30, 59))
+  expect progress == Progress()
+}
+
+test "an edited best that earns no star is no best, and any that counts replaces it" {
+  slots = each(roses(15, 75).slots, roses(30, 60).slots[..1], [])
+  var progress = Progress()
+  progress.attempts[first.name] = Attempt { most_stars: 3, best: slots }
+  expect progress.best(first) is none
+  progress.keep_result(Trial(first, roses(90, 270)), 60)
+  expect progress.best(first)?.cover == 4 and progress.most_stars(first) == 3
+}
+
+// The diver's planting of one of the first two frames, with two cuttings turned, and how long it
+// grew.
+data Try { is_second: Bool, turns: [i8; 2], is_cut_short: Bool }
+
+test "after any tries, each frame has its most stars and the first of its largest reefs" (
+  tries: [Try; 6],
+) {
+  var progress = Progress()
+  var counted = List<(Text, Best, Stars)>()
+  for attempt in tries {
+    level = levels[if attempt.is_second { 1 } else { 0 }]
+    var placement = level.tested
+    for tie, turn in attempt.turns {
+      heading = level.tested.slots[tie]?.heading else panic("the diver uses A and B")
+      placement.aim(tie, turned(heading, Int(turn) % 4))
+    }
+
+    trial = Trial(level, placement)
+    progress.replant(level, progress.placement(level), placement)
+    progress.keep_result(trial, if attempt.is_cut_short { 59 } else { 60 })
+    progress = Progress.read(json.encode(progress)) else panic("a save reads back")
+    stars = trial.verdict(60)?.stars() else 0
+    cover = Survey(trial.reef, 60).covered.size
+    if stars > 0 and not attempt.is_cut_short {
+      counted.push((level.name, Best { placement, cover }, stars))
+    }
+  }
+
+  for level in levels[..2] {
+    own = counted.filter(it => it.0 == level.name)
+    expect progress.best(level) == own.sorted_by(it => -it.1.cover).first()?.1
+    expect progress.most_stars(level) == (own.map(it => it.2).max() else 0)
+  }
 }
