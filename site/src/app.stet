@@ -7,7 +7,7 @@ import ./game
 import ./help { Help, press_key }
 import ./levels { levels }
 import ./progress
-import ./report { Findings, Goals, Outcome, StarRow }
+import ./report { Findings, Goals, Outcome, StarRow, YourBest }
 import ./sea { Sea }
 import ./years
 
@@ -55,6 +55,7 @@ view Slate() {
     </div>
     if years.survey is some(survey) { <Findings survey={survey}/> } else { <Basket/> }
     <Goals/>
+    <YourBest/>
     <Edits/>
   </aside>
 }

@@ -35,6 +35,8 @@ pub live in_hand =
 // This is none until the five years are over.
 pub live stars = years.verdict?.stars()
 
+pub live best = progress.best(@level)
+
 // The planting on show is always the saved one, whichever window or button last changed it.
 tested claim @placement == progress.saved_placement(@level)
 
@@ -112,6 +114,11 @@ pub fn take_hint() {
 pub fn clear() {
   empty = @level.empty_placement()
   change(it => { it = empty })
+}
+
+pub fn bring_back_best() {
+  planting = @best?.placement else return
+  change(it => { it = planting })
 }
 
 pub fn undo_change() {

@@ -57,6 +57,8 @@ pub fn plant_like_the_diver(tab: BrowserTab) {
   drag(tab, (180, 220), (267, 170))
 }
 
+pub fn best(tab: BrowserTab) -> List<Text> { tab.texts(css(".best p")) }
+
 pub fn choose_frame(tab: BrowserTab, number: Int) {
   tab.click(css("[role=tab]:nth-of-type({number})"))
 }

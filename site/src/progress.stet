@@ -5,7 +5,7 @@ import ./game
 import ./level { Level, Stars }
 import ./levels { levels }
 import ./placement { Placement }
-import ./save { Progress }
+import ./save { Best, Progress }
 import ./trial { Trial }
 
 live saved = storage.slot(
@@ -41,6 +41,8 @@ pub fn last_level_index() -> Int {
 }
 
 pub fn most_stars(level: Level) -> Stars { @saved.value.most_stars(level) }
+
+pub fn best(level: Level) -> Best? { @saved.value.best(level) }
 
 pub fn saved_placement(level: Level) -> Placement { @saved.value.placement(level) }
 

@@ -160,7 +160,7 @@ test "a browser that can save nothing still keeps plantings and stars for the vi
   skip_five_years(tab)
   for number in [2, 1] { choose_frame(tab, number) }
   expect ties(tab) == ["Rose at 30°", "Rose at 60°", "free"]
-  expect tab.count(css("header .earned")) == 3
+  expect tab.count(css("header .earned")) == 3 and player.best(tab) == ["Your best: 43 squares"]
 }
 
 test "a save can't add cuttings or tie points to a level" {
@@ -213,7 +213,7 @@ test "a bad value resets only its own frame, and a notice names it" {
   expect not tab.is_visible(strangers_reset) and ties(tab)[..2] == ["free", "Rose at 195°"]
   choose_frame(tab, 1)
   expect ties(tab) == ["Rose at 30°", "Rose at 60°", "free"]
-  expect tab.count(css("header .earned")) == 3
+  expect tab.count(css("header .earned")) == 3 and player.best(tab) == ["Your best: 43 squares"]
 }
 
 test "a save that can't be read at all gets a notice until it's dismissed, unlike a first visit" {

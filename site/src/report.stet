@@ -34,6 +34,21 @@ pub view Goals() {
   </section>
 }
 
+pub view YourBest() {
+  if game.best is some(best) {
+    <div class="best">
+      <p>"Your best: {best.cover.with_noun("square", "squares")}"</p>
+      <button
+        class="small"
+        disabled={game.placement == best.placement}
+        on.click={game.bring_back_best()}
+      >
+        "Bring back my best"
+      </button>
+    </div>
+  }
+}
+
 pub view Outcome(verdict: Verdict) {
   stars = verdict.stars()
 

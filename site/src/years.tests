@@ -211,6 +211,8 @@ test "a reef that's larger than the diver's earns three stars, and is told by ho
   tab.set_frame_rate(2)
   player.choose_frame(tab, 8)
   for _ in 0..9 { tab.click("Hint") }
+  skip_five_years(tab)
+  expect player.best(tab) == ["Your best: 160 squares"]
   press_tie(tab, "A")
   tab.click("Untie")
   press_tie(tab, "J")
@@ -218,5 +220,8 @@ test "a reef that's larger than the diver's earns three stars, and is told by ho
   skip_five_years(tab)
   expect findings(tab).last() == "163 of 189 squares covered"
   expect tab.is_visible("You covered 3 more squares than the diver ever has!")
+  expect player.best(tab) == ["Your best: 163 squares"]
+  expect tab.is_visible("Also cover 136 squares")
+    and tab.is_visible("Match the diver's 160 squares")
   expect [".verdict", ".goals", "header"].map(it => tab.count(css("{it} .earned"))) == [3, 3, 3]
 }
