@@ -19,6 +19,7 @@ pub view Basket() {
         <Sprig parent={parent}/>
         <span>
           <strong>{parent.title}</strong>
+          <small>"Grows {parent.pace} millimeters a month"</small>
           <small>
             "Forks by {2 * parent.spread * degrees_per_step}° every {parent.fork_months} months"
           </small>

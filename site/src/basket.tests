@@ -12,6 +12,15 @@ test "cuttings are tied facing inward, until the basket is empty" {
   expect tab.texts(css(".spare")) == ["0 left"]
 }
 
+test "the basket gives each parent's pace" {
+  tab = open_tab("/")
+  choose_frame(tab, 8)
+  for (parent, pace) in [("rose", 4), ("gold", 4), ("violet", 5), ("mint", 3)] {
+    lines = tab.texts(css(".basket [data-parent={parent}] small"))
+    expect lines.first() == "Grows {pace} millimeters a month"
+  }
+}
+
 test "the selected cutting turns both ways, and goes back in the basket" {
   tab = open_tab("/")
   press_tie(tab, "B")
