@@ -213,5 +213,8 @@ dialog h2 { outline: none }
   .dock { flex-direction: column; align-items: stretch; width: 100% }
   .selection { justify-content: center }
   .slate { max-height: none }
+  /* The buttons and the verdict come first, to be in view with the frame. */
+  .edits { order: -3 }
+  .slate [role="status"], .best { order: -2 }
   .basket { order: -1 }
 }
