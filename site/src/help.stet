@@ -52,6 +52,9 @@ pub view Help() {
         <li>
           "A tip that reaches any other kind stops, at a white bar. Whoever was there first grows on, unless its own tip is still near enough to touch."
         </li>
+        <li>
+          "Earlier contacts are settled first. A month is the reef's smallest step of time, so those in the same month happen together."
+        </li>
         <li>"A tip that would leave the mesh is trimmed."</li>
       </ul>
       <p>
