@@ -23,6 +23,7 @@ The browser keeps each frame's planting, its most stars and its best. Two window
 - If one frame's part of the save can't be read, only that frame starts afresh, even if the damage stops the save from being JSON. A notice names the frames that were reset, or says that nothing could be read. It stays until it's dismissed, and comes back on a reload until the next save.
 - A browser that's killed may lose the last minute.
 - A save from before bests were kept has no best until a planting counts.
+- A best's squares aren't saved, but found by growing it again. One that has been edited so that it earns no star is ignored.
 
 ## The rules
 
@@ -51,9 +52,10 @@ These hold for every call that returns. Nothing is proved about overflow or othe
 - **Placements** (placement.stet). No more cuttings are tied than the basket held, and the cuttings that are grown are the ones that were tied. Tying, untying, turning or moving one changes only the tie points concerned.
 - **Goals** (level.stet). A level's record is what its tested placement covers after five years, and its goal is 85% of that, rounded up.
 - **Stars** (trial.stet). A verdict is about the reef that the placement grows on the level's frame, and there's none before month 60. Each star is given just when it's earned, and never while two relatives are apart. The squares and the parents that a verdict names are right for that reef.
+- **Bests** (save.stet). Whatever a save holds, growing the best that's read from it covers just the squares given for it, and earns a star. A planting becomes its frame's best just when its five years are over, it has earned a star, and it covers more than the best so far. Keeping a result never lowers that best or touches another frame, and saving a planting changes no best. Neither takes away any stars. Getting these into the browser's storage and onto the slate is only tested.
 - **Marks** (paint/). The contacts that are picked for joining tissue are just those between relatives. A fusion's ring is only for two different cuttings of one parent, and a bar only for strangers. For every meeting of two cuttings, a contact of the same kind within 14 mm is picked to be marked. While the years play, a ripple spreads from either kind, and it's only tested that none stays after a pause.
 
-The proofs take the table of sines, each parent's pace, interval and spread, and a frame's squares and tie points as given. They stop short of the page: its vars, its words and its pixels. The claims about order, goals and stars suppose that growing and surveying the reef return, and those on rings and bars rely on Stet's experimental model of pages.
+The proofs take the table of sines, each parent's pace, interval and spread, and a frame's squares and tie points as given. They stop short of the page: its vars, its words and its pixels. The claims about order, goals, stars and bests suppose that growing and surveying the reef return, and those on rings and bars rely on Stet's experimental model of pages.
 
 ## What's only tested
 
@@ -61,13 +63,14 @@ The proofs take the table of sines, each parent's pace, interval and spread, and
 - That no polyp or contact is listed twice, that the order of the cuttings doesn't change the colonies, and that no branch crosses a stranger's. plantings.tests tries these on drawn plantings, and compares whole reefs with plain_reef.tests, a plain model that shares no code with the game's rules.
 - That each level's tested placement ties its whole basket, joins every parent, and covers at least 70% of its frame. It's the best that a search found, and you may beat it.
 - The hints, and which tie point's letter stands for each cutting in a colony.
+- That a save reads back, and that damage to one frame's part costs no other frame. save.tests puts drawn values and slips of the hand into drawn saves.
 - That the planting on show is the saved one, and that the reef on show belongs to it and its level. Both are checked after every event in the page tests.
-- The rest of the page: dragging, touch, keys, the timeline, undo, saving, two windows at once, the words and figures that it shows, and sample pixels of the frame. The fish and the diver have only been looked at.
+- The rest of the page: dragging, touch, keys, the timeline, undo, saving, the notices, two windows at once, a phone's layout, the words and figures that it shows, and sample pixels of the frame. The fish and the diver have only been looked at.
 
-One rule is checked as the page runs: a placement is only grown on a level with the same basket.
+One rule is checked as the page runs: a placement is only grown on a level with the same basket and as many tie points.
 
 ## The code
 
-In site/src, the rules have no vars or views. Read geometry, frame, coral, reef, groups, survey, placement, level and trial, in that order. The longer proofs are in site/src/proofs. The state is in game, years and progress, and paint/ draws the canvases. To add a level, put it in levels.stet with any placement, and design/search.stet will look for a better one.
+In site/src, the rules have no vars or views. Read geometry, frame, coral, reef, groups, survey, placement, level, trial and save, in that order. The longer proofs are in site/src/proofs. The state is in game, years and progress, and paint/ draws the canvases. To add a level, put it in levels.stet with any placement, and design/search.stet will look for a better one.
 
 The page uses Stet's look, icons, tabs, dialog, shortcuts, toasts and extra/undo. It leaves out extra/zoomable, since the whole frame always fits and a drag already turns a cutting, and tooltips, since the few buttons without words are for turning and playing.

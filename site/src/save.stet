@@ -1,6 +1,6 @@
 // What's saved of a player's work, and how it may change.
 import json { Json, RawJson }
-import ./coral { last_month }
+import ./coral { Parent, last_month }
 import ./level { Level, Stars }
 import ./levels { levels }
 import ./placement { Placement, Tied }
@@ -19,6 +19,15 @@ pub type Progress {
   attempts: Map<Text, Attempt> = Map(),
   pub readonly reset: List<Text>? = none,  // If the save was damaged, this names the frames lost.
 }
+  // Nothing takes a frame's stars away, and only a result can change its best.
+  claim every method {
+    every name, was in old @attempts {
+      @attempts.get(name) is some(now) and now.most_stars >= was.most_stars
+    }
+  }
+  claim every method except [keep_result] {
+    every name: Text { @attempts.get(name)?.best == old @attempts.get(name)?.best }
+  }
 
 pub Progress is Json { skip reset }
 
@@ -101,8 +110,21 @@ fn as_best(trial: Trial) -> Best? {
 
 // This drops any saved cuttings that the level has no room for.
 fn tied_afresh(level: Level, slots: [Tied?]) -> Placement {
+  spec basket = level.tested.basket
+  spec fits = slots.size == level.frame.ties.size and every parent: Parent {
+    slots.count(slot => slot?.parent == parent) <= basket.count(it => it == parent)
+  }
+
+  claim result.basket == basket and result.slots.size == level.frame.ties.size
+  claim if fits { result.slots == slots }
+
   var placement = level.empty_placement()
   for tie, slot in slots {
+    invariant placement.basket == basket and placement.slots.size == level.frame.ties.size
+    invariant if fits {
+      placement.slots == slots[..tie] + List.filled(slots.size - tie, none)
+    }
+
     if tie < placement.slots.size and slot is some(cutting) { placement.tie(tie, cutting) }
   }
 
@@ -118,6 +140,24 @@ pub fn Progress.replant(edit self, level: Level, before: Placement, after: Place
 
 // Keeps what a planting has earned by this month.
 pub fn Progress.keep_result(edit self, trial: Trial, month: Int) {
+  spec level = trial.level
+  spec stars = trial.verdict(month)?.stars() else 0
+  spec cover = Survey(trial.reef, 60).covered.size
+  spec to_beat = old (@best(level)?.cover else -1)
+
+  claim @most_stars(level) == max(old @most_stars(level), stars)
+  claim if stars >= 1 and cover > to_beat {
+    @best(level) == Best { placement: trial.placement, cover }
+  } else {
+    @best(level) == old @best(level)
+  }
+
+  // No result lowers this frame's best, or touches another frame.
+  claim (@best(level)?.cover else -1) >= to_beat
+  claim every name: Text {
+    name == level.name or @attempts.get(name) == old @attempts.get(name)
+  }
+
   verdict = trial.verdict(month) else return
   found = as_best(trial) else return
   is_better = @best(trial.level).map(best => found.cover > best.cover) else true

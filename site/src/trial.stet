@@ -28,6 +28,7 @@ pub type Trial {
   pub readonly reef: Reef,
 }
   claim @placement.basket == @level.tested.basket
+  claim @placement.slots.size == @level.frame.ties.size
   claim identical(@reef, grow(@level.frame, @placement.cuttings(@level.frame)))
   claim every parent: Parent {
     @reef.cuttings.count(it => it.parent == parent) + @placement.spare(parent)
@@ -36,6 +37,7 @@ pub type Trial {
 
 pub fn Trial.new(level: Level, placement: Placement) -> Trial {
   require placement.basket == level.tested.basket
+  require placement.slots.size == level.frame.ties.size
   claim identical(result.level, level) and result.placement == placement
 
   Trial { level, placement, reef: grow(level.frame, placement.cuttings(level.frame)) }
