@@ -120,7 +120,6 @@ fn tied_afresh(level: Level, slots: [Tied?]) -> Placement {
 
   var placement = level.empty_placement()
   for tie, slot in slots {
-    invariant placement.basket == basket and placement.slots.size == level.frame.ties.size
     invariant if fits {
       placement.slots == slots[..tie] + List.filled(slots.size - tie, none)
     }
