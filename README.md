@@ -21,8 +21,9 @@ A planting counts once its five years are over and it has earned a star. Your be
 The browser keeps each frame's planting, its most stars and its best. Two windows on one frame show the same planting, and a change in one clears the other's Undo.
 
 - If one frame's part of the save can't be read, only that frame starts afresh, even if the damage stops the save from being JSON. A notice names the frames that were reset, or says that nothing could be read. It stays until it's dismissed, and comes back on a reload until the next save.
+- A window that's already open when the whole save is spoiled keeps what it has, and writes that back at its next save.
 - A browser that's killed may lose the last minute.
-- A save from before bests were kept has no best until a planting counts.
+- A save from before bests were kept has no best until a planting counts. A window that's still running that older page drops the bests when it saves.
 - A best's squares aren't saved, but found by growing it again. One that has been edited so that it earns no star is ignored.
 
 ## The rules

@@ -243,6 +243,17 @@ test "a window that's open when a frame's part is spoiled says so, even if it mi
   expect ties(tab) == ["Rose at 30°", "Rose at 60°", "free"]
 }
 
+test "a window that's open when the whole save is spoiled keeps its work, and saves it again" {
+  tab = open_tab("/")
+  press_tie(tab, "A")
+  tab.store(:local, "coral-frame", "not a save")
+  expect not tab.is_visible(nothing_read)
+  choose_frame(tab, 2)
+  tab.reload()
+  choose_frame(tab, 1)
+  expect ties(tab) == ["Rose at 45°", "free", "free"]
+}
+
 test damage_in_words {
   []                        => "Part of your saved progress couldn't be read. The rest has been kept."
   ["Strangers", "The Arch"] => "Your saved progress on these frames couldn't be read, so they start afresh: Strangers, The Arch."
