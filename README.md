@@ -14,7 +14,32 @@ The basket gives each parent's pace, in millimeters a month, and how it forks. P
 
 The first star is for tying every cutting and growing one colony per parent. The second is for also covering 85% as many squares as the diver did, and the third for covering as many.
 
-A planting counts once its five years are over and it has earned a star. Your best on a frame is the one of those that covers the most squares, and on a tie the earlier stays. The slate gives its squares, and **Bring back my best** puts it on the frame, as one step to undo. Nothing that you do in the game, in any window, lowers a frame's best or its stars.
+A planting counts once its five years are over and it has earned a star. Your best on a frame is the one of those that covers the most squares, and on a tie the earlier stays. The slate gives its squares, and **Bring back my best** puts it on the frame, as one step to undo. Nothing that you do in the game, in any window, lowers a frame's best or its stars, except deleting one of your own frames.
+
+## Making a frame
+
+**Make a frame** opens your draft in the workshop, on a grid 17 squares across and 13 down. **Draw** and **Erase** change the mesh by a press or a drag. **Tie points** adds or removes one, in a mesh square, up to 16, and they're lettered in reading order. **Cuttings** ties any parent, with no basket and no stars. A cutting stays on its square when the letters change, and goes with its tie point or its square. **Start from this frame**, on any frame, replaces the draft with that frame's mesh and tie points. Each press, drag or replacement is one step to undo, and Escape abandons a drag.
+
+**Keep this frame** is enabled once the present mesh and planting have grown for five years, and all of these are true. Until then the workshop says what's missing.
+
+- The name has 1 to 30 characters, after trimming spaces.
+- The mesh is one piece, joined by the sides of its squares.
+- Something is tied, and each parent used has at least two cuttings.
+- Each parent has grown into one colony.
+
+Your planting becomes the diver's, and sets the basket, the goals and the hints. The kept frame opens unplanted, without the grid's empty edges, and never changes. The draft stays.
+
+**My frames** lists up to 50 kept frames, newest first, and refuses another with a notice. They play like the eight, but have no Next frame. Two are the same frame just when their names, meshes, tie points and tested placements match, wherever on the grid they were drawn, and keeping that again only opens it. **Delete** asks first, and removes the frame and its progress. A window that's playing it goes to frame 1.
+
+**Copy link** gives a link of at most 1,000 characters, which holds the whole frame and no progress. Opening it keeps the frame and shows it, and a reload doesn't open it again. A link that's cut short, or whose frame the workshop wouldn't keep, gets a notice and changes nothing.
+
+The ticket left these open, and this is what was chosen:
+
+- A name's characters are Unicode code points, so an emoji that's built from several counts as several. Otherwise no link could be sure to fit.
+- A draft counts as grown while month 60 is on show, as with a verdict. Typing its name doesn't end the reef.
+- The name isn't a step to undo, and Start from this frame leaves it alone.
+- The draft's steps to undo last until a reload, even while you play another frame.
+- Keeping a frame again doesn't move it up the list, and works when the list is full.
 
 ## Saving
 
@@ -22,6 +47,7 @@ The browser keeps each frame's planting, its most stars and its best. Two window
 
 - If one frame's part of the save can't be read, only that frame starts afresh, even if the damage stops the save from being JSON. A notice names the frames that were reset, or says that nothing could be read. It stays until it's dismissed, and comes back on a reload until the next save.
 - A window that's already open when the whole save is spoiled keeps what it has, and writes that back at its next save.
+- The draft and My frames are saved too. Damage to one kept frame, or to the draft, costs only that one, with a notice. A saved frame that the workshop wouldn't keep counts as damaged.
 - A browser that's killed may lose the last minute.
 - A save from before bests were kept has no best until a planting counts. A window that's still running that older page drops the bests when it saves.
 - A best's squares aren't saved, but found by growing it again. One that has been edited so that it earns no star is ignored.
