@@ -44,7 +44,7 @@ pub fn Drag.outcome(self, frame: Frame, take placement: Placement) -> Placement 
   knot = spot_of(frame.ties[@grip.tie])
   if spot.distance_to(knot) <= grab_distance { return placement }
 
-  target = frame.ties.find_where(point => spot.distance_to(spot_of(point)) <= grab_distance)
+  target = tie_near(frame, spot)
   if @grip.part == :handle {
     placement.aim(@grip.tie, heading_toward(knot, spot))
   } else if target is some(tie) {
@@ -54,4 +54,10 @@ pub fn Drag.outcome(self, frame: Frame, take placement: Placement) -> Placement 
   }
 
   placement
+}
+
+// Tie points in neighboring squares can both be within reach, so this takes the nearest.
+fn tie_near(frame: Frame, spot: Spot) -> Int? {
+  tie = try frame.ties.find_min_by(point => spot.distance_to(spot_of(point)))
+  if spot.distance_to(spot_of(frame.ties[tie])) <= grab_distance { tie } else { none }
 }
