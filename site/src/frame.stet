@@ -1,5 +1,6 @@
 // The steel mesh that cuttings are tied to.
 import ./geometry { Point, millimeter }
+import ./groups { Link, find_leaders }
 
 pub const square_side = 40 * millimeter
 
@@ -28,6 +29,22 @@ pub fn Frame.holds(self, point: Point) -> Bool {
   claim result == any square in @squares { lies_in(point, square) }
 
   @squares.has(square_at(point))
+}
+
+// Squares that touch only at a corner aren't joined.
+pub fn Frame.is_one_piece(self) -> Bool {
+  squares = @squares.keys()
+  var links = List<Link>()
+  for one, square in squares {
+    for other, neighbor in squares {
+      is_right = neighbor.column == square.column + 1 and neighbor.row == square.row
+      is_below = neighbor.column == square.column and neighbor.row == square.row + 1
+      if is_right or is_below { links.push(Link { one, other }) }
+    }
+  }
+
+  leaders = find_leaders(squares.size, links)
+  not leaders.is_empty() and leaders.all(leader => leader == leaders[0])
 }
 
 // A square is 40 millimeters each way, and includes its left and top edges.

@@ -11,3 +11,16 @@ test "a frame holds only the points on its mesh" {
   expect not corner.holds(Point { x: 40_000, y: 40_000 })
   expect not corner.holds(Point { x: -1, y: 0 })
 }
+
+fn is_one_piece(drawing: Str) -> Bool { Frame(drawing).is_one_piece() }
+
+test is_one_piece {
+  "#"             => true
+  "#.#\n#.#\n#o#" => true
+  "###\n#.#\n###" => true
+  "#.\n.#"        => false
+  ".#\n#."        => false
+  "..#\n#.."      => false
+  "#.#"           => false
+  ".."            => false
+}

@@ -34,6 +34,15 @@ pub fn Level.new(name: Str, advice: Str, drawing: Str, tested: [(u8, Parent, Hea
   Level { name, advice, frame, tested: placement, record }
 }
 
+// A level whose diver is a player.
+pub fn Level.made(name: Str, frame: Frame, tested: Placement) -> Level {
+  claim result.name == name and identical(result.frame, frame) and result.tested == tested
+  claim result.record == Survey(grow(frame, tested.cuttings(frame)), 60).covered.size
+
+  advice = "This frame comes from the workshop. Its maker's own planting sets the goals."
+  Level { name, advice, frame, tested, record: survey_after_five_years(frame, tested).covered.size }
+}
+
 pub fn survey_after_five_years(frame: Frame, placement: Placement) -> Survey {
   Survey(grow(frame, placement.cuttings(frame)), last_month)
 }

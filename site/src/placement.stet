@@ -22,6 +22,13 @@ pub fn Placement.new(basket: [Parent], tie_count: Size) -> Placement {
   Placement { basket, slots: List.filled(tie_count, none) }
 }
 
+// A placement whose basket held just these cuttings.
+pub fn Placement.of(slots: [Tied?]) -> Placement {
+  claim result.slots == slots and result.is_complete()
+
+  Placement { basket: slots.filter_map(slot => slot?.parent), slots }
+}
+
 // How many of this parent's cuttings are still in the basket.
 pub fn Placement.spare(self, parent: Parent) -> Int {
   claim result >= 0
