@@ -33,8 +33,8 @@ view LevelTabs() {
     id="levels"
     aria-label="Frames"
     items={List.filled_by(levels.size, i => i)}
-    selected={game.level_index}
-    on.select={game.open_level(value)}
+    selected={game.level_index else -1}
+    on.select={game.open_level(levels[value])}
   >
     view label(index) {
       "{index + 1}"

@@ -8,7 +8,7 @@ import ./geometry { degrees_per_step }
 pub view Basket() {
   <section class="basket" aria-label="Basket">
     <h2>"Basket"</h2>
-    for parent in game.level.parents() {
+    for parent in game.parents {
       <button
         class="plain"
         data-parent={parent.name}

@@ -11,14 +11,14 @@ import ./paint/mesh { paint_frame }
 import ./paint/plan { paint_carried, paint_cutting }
 import ./years
 
-live width = picture_width(game.level.frame)
-live height = picture_height(game.level.frame)
+live width = picture_width(game.frame)
+live height = picture_height(game.frame)
 
 var resizes = 0
 
 task repaint {
-  restart on game.level_index,
-    game.draft,
+  restart on game.frame,
+    game.shown,
     game.drag,
     game.selected,
     years.trial is none,
@@ -31,7 +31,7 @@ task repaint {
   pen = fresh_pen(canvas, @width) else return
   pen.translate(margin, margin)
   if years.trial?.reef is some(reef) and years.survey is some(survey) {
-    paint_frame(pen, game.level.frame, survey.covered)
+    paint_frame(pen, game.frame, survey.covered)
     paint_coral(pen, reef.polyps, reef.contacts, years.time)
     paint_marks(pen, reef.contacts, years.time, years.is_playing)
   } else {
@@ -40,10 +40,10 @@ task repaint {
 }
 
 fn paint_plan(pen: CanvasRenderingContext2D) {
-  frame = game.level.frame
+  frame = game.frame
   paint_frame(pen, frame, none)
   for tie in 0..frame.ties.size {
-    cutting = game.draft.cutting(frame, tie) else continue
+    cutting = game.shown.cutting(frame, tie) else continue
     paint_cutting(pen, frame, cutting, game.selected == tie)
   }
 
@@ -76,7 +76,7 @@ pub view Board() {
     <canvas
       id="frame"
       role="img"
-      aria-label="A frame of {game.level.frame.squares.size} squares"
+      aria-label="A frame of {game.frame.squares.size} squares"
       class.can-grab={@can_grab}
       class.grabbing={game.drag is not none}
       on.pointerdown={if event.button == 0 { press(event) }}
@@ -98,8 +98,8 @@ fn points_down(heading: Heading) -> Bool { 90 < heading * degrees_per_step < 270
 
 // The pointer passes through these buttons to the canvas. They serve keyboards and screen readers.
 view TiePoint(tie: Int) {
-  spot = spot_of(game.level.frame.ties[tie])
-  slot = game.draft.slots[tie]
+  spot = spot_of(game.frame.ties[tie])
+  slot = game.shown.slots[tie]
   state = slot.map(it => "{it.parent.title} at {it.heading * degrees_per_step}°") else "free"
 
   <button

@@ -4,23 +4,26 @@ import ./coral { Parent }
 import ./drag { Drag, Grip, grip_at }
 import ./geometry { turned }
 import ./layout { Spot, inward_heading }
+import ./level { Level }
 import ./levels { levels }
 import ./placement { Placement, Tied }
 import ./progress
 import ./trial { Trial }
 import ./years
 
-pub var level_index = progress.last_level_index()
-pub live level = levels[@level_index]
+pub var level = progress.last_level()
+pub live level_index = levels.find_where(it => it.name == @level.name)
+pub live frame = @level.frame
+pub live parents = @level.parents()
 
 pub var placement = progress.saved_placement(@level)
 pub var history = undo.History<Placement>.new()
 
 // A drag changes nothing until it's let go, so it's one step to undo, and leaves no trace if it's
-// interrupted. Meanwhile `held` adds any cutting that its press ties, and `draft` its move too.
+// interrupted. Meanwhile `held` adds any cutting that its press ties, and `shown` its move too.
 pub var drag: Drag? = none
 pub live held = @drag.map(it => it.with_new_cutting(@placement)) else @placement
-pub live draft = @drag.map(it => it.outcome(@level.frame, @held)) else @placement
+pub live shown = @drag.map(it => it.outcome(@frame, @held)) else @placement
 
 var chosen_tie: Int? = none
 var chosen_parent = Parent.rose
@@ -30,7 +33,7 @@ pub live selected = @held.taken_ties().first_where(tie => @chosen_tie == tie)
 
 // The parent of the next cutting to be tied. When one runs out, the next takes over.
 pub live in_hand =
-  ([@chosen_parent] + @level.parents()).first_where(parent => @held.spare(parent) > 0)
+  ([@chosen_parent] + @parents).first_where(parent => @held.spare(parent) > 0)
 
 // This is none until the five years are over.
 pub live stars = years.verdict?.stars()
@@ -51,10 +54,10 @@ task keep_result {
   if years.trial is some(trial) and years.is_over { progress.save_result(trial, years.month) }
 }
 
-pub fn open_level(index: Int) {
-  if index == @level_index { return }
+pub fn open_level(chosen: Level) {
+  if chosen.name == @level.name { return }
   interrupt()
-  @level_index = index
+  @level = chosen
   @placement = progress.saved_placement(@level)
   @history.clear()
   @chosen_tie = none
@@ -89,7 +92,7 @@ pub fn choose_tie(tie: Int) {
 }
 
 fn next_cutting(tie: Int) -> Tied? {
-  Tied { parent: try @in_hand, heading: inward_heading(@level.frame, tie) }
+  Tied { parent: try @in_hand, heading: inward_heading(@frame, tie) }
 }
 
 pub fn turn_selected(steps: Int) {
@@ -139,8 +142,8 @@ pub fn redo_change() {
 
 // A grown reef shows no handles, so there only the tie points can be pressed.
 pub fn grip_under(spot: Spot) -> Grip? {
-  with_handles = if years.trial is none { @draft } else { @level.empty_placement() }
-  grip_at(@level.frame, with_handles, spot)
+  with_handles = if years.trial is none { @shown } else { @level.empty_placement() }
+  grip_at(@frame, with_handles, spot)
 }
 
 // A press on a free tie point ties a cutting there, and the rest of that drag aims it.
@@ -162,7 +165,7 @@ pub fn move_drag(pointer: Int, spot: Spot) {
 
 pub fn finish_drag(pointer: Int) {
   if @drag?.pointer != pointer { return }
-  outcome = copy @draft
+  outcome = copy @shown
   moved_to = outcome.taken_ties()
     .first_where(tie => @chosen_tie != tie and outcome.slots[tie] != @placement.slots[tie])
   if moved_to is some(tie) { @chosen_tie = tie }

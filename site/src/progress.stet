@@ -36,8 +36,8 @@ fn damage_in_words(reset: [Text]) -> Text {
   }
 }
 
-pub fn last_level_index() -> Int {
-  levels.find_where(level => level.name == @saved.value.last_level) else 0
+pub fn last_level() -> Level {
+  levels.first_where(level => level.name == @saved.value.last_level) else levels[0]
 }
 
 pub fn most_stars(level: Level) -> Stars { @saved.value.most_stars(level) }

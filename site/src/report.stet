@@ -55,10 +55,12 @@ pub view Outcome(verdict: Verdict) {
   <div class="verdict">
     <StarRow earned={stars}/>
     <p>{in_words(verdict)}</p>
-    if stars > 0 and game.level_index + 1 < levels.size {
-      <button class="primary" on.click={game.open_level(game.level_index + 1)}>"Next frame"</button>
-    } else if stars > 0 {
-      <small>"That was the last frame. Thank you for diving."</small>
+    if stars > 0 and game.level_index is some(index) {
+      if index + 1 < levels.size {
+        <button class="primary" on.click={game.open_level(levels[index + 1])}>"Next frame"</button>
+      } else {
+        <small>"That was the last frame. Thank you for diving."</small>
+      }
     }
   </div>
 }
@@ -80,11 +82,11 @@ fn in_words(verdict: Verdict) -> Text {
 fn more_squares(count: Int) -> Text { count.with_noun("more square", "more squares") }
 
 pub view Findings(survey: Survey) {
-  squares = game.level.frame.squares.size
+  squares = game.frame.squares.size
 
   <section class="findings">
     <h2>"Survey"</h2>
-    for parent in game.level.parents() {
+    for parent in game.parents {
       <p data-parent={parent.name}>
         <Sprig parent={parent}/>
         <strong>
