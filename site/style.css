@@ -56,6 +56,7 @@ h1 { margin: 0 auto 0 0.5rem; font-size: 1.75rem; font-weight: 500 }
 [role="tab"] svg { width: 10px; height: 10px }
 
 .stage { padding: 0; display: grid; grid-template: minmax(0, 1fr) auto / minmax(0, 1fr); gap: 0.5rem }
+.stage:has(.tools) { grid-template-rows: auto minmax(0, 1fr) auto }
 .water { container-type: size; display: grid; place-items: end center }
 
 .dock, .slate { background: var(--glass); border: 1px solid var(--line); border-radius: 18px }
@@ -71,6 +72,7 @@ h1 { margin: 0 auto 0 0.5rem; font-size: 1.75rem; font-weight: 500 }
 }
 
 .board canvas { position: absolute; width: 100%; height: 100%; touch-action: none }
+.can-draw { cursor: crosshair }
 .can-grab { cursor: grab }
 .grabbing { cursor: grabbing }
 
@@ -198,9 +200,18 @@ h1 { margin: 0 auto 0 0.5rem; font-size: 1.75rem; font-weight: 500 }
 .edits { display: flex; flex-wrap: wrap; justify-content: space-between }
 .edits button { padding-inline: 0.45rem }
 
+/* The workshop */
+
+header nav { display: flex; gap: 0.5rem }
+header nav [aria-current] { color: var(--sand) }
+
+.tools { justify-self: center; display: flex; gap: 2px; padding: 3px; border-radius: 15px; background: var(--glass) }
+.tools button { flex: auto; color: var(--soft) }
+.tools [aria-pressed="true"] { background: var(--line); color: var(--sand) }
+
 /* The help sheet */
 
-.help { border: 0; background: var(--glass) }
+.help, header nav button { border: 0; background: var(--glass) }
 dialog { width: 36rem; background: var(--deep) }
 dialog h2 { outline: none }
 
@@ -210,6 +221,8 @@ dialog h2 { outline: none }
   [role="tablist"] { order: 1; width: 100% }
   [role="tab"] { padding-inline: 0 }
   .water { height: min(88vw, 72dvh); margin-inline: -0.5rem }
+  .tools { width: 100% }
+  .tools button { padding-inline: 0 }
   .dock { flex-direction: column; align-items: stretch; width: 100% }
   .selection { justify-content: center }
   .slate { max-height: none }

@@ -1,10 +1,12 @@
 import widgets/tabs
 import widgets/toasts
-import ./basket { Basket, Edits }
+import ./basket { Basket, Edits, Hint }
+import ./bench { Tools, WorkshopSlate }
 import ./board { Board }
 import ./dock { Dock }
 import ./game
 import ./help { Help, press_key }
+import ./level { Level }
 import ./levels { levels }
 import ./progress
 import ./report { Findings, Goals, Outcome, StarRow, YourBest }
@@ -17,13 +19,19 @@ view Page() {
     <header>
       <h1>"The Coral Frame"</h1>
       <Help/>
+      <nav aria-label="Your own frames">
+        <button aria-current={if game.level is none { "page" }} on.click={game.open_workshop()}>
+          "Make a frame"
+        </button>
+      </nav>
       <LevelTabs/>
     </header>
     <tabs.Panel id="levels" class="stage">
+      if game.level is none { <Tools/> }
       <div class="water"><Board/></div>
       <Dock/>
     </tabs.Panel>
-    <Slate/>
+    if game.level is some(level) { <Slate level={level}/> } else { <WorkshopSlate/> }
     <toasts.ToastList/>
   </main>
 }
@@ -44,18 +52,18 @@ view LevelTabs() {
   </tabs.Tabs>
 }
 
-view Slate() {
+view Slate(level: Level) {
   <aside class="slate">
     <hgroup>
-      <h2>{game.level.name}</h2>
-      if game.stars is none { <p>{game.level.advice}</p> }
+      <h2>{level.name}</h2>
+      if game.stars is none { <p>{level.advice}</p> }
     </hgroup>
     <div role="status">
       if years.verdict is some(verdict) { <Outcome verdict={verdict}/> }
     </div>
     if years.survey is some(survey) { <Findings survey={survey}/> } else { <Basket/> }
-    <Goals/>
+    <Goals level={level}/>
     <YourBest/>
-    <Edits/>
+    <Edits><Hint/></Edits>
   </aside>
 }

@@ -7,7 +7,9 @@ import ./geometry { degrees_per_step }
 
 pub view Basket() {
   <section class="basket" aria-label="Basket">
-    <h2>"Basket"</h2>
+    <h2>
+      if game.level is none { "Parents" } else { "Basket" }
+    </h2>
     for parent in game.parents {
       <button
         class="plain"
@@ -24,7 +26,7 @@ pub view Basket() {
             "Forks by {2 * parent.spread * degrees_per_step}° every {parent.fork_months} months"
           </small>
         </span>
-        <span class="spare">"{game.held.spare(parent)} left"</span>
+        if game.level is not none { <span class="spare">"{game.held.spare(parent)} left"</span> }
       </button>
     }
   </section>
@@ -59,6 +61,8 @@ pub view Selection() {
         <Icon name={icons.rotate_cw}/>
       </button>
       <button class="ghost" on.click={game.untie_selected()}>"Untie"</button>
+    } else if game.frame.ties.is_empty() {
+      <p>"Cuttings need tie points, so add some first."</p>
     } else if game.in_hand is some(parent) {
       <p>"Press a tie point to tie a {parent.title} cutting, and drag to aim it."</p>
     } else {
@@ -67,20 +71,13 @@ pub view Selection() {
   </div>
 }
 
-pub view Edits() {
+// The children are the buttons that follow Undo, Redo and Clear.
+pub view Edits(children: view()) {
   <div class="edits">
-    <button
-      class="ghost small"
-      disabled={not game.history.can_undo()}
-      on.click={game.undo_change()}
-    >
+    <button class="ghost small" disabled={not game.can_undo} on.click={game.undo_change()}>
       <Icon name={icons.undo_2}/>"Undo"
     </button>
-    <button
-      class="ghost small"
-      disabled={not game.history.can_redo()}
-      on.click={game.redo_change()}
-    >
+    <button class="ghost small" disabled={not game.can_redo} on.click={game.redo_change()}>
       <Icon name={icons.redo_2}/>"Redo"
     </button>
     <button
@@ -90,12 +87,12 @@ pub view Edits() {
     >
       <Icon name={icons.eraser}/>"Clear"
     </button>
-    <button
-      class="ghost small"
-      disabled={game.level.next_hint(game.placement) is none}
-      on.click={game.take_hint()}
-    >
-      <Icon name={icons.lightbulb}/>"Hint"
-    </button>
+    children()
   </div>
+}
+
+pub view Hint() {
+  <button class="ghost small" disabled={game.hint is none} on.click={game.take_hint()}>
+    <Icon name={icons.lightbulb}/>"Hint"
+  </button>
 }

@@ -7,8 +7,9 @@ import ./layout { Spot, margin, picture_height, picture_width, spot_of }
 import ./paint/branches { paint_coral }
 import ./paint/brush { fresh_pen }
 import ./paint/marks { paint_marks }
-import ./paint/mesh { paint_frame }
+import ./paint/mesh { paint_frame, paint_grid }
 import ./paint/plan { paint_carried, paint_cutting }
+import ./workshop
 import ./years
 
 live width = picture_width(game.frame)
@@ -18,6 +19,7 @@ var resizes = 0
 
 task repaint {
   restart on game.frame,
+    game.level is none,
     game.shown,
     game.drag,
     game.selected,
@@ -30,6 +32,7 @@ task repaint {
   canvas = document.element("canvas#frame")
   pen = fresh_pen(canvas, @width) else return
   pen.translate(margin, margin)
+  if game.level is none { paint_grid(pen, game.frame) }
   if years.trial?.reef is some(reef) and years.survey is some(survey) {
     paint_frame(pen, game.frame, survey.covered)
     paint_coral(pen, reef.polyps, reef.contacts, years.time)
@@ -61,7 +64,11 @@ fn press(event: PointerEvent) {
   // A finger's drag doesn't move the focus as a mouse's does, so the tabs would keep the arrow
   // keys.
   document.element("div.stage").focus(prevent_scroll: true)
-  game.start_drag(event.id, spot_under(event))
+  if game.can_plant {
+    game.start_drag(event.id, spot_under(event))
+  } else {
+    workshop.start_stroke(event.id, spot_under(event))
+  }
 }
 
 pub view Board() {
@@ -77,14 +84,19 @@ pub view Board() {
       id="frame"
       role="img"
       aria-label="A frame of {game.frame.squares.size} squares"
-      class.can-grab={@can_grab}
+      class.can-draw={not game.can_plant}
+      class.can-grab={@can_grab and game.can_plant}
       class.grabbing={game.drag is not none}
       on.pointerdown={if event.button == 0 { press(event) }}
       on.pointermove={
         game.move_drag(event.id, spot_under(event))
+        workshop.move_stroke(event.id, spot_under(event))
         @can_grab = game.grip_under(spot_under(event)) is not none
       }
-      on.pointerup={game.finish_drag(event.id)}
+      on.pointerup={
+        game.finish_drag(event.id)
+        workshop.finish_stroke(event.id)
+      }
       on.pointercancel={game.cancel_drag()}
       on.mount={ResizeObserver(_ => @resizes += 1).observe(element)}
     ></canvas>
@@ -104,7 +116,7 @@ view TiePoint(tie: Int) {
 
   <button
     class="tie plain"
-    class.inviting={slot is none and game.in_hand is not none}
+    class.inviting={slot is none and game.can_plant and game.in_hand is not none}
     data-parent={slot?.parent.name}
     style.left="{100.0 * (spot.x + margin) / @width}%"
     style.top="{100.0 * (spot.y + margin) / @height}%"

@@ -1,13 +1,20 @@
 // The controls under the frame.
 import icons { Icon }
 import ./basket { Selection }
+import ./bench { ToolAdvice }
 import ./coral { last_month }
 import ./game
 import ./years
 
 pub view Dock() {
   <div class="dock">
-    if years.trial is none { <Selection/> } else { <Timeline/> }
+    if years.trial is not none {
+      <Timeline/>
+    } else if game.can_plant {
+      <Selection/>
+    } else {
+      <ToolAdvice/>
+    }
     // One button does both jobs, so that it keeps the focus.
     <button
       class.primary={years.trial is none and game.placement.is_complete()}

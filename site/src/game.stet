@@ -1,4 +1,4 @@
-// The level that's being played, and the player's changes to it.
+// The frame on show, and the player's changes to its planting.
 import extra/undo
 import ./coral { Parent }
 import ./drag { Drag, Grip, grip_at }
@@ -9,15 +9,24 @@ import ./levels { levels }
 import ./placement { Placement, Tied }
 import ./progress
 import ./trial { Trial }
+import ./workshop
 import ./years
 
-pub var level = progress.last_level()
-pub live level_index = levels.find_where(it => it.name == @level.name)
-pub live frame = @level.frame
-pub live parents = @level.parents()
+// This is none in the workshop, where the frame and its planting are the draft's.
+pub var level: Level? = progress.last_level()
+pub live level_index = levels.find_where(it => it.name == @level?.name)
+pub live frame = @level?.frame else workshop.frame
+pub live parents = @level?.parents() else Parent.all.list()
 
-pub var placement = progress.saved_placement(@level)
-pub var history = undo.History<Placement>.new()
+// The workshop's other tools change the mesh, and leave the cuttings alone.
+pub live can_plant = @level is not none or workshop.tool == :cuttings
+
+var level_placement = @level.map(it => progress.saved_placement(it))
+var history = undo.History<Placement>.new()
+
+pub live placement = @level_placement else workshop.placement
+pub live can_undo = if @level is none { workshop.history.can_undo() } else { @history.can_undo() }
+pub live can_redo = if @level is none { workshop.history.can_redo() } else { @history.can_redo() }
 
 // A drag changes nothing until it's let go, so it's one step to undo, and leaves no trace if it's
 // interrupted. Meanwhile `held` adds any cutting that its press ties, and `shown` its move too.
@@ -32,53 +41,76 @@ var chosen_parent = Parent.rose
 pub live selected = @held.taken_ties().first_where(tie => @chosen_tie == tie)
 
 // The parent of the next cutting to be tied. When one runs out, the next takes over.
-pub live in_hand =
-  ([@chosen_parent] + @parents).first_where(parent => @held.spare(parent) > 0)
+pub live in_hand = ([@chosen_parent] + @parents).first_where(parent => @held.spare(parent) > 0)
 
 // This is none until the five years are over.
 pub live stars = years.verdict?.stars()
 
-pub live best = progress.best(@level)
+pub live best = if @level is some(level) { progress.best(level) } else { none }
+pub live hint = @level?.next_hint(@placement)
 
 // The planting on show is always the saved one, whichever window or button last changed it.
-tested claim @placement == progress.saved_placement(@level)
+tested claim @level_placement == @level.map(it => progress.saved_placement(it))
 
 // The reef on show is always the one that this level's placement grows.
 tested claim if years.trial is some(trial) {
-  trial.level.name == @level.name and trial.placement == @placement
+  match @level {
+    some(level) => trial.level.name == level.name and trial.placement == @placement
+    none => trial.level.frame == @frame and trial.placement.slots == @placement.slots
+  }
 }
 
 task keep_result {
   restart on years.verdict
 
-  if years.trial is some(trial) and years.is_over { progress.save_result(trial, years.month) }
+  if @level is not none and years.trial is some(trial) and years.is_over {
+    progress.save_result(trial, years.month)
+  }
+}
+
+// Once the letters have changed, the chosen one may stand for another cutting.
+task forget_choice {
+  restart on @frame.ties
+
+  @chosen_tie = none
 }
 
 pub fn open_level(chosen: Level) {
-  if chosen.name == @level.name { return }
+  if chosen.name == @level?.name { return }
+  show(chosen)
+  progress.save_level(chosen)
+}
+
+pub fn open_workshop() {
+  if @level is not none { show(none) }
+}
+
+fn show(take chosen: Level?) {
   interrupt()
+  @level_placement = chosen.map(it => progress.saved_placement(it))
   @level = chosen
-  @placement = progress.saved_placement(@level)
   @history.clear()
   @chosen_tie = none
-  progress.save_level(@level)
 }
 
 // Shows what another window has planted on this frame. The steps to undo would wipe that out.
 pub fn catch_up() {
-  saved = progress.saved_placement(@level)
+  saved = progress.saved_placement(@level else return)
   if saved == @placement { return }
   interrupt()
-  @placement = saved
+  @level_placement = saved
   @history.clear()
 }
 
 pub fn grow_or_replant() {
   was_planting = years.trial is none
   interrupt()
-  if was_planting and not @placement.taken_ties().is_empty() {
-    years.watch(Trial(@level, @placement))
-  }
+  if not was_planting or @placement.taken_ties().is_empty() { return }
+  if @level is some(level) { return years.watch(Trial(level, @placement)) }
+
+  // In the workshop, the player is the diver.
+  tested = Placement.of(@placement.slots)
+  years.watch(Trial(Level.made("", @frame, tested), tested))
 }
 
 pub fn pick_up(parent: Parent) { @chosen_parent = parent }
@@ -86,6 +118,7 @@ pub fn pick_up(parent: Parent) { @chosen_parent = parent }
 // Selects a tie point, and ties the cutting in hand there if it's free.
 pub fn choose_tie(tie: Int) {
   interrupt()
+  if @level is none { workshop.take_tool(:cuttings) }
   @chosen_tie = tie
   cutting = next_cutting(tie) else return
   change(it => { it.tie(tie, cutting) })
@@ -109,13 +142,16 @@ pub fn untie_selected() {
 }
 
 pub fn take_hint() {
-  tie = @level.next_hint(@placement) else return
+  tie = @hint else return
+  played = @level else return
   @chosen_tie = tie
-  change(it => @level.follow_hint(edit it, tie))
+  change(it => played.follow_hint(edit it, tie))
 }
 
+fn empty_placement() -> Placement { Placement(@placement.basket, @placement.slots.size) }
+
 pub fn clear() {
-  empty = @level.empty_placement()
+  empty = empty_placement()
   change(it => { it = empty })
 }
 
@@ -125,24 +161,26 @@ pub fn bring_back_best() {
 }
 
 pub fn undo_change() {
-  if not @history.can_undo() { return }
+  if not @can_undo { return }
   interrupt()
-  before = copy @placement
-  @history.undo(edit @placement)
-  save(before)
+  if @level is none { return workshop.undo_change() }
+  var next = copy @placement
+  @history.undo(edit next)
+  save(next)
 }
 
 pub fn redo_change() {
-  if not @history.can_redo() { return }
+  if not @can_redo { return }
   interrupt()
-  before = copy @placement
-  @history.redo(edit @placement)
-  save(before)
+  if @level is none { return workshop.redo_change() }
+  var next = copy @placement
+  @history.redo(edit next)
+  save(next)
 }
 
 // A grown reef shows no handles, so there only the tie points can be pressed.
 pub fn grip_under(spot: Spot) -> Grip? {
-  with_handles = if years.trial is none { @shown } else { @level.empty_placement() }
+  with_handles = if years.trial is none { @shown } else { empty_placement() }
   grip_at(@frame, with_handles, spot)
 }
 
@@ -172,21 +210,37 @@ pub fn finish_drag(pointer: Int) {
   change(it => { it = outcome })
 }
 
-pub fn cancel_drag() { @drag = none }
+pub fn cancel_drag() {
+  @drag = none
+  workshop.cancel_stroke()
+}
+
+// Lets go of whatever is being dragged or turned.
+pub fn put_down() {
+  cancel_drag()
+  @chosen_tie = none
+}
 
 fn change(make_change: fn(edit Placement)) {
   interrupt()
+  var next = copy @placement
+  if @level is none {
+    make_change(edit next)
+    workshop.change(it => it.replant(next.slots))
+  } else {
+    @history.change(edit next, make_change)
+    save(next)
+  }
+}
+
+fn save(after: Placement) {
   before = copy @placement
-  @history.change(edit @placement, make_change)
-  save(before)
+  @level_placement = after
+  if after != before and @level is some(level) { progress.save_change(level, before, after) }
 }
 
-fn save(before: Placement) {
-  if @placement != before { progress.save_change(@level, before, @placement) }
-}
-
-// Ends whatever relies on the placement staying as it is.
-fn interrupt() {
-  @drag = none
+// Ends whatever relies on the frame and its planting staying as they are.
+pub fn interrupt() {
+  cancel_drag()
   years.rewind()
 }

@@ -21,7 +21,12 @@ pub fn Spot.moved(self, angle: F64, distance: F64) -> Spot {
 
 pub fn Spot.distance_to(self, other: Spot) -> F64 { (@x - other.x).hypot(@y - other.y) }
 
-fn Spot.square(self) -> Square? {
+// `share` goes from 0 at this spot to 1 at the other.
+pub fn Spot.toward(self, other: Spot, share: F64) -> Spot {
+  Spot { x: @x + (other.x - @x) * share, y: @y + (other.y - @y) * share }
+}
+
+pub fn Spot.square(self) -> Square? {
   column = try (@x / square_size).floor().to_int()
   row = try (@y / square_size).floor().to_int()
   Square { column, row }

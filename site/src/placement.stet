@@ -29,6 +29,13 @@ pub fn Placement.of(slots: [Tied?]) -> Placement {
   Placement { basket: slots.filter_map(slot => slot?.parent), slots }
 }
 
+// A placement whose basket never runs out, since it has more of each parent than there are slots.
+pub fn Placement.unlimited(slots: [Tied?]) -> Placement {
+  claim result.slots == slots and every parent: Parent { result.spare(parent) > 0 }
+
+  Placement { basket: Parent.all.flat_map(parent => List.filled(slots.size + 1, parent)), slots }
+}
+
 // How many of this parent's cuttings are still in the basket.
 pub fn Placement.spare(self, parent: Parent) -> Int {
   claim result >= 0

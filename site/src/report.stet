@@ -4,6 +4,7 @@ import ./basket { Sprig }
 import ./coral { Parent }
 import ./frame { tie_letter }
 import ./game
+import ./level { Level }
 import ./levels { levels }
 import ./survey { Survey }
 import ./trial { Verdict }
@@ -16,12 +17,12 @@ pub view StarRow(earned: Int, out_of: Int = 3) {
   </span>
 }
 
-pub view Goals() {
+pub view Goals(level: Level) {
   earned = game.stars else 0
   goals: List<Text> = [
     "Tie every cutting, and grow one colony per parent",
-    "Also cover {game.level.goal()} squares",
-    "Match the diver's {game.level.record} squares",
+    "Also cover {level.goal()} squares",
+    "Match the diver's {level.record} squares",
   ]
 
   <section class="goals">
@@ -86,7 +87,7 @@ pub view Findings(survey: Survey) {
 
   <section class="findings">
     <h2>"Survey"</h2>
-    for parent in game.parents {
+    for parent in game.parents if game.level is not none or survey.colony_count(parent) > 0 {
       <p data-parent={parent.name}>
         <Sprig parent={parent}/>
         <strong>

@@ -10,10 +10,12 @@ import ./years
 
 const room_for_a_diver = 1100.0
 
-live cover = F64(years.survey?.covered.size else 0) / F64(game.frame.squares.size)
+live cover = years.survey.map(it => F64(it.covered.size) / F64(game.frame.squares.size)) else 0.0
 live fish_due = 3.0 + (36.0 * @cover).round()
 
-live basket = game.parents.flat_map(parent => List.filled(game.held.spare(parent), parent))
+live basket = game.parents.flat_map(parent => {
+  List.filled(if game.level is none { 1 } else { game.held.spare(parent) }, parent)
+})
 
 var scene: Scene? = none
 

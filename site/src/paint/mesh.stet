@@ -31,10 +31,29 @@ pub fn paint_frame(pen: CanvasRenderingContext2D, frame: Frame, covered: Set<Squ
   for tie in frame.ties { paint_brace(pen, spot_of(tie)) }
 }
 
+// The workshop's grid, which shows wherever there's no mesh.
+pub fn paint_grid(pen: CanvasRenderingContext2D, frame: Frame) {
+  pen.fill_style = "rgb(190 230 240 / 0.05)"
+  pen.stroke_style = "rgb(190 225 232 / 0.2)"
+  pen.line_width = 1
+  for row in 0..frame.rows {
+    for column in 0..frame.columns {
+      square = Square { column, row }
+      if frame.squares.has(square) { continue }
+      center = spot_of(square.center())
+      pen.fill_rect(center.x - half, center.y - half, square_size, square_size)
+      pen.stroke_rect(center.x - half, center.y - half, square_size, square_size)
+    }
+  }
+}
+
 fn paint_legs(pen: CanvasRenderingContext2D, frame: Frame) {
   lowest = List
     .filled_by(frame.columns, column => Square { column, row: frame.rows - 1 })
     .filter(square => frame.squares.has(square))
+
+  // A draft needn't reach the bottom of the grid.
+  if lowest.is_empty() { return }
   for (square, lean) in [(lowest[0], -14.0), (lowest[lowest.size - 1], 14.0)] {
     top = Spot { x: spot_of(square.center()).x, y: F64(frame.rows) * square_size }
     foot = Spot { x: top.x + lean, y: top.y + margin - 8.0 }

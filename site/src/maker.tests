@@ -1,0 +1,69 @@
+// What someone does and sees in the workshop, for the page tests. A square is (column, row),
+// counted from 0.
+import test_tabs { BrowserTab, css, open_tab }
+import ./player { canvas, ties }
+
+pub fn open_workshop() -> BrowserTab {
+  tab = open_tab("/")
+  tab.set_frame_rate(2)
+  tab.click("Make a frame")
+  tab
+}
+
+// The middle of a square, in pixels. The grid is 680 millimeters across, with 56 on each side.
+pub fn middle(tab: BrowserTab, square: (Int, Int)) -> (F64, F64) {
+  scale = tab.bounding_box(canvas).width / 792.0
+  (F64(76 + 40 * square.0) * scale, F64(76 + 40 * square.1) * scale)
+}
+
+pub fn point_at_square(tab: BrowserTab, square: (Int, Int)) {
+  (x, y) = middle(tab, square)
+  tab.point_at(canvas, x, y)
+}
+
+// One press, which is dragged through each square in turn.
+pub fn sweep(tab: BrowserTab, path: [(Int, Int)]) {
+  point_at_square(tab, path[0])
+  tab.pointer_down()
+  for square in path[1..] { point_at_square(tab, square) }
+  tab.pointer_up()
+}
+
+// One drag, to and fro, over a block of squares.
+pub fn fill(tab: BrowserTab, corner: (Int, Int), columns: Int, rows: Int) {
+  (left, right) = (corner.0, corner.0 + columns - 1)
+  sweep(
+    tab,
+    List.filled_by(2 * rows, i => (if i % 4 is 0 | 3 { left } else { right }, corner.1 + i / 2)),
+  )
+}
+
+// Drags from a free tie point, to tie a cutting there at this angle.
+pub fn tie_at(tab: BrowserTab, square: (Int, Int), degrees: Int) {
+  (x, y) = middle(tab, square)
+  angle = F64(degrees).to_radians()
+  tab.point_at(canvas, x, y)
+  tab.pointer_down()
+  tab.point_at(canvas, x + 60.0 * angle.sin(), y - 60.0 * angle.cos())
+  tab.pointer_up()
+}
+
+// Ledge is 6 squares across and 4 down, with tie points in the second and fifth of its bottom row.
+pub fn draw_ledge(tab: BrowserTab, corner: (Int, Int) = (2, 3)) {
+  tab.click("Draw")
+  fill(tab, corner, 6, 4)
+  tab.click("Tie points")
+  for across in [1, 4] { sweep(tab, [(corner.0 + across, corner.1 + 3)]) }
+}
+
+pub fn plant_ledge(tab: BrowserTab, a: Int, b: Int, corner: (Int, Int) = (2, 3)) {
+  tab.click("Cuttings")
+  if tab.is_enabled("Clear") { tab.click("Clear") }
+  for (across, degrees) in [(1, a), (4, b)] {
+    tie_at(tab, (corner.0 + across, corner.1 + 3), degrees)
+  }
+
+  expect ties(tab) == ["Rose at {a}°", "Rose at {b}°"]
+}
+
+pub fn mesh(tab: BrowserTab) -> Text { tab.name_of(canvas) }

@@ -1,0 +1,71 @@
+// The draft in the workshop, and the player's changes to its mesh and tie points.
+import extra/undo
+import widgets/toasts
+import ./draft { Draft, max_ties }
+import ./frame { Square }
+import ./game
+import ./layout { Spot }
+import ./placement { Placement }
+import ./stroke { Stroke, Tool }
+
+pub var draft = Draft()
+pub var history = undo.History<Draft>.new()
+pub var tool = Tool.draw
+
+// Like a drag of a cutting, a stroke changes nothing until it's let go.
+var stroke: Stroke? = none
+live shown = @stroke.map(it => it.outcome(@draft)) else @draft
+
+pub live frame = @shown.frame()
+pub live placement = Placement.unlimited(@shown.slots())
+
+pub fn take_tool(chosen: Tool) {
+  if chosen == @tool { return }
+  game.put_down()
+  @tool = chosen
+}
+
+pub fn start_stroke(pointer: Int, spot: Spot) {
+  if @stroke is some(stroke) and stroke.pointer != pointer { return }
+  if spot.square() is some(square) and not allows(square) { return }
+  game.interrupt()
+  @stroke = Stroke(pointer, @tool, spot)
+}
+
+pub fn move_stroke(pointer: Int, spot: Spot) {
+  if edit @stroke is some(stroke) and stroke.pointer == pointer { stroke.move_to(spot) }
+}
+
+pub fn finish_stroke(pointer: Int) {
+  if @stroke?.pointer != pointer { return }
+  outcome = copy @shown
+  change(it => { it = outcome })
+}
+
+pub fn cancel_stroke() { @stroke = none }
+
+// Says why, if a tie point can't go in this square.
+fn allows(square: Square) -> Bool {
+  if @tool != :tie_points { return true }
+  match @draft.at(square) {
+    some(:water) => toasts.show("A tie point needs a square of mesh, so draw one first.")
+    some(:mesh) if @draft.tie_count() == max_ties =>
+      toasts.show("A frame has at most {max_ties} tie points.")
+    else => return true
+  }
+
+  false
+}
+
+pub fn erase_all() {
+  change(it => { it = Draft() })
+}
+
+pub fn change(make_change: fn(edit Draft)) {
+  game.interrupt()
+  @history.change(edit @draft, make_change)
+}
+
+pub fn undo_change() { @history.undo(edit @draft) }
+
+pub fn redo_change() { @history.redo(edit @draft) }
