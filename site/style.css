@@ -209,6 +209,12 @@ header nav [aria-current] { color: var(--sand) }
 .tools button { flex: auto; color: var(--soft) }
 .tools [aria-pressed="true"] { background: var(--line); color: var(--sand) }
 
+.cursor { position: absolute; aspect-ratio: 1; translate: -50% -50%; pointer-events: none }
+.cursor button { display: block; width: 100%; height: 100%; min-height: 0; padding: 0; border-radius: 3px }
+.cursor button:focus-visible { outline: 3px solid var(--sand); outline-offset: 0 }
+.selection small { color: var(--soft) }
+.selection small::before { content: "\a"; white-space: pre }
+
 /* The help sheet */
 
 .help, header nav button { border: 0; background: var(--glass) }

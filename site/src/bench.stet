@@ -29,6 +29,7 @@ pub view ToolAdvice() {
         :tie_points => "Press a square of mesh to add or remove a tie point."
         else => "Press or drag to draw mesh."
       }
+      <small class="wide-only">"Or Tab to the grid, and use the arrow keys and Enter."</small>
     </p>
   </div>
 }

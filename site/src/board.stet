@@ -3,7 +3,7 @@ import browser
 import ./frame { tie_letter }
 import ./game
 import ./geometry { Heading, degrees_per_step }
-import ./layout { Spot, margin, picture_height, picture_width, spot_of }
+import ./layout { Spot, margin, picture_height, picture_width, spot_of, square_size }
 import ./paint/branches { paint_coral }
 import ./paint/brush { fresh_pen }
 import ./paint/marks { paint_marks }
@@ -100,6 +100,7 @@ pub view Board() {
       on.pointercancel={game.cancel_drag()}
       on.mount={ResizeObserver(_ => @resizes += 1).observe(element)}
     ></canvas>
+    if not game.can_plant { <Cursor/> }
     for tie in 0..game.placement.slots.size {
       <TiePoint tie={tie}/>
     }
@@ -128,4 +129,38 @@ view TiePoint(tie: Int) {
       <small class.above={points_down(cutting.heading)}>{cutting.parent.title}</small>
     }
   </button>
+}
+
+fn steer_cursor(event: KeyEvent) {
+  match event.key {
+    "ArrowLeft" => workshop.move_cursor(-1, 0)
+    "ArrowRight" => workshop.move_cursor(1, 0)
+    "ArrowUp" => workshop.move_cursor(0, -1)
+    "ArrowDown" => workshop.move_cursor(0, 1)
+    else => return
+  }
+
+  event.prevent_default()
+}
+
+// This stands for the pointer on the workshop's grid, and only shows while it has the focus.
+view Cursor() {
+  square = workshop.cursor
+  spot = spot_of(square.center())
+  contents: Text = match game.frame.ties.find(square.center()) {
+    some(tie) => "tie point {tie_letter(tie)}"
+    none => if game.frame.squares.has(square) { "mesh" } else { "water" }
+  }
+
+  <div
+    class="cursor"
+    aria-live="polite"
+    style.left="{100.0 * (spot.x + margin) / @width}%"
+    style.top="{100.0 * (spot.y + margin) / @height}%"
+    style.width="{100.0 * square_size / @width}%"
+  >
+    <button class="plain" on.keydown={steer_cursor(event)} on.click={workshop.press_cursor()}>
+      <span class="sr-only">"Row {square.row + 1}, column {square.column + 1}: {contents}"</span>
+    </button>
+  </div>
 }

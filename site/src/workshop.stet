@@ -1,7 +1,7 @@
 // The draft in the workshop, and the player's changes to its mesh and tie points.
 import extra/undo
 import widgets/toasts
-import ./draft { Draft, max_ties }
+import ./draft { Draft, grid_columns, grid_rows, max_ties }
 import ./frame { Square }
 import ./game
 import ./layout { Spot }
@@ -11,6 +11,9 @@ import ./stroke { Stroke, Tool }
 pub var draft = Draft()
 pub var history = undo.History<Draft>.new()
 pub var tool = Tool.draw
+
+// The square that the keyboard acts on.
+pub var cursor = Square { column: grid_columns / 2, row: grid_rows / 2 }
 
 // Like a drag of a cutting, a stroke changes nothing until it's let go.
 var stroke: Stroke? = none
@@ -43,6 +46,15 @@ pub fn finish_stroke(pointer: Int) {
 }
 
 pub fn cancel_stroke() { @stroke = none }
+
+pub fn move_cursor(across: Int, down: Int) {
+  next = Square { column: @cursor.column + across, row: @cursor.row + down }
+  if @draft.at(next) is not none { @cursor = next }
+}
+
+pub fn press_cursor() {
+  if allows(@cursor) { change(it => @tool.apply(edit it, @cursor)) }
+}
 
 // Says why, if a tie point can't go in this square.
 fn allows(square: Square) -> Bool {

@@ -95,3 +95,35 @@ test "when Undo changes the letters, the keys don't turn another cutting" {
   tab.press("right")
   expect ties(tab) == ["Rose at 30°", "Rose at 330°"]
 }
+
+test "a frame can be drawn, tied and grown with the keyboard" {
+  tab = open_workshop()
+  grid = css(".cursor button")
+  tab.press_in("Cuttings", "tab")
+  expect tab.is_focused(grid) and tab.name_of(grid) == "Row 7, column 9: water"
+  for key in ["enter", "right", "space", "right", "enter", "down", "enter"] { tab.press(key) }
+  expect mesh(tab) == "A frame of 4 squares" and tab.name_of(grid) == "Row 8, column 11: mesh"
+  tab.press_in("Erase", "enter")
+  tab.press_in(grid, "enter")
+  tab.press_in("Tie points", "enter")
+  for key in ["up", "enter", "left", "left", "enter"] { tab.press_in(grid, key) }
+  expect mesh(tab) == "A frame of 3 squares"
+  expect tab.name_of(grid) == "Row 7, column 9: tie point A"
+
+  // The cursor stops at the grid's edges.
+  for _ in 0..10 {
+    for key in ["left", "up"] { tab.press(key) }
+  }
+
+  expect tab.name_of(grid) == "Row 1, column 1: water"
+  for key in ["tab", "enter", "right", "tab", "enter", "g"] { tab.press(key) }
+  expect ties(tab) == ["Rose at 15°", "Rose at 270°"] and tab.is_visible("Replant")
+}
+
+test "the frames' tabs can be reached by the keyboard from the workshop" {
+  tab = open_workshop()
+  expect tab.count(css("[role=tab][aria-selected=true]")) == 0
+  tab.press_in("Make a frame", "tab")
+  tab.press("enter")
+  expect tab.texts(css("hgroup h2")) == ["First Tie"]
+}
