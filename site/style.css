@@ -195,7 +195,8 @@ h1 { margin: 0 auto 0 0.5rem; font-size: 1.75rem; font-weight: 500 }
 @keyframes bloom { from { scale: 0 } 70% { scale: 1.3 } }
 
 .best { display: flex; flex-wrap: wrap; align-items: center; justify-content: space-between; gap: 0.4rem; font-size: 0.9rem }
-.best button { background: var(--line); border-color: transparent }
+.extras { display: flex; flex-wrap: wrap; gap: 0.4rem }
+.best button, .extras button { background: var(--line); border-color: transparent }
 
 .edits { display: flex; flex-wrap: wrap; justify-content: space-between }
 .edits button { padding-inline: 0.45rem }

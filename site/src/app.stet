@@ -11,6 +11,7 @@ import ./levels { levels }
 import ./progress
 import ./report { Findings, Goals, Outcome, StarRow, YourBest }
 import ./sea { Sea }
+import ./workshop
 import ./years
 
 view Page() {
@@ -65,5 +66,8 @@ view Slate(level: Level) {
     <Goals level={level}/>
     <YourBest/>
     <Edits><Hint/></Edits>
+    <div class="extras">
+      <button class="small" on.click={workshop.start_from(level.frame)}>"Start from this frame"</button>
+    </div>
   </aside>
 }

@@ -2,6 +2,7 @@
 import icons { Icon }
 import ./basket { Basket, Edits }
 import ./draft { Draft }
+import ./progress
 import ./report { Findings }
 import ./stroke { Tool }
 import ./workshop
@@ -37,6 +38,15 @@ pub view ToolAdvice() {
 pub view WorkshopSlate() {
   <aside class="slate">
     <hgroup><h2>"Workshop"</h2></hgroup>
+    <label>
+      "Name"
+      <input
+        dir="auto"
+        autocomplete="off"
+        value={progress.draft_name}
+        on.input={progress.save_draft_name(value)}
+      />
+    </label>
     if years.survey is some(survey) {
       <Findings survey={survey}/>
     } else if workshop.tool == :cuttings {

@@ -20,6 +20,16 @@ pub fn Blueprint.to_keep(name: Str, draft: Draft) -> Blueprint {
   Blueprint { name: unicode.trim(name), drawing: draft.cropped_drawing(), planting: draft.slots() }
 }
 
+// A draft is saved just as it lies on the grid.
+pub fn Blueprint.as_drawn(name: Str, draft: Draft) -> Blueprint {
+  Blueprint { name, drawing: draft.drawing(), planting: draft.slots() }
+}
+
+pub fn Blueprint.read_as_drawn(text: Str) -> Blueprint? {
+  found = try json.try_decode<Blueprint>(text)
+  if Blueprint.as_drawn(found.name, try found.draft()) == found { found } else { none }
+}
+
 pub fn Blueprint.frame(self) -> Frame { Frame(@drawing.join("\n")) }
 
 pub fn Blueprint.draft(self) -> Draft? {

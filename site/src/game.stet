@@ -13,7 +13,7 @@ import ./workshop
 import ./years
 
 // This is none in the workshop, where the frame and its planting are the draft's.
-pub var level: Level? = progress.last_level()
+pub var level = progress.last_level()
 pub live level_index = levels.find_where(it => it.name == @level?.name)
 pub live frame = @level?.frame else workshop.frame
 pub live parents = @level?.parents() else Parent.all.list()
@@ -76,9 +76,7 @@ task forget_choice {
 }
 
 pub fn open_level(chosen: Level) {
-  if chosen.name == @level?.name { return }
-  show(chosen)
-  progress.save_level(chosen)
+  if chosen.name != @level?.name { show(chosen) }
 }
 
 pub fn open_workshop() {
@@ -91,10 +89,12 @@ fn show(take chosen: Level?) {
   @level = chosen
   @history.clear()
   @chosen_tie = none
+  progress.save_level(@level)
 }
 
 // Shows what another window has planted on this frame. The steps to undo would wipe that out.
 pub fn catch_up() {
+  workshop.catch_up()
   saved = progress.saved_placement(@level else return)
   if saved == @placement { return }
   interrupt()

@@ -1,6 +1,9 @@
 // What the browser remembers between visits.
+import json
 import storage
 import widgets/toasts
+import ./blueprint { Blueprint }
+import ./draft { Draft }
 import ./game
 import ./level { Level, Stars }
 import ./levels { levels }
@@ -8,10 +11,22 @@ import ./placement { Placement }
 import ./save { Best, Progress }
 import ./trial { Trial }
 
+const draft_key = "coral-frame-draft"
+
+// This is saved in place of a level's name, and no level has it.
+const in_workshop = "workshop"
+
 live saved = storage.slot(
   "coral-frame",
   Progress(),
   from_text: Progress.read,
+  on.outside_change: game.catch_up(),
+)
+
+live saved_draft = storage.slot(
+  draft_key,
+  Blueprint.as_drawn("", Draft()),
+  from_text: Blueprint.read_as_drawn,
   on.outside_change: game.catch_up(),
 )
 
@@ -28,6 +43,12 @@ task report_damage {
   if @notice is some(text) { toasts.show(text, kind: :warning, duration: 0s) }
 }
 
+task report_lost_draft {
+  run while @saved_draft.is_unreadable and @saved_draft.found is none
+
+  toasts.show("Your draft couldn't be read, so it starts afresh.", kind: :warning, duration: 0s)
+}
+
 fn damage_in_words(reset: [Text]) -> Text {
   match reset {
     [] => "Part of your saved progress couldn't be read. The rest has been kept."
@@ -36,7 +57,9 @@ fn damage_in_words(reset: [Text]) -> Text {
   }
 }
 
-pub fn last_level() -> Level {
+// This is none if the player was in the workshop.
+pub fn last_level() -> Level? {
+  if @saved.value.last_level == in_workshop { return none }
   levels.first_where(level => level.name == @saved.value.last_level) else levels[0]
 }
 
@@ -46,10 +69,32 @@ pub fn best(level: Level) -> Best? { @saved.value.best(level) }
 
 pub fn saved_placement(level: Level) -> Placement { @saved.value.placement(level) }
 
-pub fn save_level(level: Level) { @saved.change(it => it.last_level = level.name) }
+pub fn save_level(level: Level?) {
+  @saved.change(it => it.last_level = level?.name else in_workshop)
+  mend()
+}
 
 pub fn save_change(level: Level, before: Placement, after: Placement) {
   @saved.change(it => it.replant(level, before, after))
+  mend()
 }
 
 pub fn save_result(trial: Trial, month: Int) { @saved.change(it => it.keep_result(trial, month)) }
+
+pub live draft_name = @saved_draft.value.name
+pub live draft = @saved_draft.value.draft() else panic("a saved draft is checked as it's read")
+
+pub fn save_draft_name(name: Str) { @saved_draft.change(it => it.name = name) }
+
+// As with a planting, this only replaces the draft that was changed.
+pub fn save_draft(before: Draft, after: Draft) {
+  @saved_draft.change(it => {
+    if it.draft() == before { it = Blueprint.as_drawn(it.name, after) }
+  })
+}
+
+// Writes over damage that the player has been told of, so that its notice doesn't keep coming back.
+// A slot wouldn't do that by itself until its value changed.
+fn mend() {
+  if @saved_draft.is_unreadable { _ = Storage.set(:local, draft_key, json.encode(@saved_draft.value)) }
+}

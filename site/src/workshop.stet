@@ -2,13 +2,14 @@
 import extra/undo
 import widgets/toasts
 import ./draft { Draft, grid_columns, grid_rows, max_ties }
-import ./frame { Square }
+import ./frame { Frame, Square }
 import ./game
 import ./layout { Spot }
 import ./placement { Placement }
+import ./progress
 import ./stroke { Stroke, Tool }
 
-pub var draft = Draft()
+pub var draft = progress.draft
 pub var history = undo.History<Draft>.new()
 pub var tool = Tool.draw
 
@@ -21,6 +22,22 @@ live shown = @stroke.map(it => it.outcome(@draft)) else @draft
 
 pub live frame = @shown.frame()
 pub live placement = Placement.unlimited(@shown.slots())
+
+// The draft on show is always the saved one, whichever window last changed it.
+tested claim @draft == progress.draft
+
+// Shows what another window has drawn. The steps to undo would wipe that out.
+pub fn catch_up() {
+  if @draft == progress.draft { return }
+  if game.level is none { game.interrupt() }
+  @draft = progress.draft
+  @history.clear()
+}
+
+pub fn start_from(model: Frame) {
+  game.open_workshop()
+  change(it => { it = Draft.of(model) else panic("every frame fits the grid") })
+}
 
 pub fn take_tool(chosen: Tool) {
   if chosen == @tool { return }
@@ -75,9 +92,23 @@ pub fn erase_all() {
 
 pub fn change(make_change: fn(edit Draft)) {
   game.interrupt()
+  before = copy @draft
   @history.change(edit @draft, make_change)
+  save(before)
 }
 
-pub fn undo_change() { @history.undo(edit @draft) }
+pub fn undo_change() {
+  before = copy @draft
+  @history.undo(edit @draft)
+  save(before)
+}
 
-pub fn redo_change() { @history.redo(edit @draft) }
+pub fn redo_change() {
+  before = copy @draft
+  @history.redo(edit @draft)
+  save(before)
+}
+
+fn save(before: Draft) {
+  if @draft != before { progress.save_draft(before, @draft) }
+}

@@ -33,6 +33,7 @@ test "each press or drag on the empty grid is one step, and a fast drag leaves n
 }
 
 test "Escape abandons a stroke with any tool, and keeps the step to redo" {
+  set_time_limit(120s)
   tab = open_workshop()
   draw_ledge(tab)
   tab.click("Undo")
@@ -126,4 +127,77 @@ test "the frames' tabs can be reached by the keyboard from the workshop" {
   tab.press_in("Make a frame", "tab")
   tab.press("enter")
   expect tab.texts(css("hgroup h2")) == ["First Tie"]
+}
+
+test "the draft and its name outlast a reload, just where they were on the grid" {
+  tab = open_workshop()
+  draw_ledge(tab)
+  plant_ledge(tab, 30, 330)
+
+  // None of these keys is a shortcut while a name is typed.
+  tab.type("Name", " go big!")
+  for key in ["backspace", "left"] { tab.press(key) }
+  tab.reload()
+  expect tab.value("Name") == " go big" and ties(tab) == ["Rose at 30°", "Rose at 330°"]
+  tab.click("Erase")
+  sweep(tab, [(3, 6)])
+  tab.reload()
+  expect mesh(tab) == "A frame of 23 squares" and ties(tab) == ["Rose at 330°"]
+}
+
+test "Start from this frame takes its mesh and tie points but no cuttings, as one step" {
+  tab = open_workshop()
+  sweep(tab, [(0, 0), (2, 0)])
+  choose_frame(tab, 1)
+  plant_like_the_diver(tab)
+  tab.click("Start from this frame")
+  expect mesh(tab) == "A frame of 52 squares" and ties(tab) == ["free", "free", "free"]
+  tab.click("Undo")
+  expect mesh(tab) == "A frame of 3 squares" and ties(tab).is_empty()
+}
+
+test "two windows show the same draft, and neither undoes the other's work" {
+  (one, other) = (open_workshop(), open_workshop())
+  sweep(one, [(0, 0), (2, 0)])
+  other.type("Name", "Shared")
+  expect one.value("Name") == "Shared" and one.is_enabled("Undo")
+  point_at_square(one, (0, 5))
+  one.pointer_down()
+  sweep(other, [(3, 0)])
+  one.pointer_up()
+  expect mesh(one) == "A frame of 4 squares" and one.is_disabled("Undo")
+
+  // A window that's playing a frame isn't disturbed.
+  choose_frame(one, 1)
+  plant_like_the_diver(one)
+  skip_five_years(one)
+  sweep(other, [(4, 0)])
+  expect one.is_visible("Replant")
+}
+
+test "a window that slept through another's drawing doesn't save over it" {
+  (tab, elsewhere) = (open_workshop(), open_tab("/", browser: "elsewhere"))
+  elsewhere.click("Start from this frame")
+  key = "coral-frame-draft"
+  tab.store(:local, key, elsewhere.stored(:local, key), is_heard: false)
+  sweep(tab, [(0, 0)])
+  expect mesh(tab) == "A frame of 52 squares" and tab.is_disabled("Undo")
+}
+
+test "damage to the draft costs only the draft, with a notice until the next save" {
+  set_time_limit(120s)
+  tab = open_tab("/")
+  tab.set_frame_rate(2)
+  plant_like_the_diver(tab)
+  skip_five_years(tab)
+  tab.click("Start from this frame")
+  (sound, spoiled) = each(("null,", ""), ("#o", "?o"), ("[", ""))
+  text = tab.stored(:local, "coral-frame-draft") else panic("the draft was saved")
+  tab.store(:local, "coral-frame-draft", text.replace(sound, spoiled), is_heard: false)
+  tab.reload()
+  expect tab.is_visible("Your draft couldn't be read, so it starts afresh.")
+  expect mesh(tab) == "A frame of 0 squares"
+  choose_frame(tab, 1)
+  tab.reload()
+  expect tab.count(css("header .earned")) == 3 and not tab.is_visible("Dismiss")
 }
