@@ -48,7 +48,7 @@ view LevelTabs() {
     view label(index) {
       "{index + 1}"
       <span class="sr-only">" {levels[index].name}"</span>
-      <StarRow earned={progress.most_stars(levels[index])}/>
+      <StarRow earned={progress.most_stars(levels[index].key)}/>
     }
   </tabs.Tabs>
 }

@@ -1,10 +1,12 @@
 // A frame that a player has made, and what it takes to be kept.
+import bytes { Bytes }
+import codec
 import json { Json }
 import unicode
 import ./coral { Parent }
 import ./draft { Draft }
 import ./frame { Frame }
-import ./level { Level, survey_after_five_years }
+import ./level { Level, made_prefix, survey_after_five_years }
 import ./placement { Placement, Tied }
 import ./survey { Survey }
 
@@ -13,7 +15,7 @@ pub const max_name_length = 30
 // `drawing` has a line for each row, and `planting` a slot for each tie point. One of these may
 // have come from anywhere, so it's checked before it becomes a draft or a level.
 pub data Blueprint { name: Text, drawing: List<Text>, planting: List<Tied?> }
-pub Blueprint is Json
+pub Blueprint is Json, Bytes
 
 // Wherever on the grid a frame was drawn, it has the same blueprint.
 pub fn Blueprint.to_keep(name: Str, draft: Draft) -> Blueprint {
@@ -29,6 +31,16 @@ pub fn Blueprint.read_as_drawn(text: Str) -> Blueprint? {
   found = try json.try_decode<Blueprint>(text)
   if Blueprint.as_drawn(found.name, try found.draft()) == found { found } else { none }
 }
+
+// The whole blueprint, in characters that can go in a link.
+pub fn Blueprint.code(self) -> Text { codec.base64_url(bytes.encode(self)) }
+
+pub fn Blueprint.from_code(code: Str) -> Blueprint? {
+  bytes.try_decode<Blueprint>(try codec.from_base64_exact(code, codec.base64_url_safe))
+}
+
+// Two frames share their progress just when they're the same frame.
+pub fn Blueprint.key(self) -> Text { made_prefix + @code() }
 
 pub fn Blueprint.frame(self) -> Frame { Frame(@drawing.join("\n")) }
 
@@ -83,5 +95,5 @@ pub fn Blueprint.is_sound(self) -> Bool {
 
 pub fn Blueprint.level(self) -> Level? {
   if not @is_sound() { return none }
-  Level.made(@name, @frame(), Placement.of(@planting))
+  Level.made(@key(), @name, @frame(), Placement.of(@planting))
 }

@@ -91,3 +91,19 @@ test "a draft is kept just when it has no flaw, and then its hints win at the go
     expect Trial(level, placement).verdict(60) == :matched_the_diver
   }
 }
+
+test "a code reads back, and no shorter part of it can be read" (drawn: Blueprint) {
+  blueprint = each(drawn, ledge(30, 330), full_grid)
+  code = blueprint.code()
+  expect Blueprint.from_code(code) == blueprint
+  for size in 0..code.size { expect Blueprint.from_code(code[..size]) is none }
+}
+
+test "a code with one character changed is refused, or gives a frame that can be won" {
+  code = ledge(30, 330).code()
+  slip = each("A", "C", "g", "_")
+  for at in 0..code.size {
+    level = Blueprint.from_code(code[..at] + slip + code[at + 1..])?.level() else continue
+    expect Trial(level, level.tested).verdict(60) == :matched_the_diver
+  }
+}

@@ -14,7 +14,7 @@ import ./years
 
 // This is none in the workshop, where the frame and its planting are the draft's.
 pub var level = progress.last_level()
-pub live level_index = levels.find_where(it => it.name == @level?.name)
+pub live level_index = levels.find_where(it => it.key == @level?.key)
 pub live frame = @level?.frame else workshop.frame
 pub live parents = @level?.parents() else Parent.all.list()
 
@@ -55,7 +55,7 @@ tested claim @level_placement == @level.map(it => progress.saved_placement(it))
 // The reef on show is always the one that this level's placement grows.
 tested claim if years.trial is some(trial) {
   match @level {
-    some(level) => trial.level.name == level.name and trial.placement == @placement
+    some(level) => trial.level.key == level.key and trial.placement == @placement
     none => trial.level.frame == @frame and trial.placement.slots == @placement.slots
   }
 }
@@ -76,7 +76,7 @@ task forget_choice {
 }
 
 pub fn open_level(chosen: Level) {
-  if chosen.name != @level?.name { show(chosen) }
+  if chosen.key != @level?.key { show(chosen) }
 }
 
 pub fn open_workshop() {
@@ -110,7 +110,7 @@ pub fn grow_or_replant() {
 
   // In the workshop, the player is the diver.
   tested = Placement.of(@placement.slots)
-  years.watch(Trial(Level.made("", @frame, tested), tested))
+  years.watch(Trial(Level.made("", "", @frame, tested), tested))
 }
 
 pub fn pick_up(parent: Parent) { @chosen_parent = parent }

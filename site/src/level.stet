@@ -9,9 +9,13 @@ import ./survey { Survey }
 // The goal is this share of the squares that the diver's own placement covers.
 const goal_percent = 85
 
+// The key of each of the eight is its name, and none of those begins with this.
+pub const made_prefix = "made:"
+
 pub type Stars = Int where 0 <= it <= 3
 
 pub type Level {
+  pub readonly key: Text,  // Its progress is saved under this.
   pub readonly name: Text,
   pub readonly advice: Text,
   pub readonly frame: Frame,
@@ -31,16 +35,18 @@ pub fn Level.new(name: Str, advice: Str, drawing: Str, tested: [(u8, Parent, Hea
   for (letter, parent, heading) in tested { placement.tie(letter - 'A', Tied { parent, heading }) }
 
   record = survey_after_five_years(frame, placement).covered.size
-  Level { name, advice, frame, tested: placement, record }
+  Level { key: name, name, advice, frame, tested: placement, record }
 }
 
 // A level whose diver is a player.
-pub fn Level.made(name: Str, frame: Frame, tested: Placement) -> Level {
-  claim result.name == name and identical(result.frame, frame) and result.tested == tested
+pub fn Level.made(key: Str, name: Str, frame: Frame, tested: Placement) -> Level {
+  claim result.key == key and result.name == name
+  claim identical(result.frame, frame) and result.tested == tested
   claim result.record == Survey(grow(frame, tested.cuttings(frame)), 60).covered.size
 
   advice = "This frame comes from the workshop. Its maker's own planting sets the goals."
-  Level { name, advice, frame, tested, record: survey_after_five_years(frame, tested).covered.size }
+  record = survey_after_five_years(frame, tested).covered.size
+  Level { key, name, advice, frame, tested, record }
 }
 
 pub fn survey_after_five_years(frame: Frame, placement: Placement) -> Survey {

@@ -1,4 +1,4 @@
-import ./level { survey_after_five_years }
+import ./level { made_prefix, survey_after_five_years }
 import ./placement { Tied }
 import ./trial { Trial }
 
@@ -12,8 +12,9 @@ test "each tested placement makes one colony per parent, and leaves little of th
   expect 10 * level.record >= 7 * level.frame.squares.size
 }
 
-// Progress is saved under a level's name.
+// Progress is saved under a level's key, which for these has always been its name.
 expect Set.of(levels.map(level => level.name)).size == levels.size
+expect levels.all(level => level.key == level.name and not level.key.starts_with(made_prefix))
 
 test "hints lead from any planting to the diver's, in one for each cutting" (
   moves: List<(u8, Tied)>,

@@ -13,7 +13,7 @@ import ./trial { Trial }
 
 const draft_key = "coral-frame-draft"
 
-// This is saved in place of a level's name, and no level has it.
+// This is saved in place of a level's key, and no level has it.
 const in_workshop = "workshop"
 
 live saved = storage.slot(
@@ -60,17 +60,17 @@ fn damage_in_words(reset: [Text]) -> Text {
 // This is none if the player was in the workshop.
 pub fn last_level() -> Level? {
   if @saved.value.last_level == in_workshop { return none }
-  levels.first_where(level => level.name == @saved.value.last_level) else levels[0]
+  levels.first_where(level => level.key == @saved.value.last_level) else levels[0]
 }
 
-pub fn most_stars(level: Level) -> Stars { @saved.value.most_stars(level) }
+pub fn most_stars(key: Str) -> Stars { @saved.value.most_stars(key) }
 
 pub fn best(level: Level) -> Best? { @saved.value.best(level) }
 
 pub fn saved_placement(level: Level) -> Placement { @saved.value.placement(level) }
 
 pub fn save_level(level: Level?) {
-  @saved.change(it => it.last_level = level?.name else in_workshop)
+  @saved.change(it => it.last_level = level?.key else in_workshop)
   mend()
 }
 

@@ -1,7 +1,8 @@
 // What's saved of a player's work, and how it may change.
 import json { Json, RawJson }
+import ./blueprint { Blueprint }
 import ./coral { Parent, last_month }
-import ./level { Level, Stars }
+import ./level { Level, Stars, made_prefix }
 import ./levels { levels }
 import ./placement { Placement, Tied }
 import ./survey { Survey }
@@ -13,19 +14,19 @@ pub data Best { placement: Placement, cover: Size }
 data Attempt { slots: List<Tied?> = [], most_stars: Stars = 0, best: List<Tied?>? = none }
 Attempt is Json
 
-// Levels are saved by name, so that they can be reordered.
+// Levels are saved by their keys, so that they can be reordered.
 pub type Progress {
   pub last_level: Text = "",
   attempts: Map<Text, Attempt> = Map(),
-  pub readonly reset: List<Text>? = none,  // If the save was damaged, this names the frames lost.
+  pub readonly reset: List<Text>? = none,  // If the save was damaged, this has the keys lost.
 }
-  // Nothing takes a frame's stars away, and only a result can change its best.
-  claim every method {
+  // Only deleting a frame takes its stars away, and otherwise only a result can change its best.
+  claim every method except [forget] {
     every name, was in old @attempts {
       @attempts.get(name) is some(now) and now.most_stars >= was.most_stars
     }
   }
-  claim every method except [keep_result] {
+  claim every method except [keep_result, forget] {
     every name: Text { @attempts.get(name)?.best == old @attempts.get(name)?.best }
   }
 
@@ -51,17 +52,24 @@ pub fn Progress.read(text: Str) -> Progress? {
     if json.try_decode<Attempt>(part) is some(attempt) { attempts[name] = attempt }
   }
 
-  reset = levels.map(level => level.name).filter(name => parts.has(name) and not attempts.has(name))
+  reset = keys_in(text).filter(name => parts.has(name) and not attempts.has(name))
   Progress { last_level: outline?.last_level else "", attempts, reset }
 }
 
+// The keys of the eight frames, and of any made ones that this text mentions.
+fn keys_in(text: Str) -> List<Text> {
+  var keys = Set.of(levels.map(level => level.key))
+  for after in text.split_text(made_prefix).list()[1..] { keys.add(made_prefix + after.cut('"').0) }
+  keys.into_list()
+}
+
 // A stray quote or brace in one part stops the whole save from being JSON, but each of the others
-// still follows its frame's name.
+// still follows its frame's key.
 fn search_for_parts(text: Str) -> Map<Text, Text> {
   var parts = Map<Text, Text>()
-  for level in levels {
-    rest = text.cut_text("{json.quote(level.name)}:").1 else continue
-    parts[level.name] = up_to_closing_brace(rest)
+  for key in keys_in(text) {
+    rest = text.cut_text("{json.quote(key)}:").1 else continue
+    parts[key] = up_to_closing_brace(rest)
   }
 
   parts
@@ -79,12 +87,10 @@ fn up_to_closing_brace(text: Str) -> Str {
   text
 }
 
-pub fn Progress.most_stars(self, level: Level) -> Stars {
-  @attempts.get(level.name)?.most_stars else 0
-}
+pub fn Progress.most_stars(self, key: Str) -> Stars { @attempts.get(key)?.most_stars else 0 }
 
 pub fn Progress.placement(self, level: Level) -> Placement {
-  attempt = @attempts.get(level.name) else return level.empty_placement()
+  attempt = @attempts.get(level.key) else return level.empty_placement()
   tied_afresh(level, attempt.slots)
 }
 
@@ -97,7 +103,7 @@ pub fn Progress.best(self, level: Level) -> Best? {
       and verdict.stars() >= 1
   }
 
-  slots = try @attempts.get(level.name)?.best
+  slots = try @attempts.get(level.key)?.best
   as_best(Trial(level, tied_afresh(level, slots)))
 }
 
@@ -133,7 +139,7 @@ fn tied_afresh(level: Level, slots: [Tied?]) -> Placement {
 // A frozen window can miss another's save, so this only replaces the planting that was changed.
 pub fn Progress.replant(edit self, level: Level, before: Placement, after: Placement) {
   if @placement(level) == before {
-    @attempts.get_or_insert(level.name, Attempt {}).slots = after.slots
+    @attempts.get_or_insert(level.key, Attempt {}).slots = after.slots
   }
 }
 
@@ -144,7 +150,7 @@ pub fn Progress.keep_result(edit self, trial: Trial, month: Int) {
   spec cover = Survey(trial.reef, 60).covered.size
   spec to_beat = old (@best(level)?.cover else -1)
 
-  claim @most_stars(level) == max(old @most_stars(level), stars)
+  claim @most_stars(level.key) == max(old @most_stars(level.key), stars)
   claim if stars >= 1 and cover > to_beat {
     @best(level) == Best { placement: trial.placement, cover }
   } else {
@@ -154,13 +160,25 @@ pub fn Progress.keep_result(edit self, trial: Trial, month: Int) {
   // No result lowers this frame's best, or touches another frame.
   claim (@best(level)?.cover else -1) >= to_beat
   claim every name: Text {
-    name == level.name or @attempts.get(name) == old @attempts.get(name)
+    name == level.key or @attempts.get(name) == old @attempts.get(name)
   }
 
   verdict = trial.verdict(month) else return
   found = as_best(trial) else return
   is_better = @best(trial.level).map(best => found.cover > best.cover) else true
-  edit attempt = @attempts.get_or_insert(trial.level.name, Attempt {})
+  edit attempt = @attempts.get_or_insert(trial.level.key, Attempt {})
   attempt.most_stars = max(attempt.most_stars, verdict.stars())
   if is_better { attempt.best = trial.placement.slots }
+}
+
+// Drops a made frame's planting, stars and best.
+pub fn Progress.forget(edit self, blueprint: Blueprint) {
+  claim not @attempts.has(blueprint.key())
+
+  // That costs nothing on any other frame, whether it's one of the eight or a made one.
+  claim every key: Text {
+    key == blueprint.key() or @attempts.get(key) == old @attempts.get(key)
+  }
+
+  _ = @attempts.swap_remove(blueprint.key())
 }

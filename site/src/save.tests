@@ -2,13 +2,18 @@ import json { Sample }
 import ./geometry { turned }
 import ./levels { levels }
 import ./placement { Tied }
+import ./samples { ledge }
+
+// Two made frames share a name with each other, and with the first of the eight.
+const namesakes = [330, 285].map(b => Blueprint { ..ledge(30, b), name: "First Tie" })
+const all_levels = levels + namesakes.map(it => it.level() else panic("it's sound"))
 
 // What a player has done on one frame.
 data Work { moves: List<(u8, Tied)>, stars: Stars, has_best: Bool }
 
-fn played(works: [Work; 8]) -> Progress {
+fn played(works: [Work; 10]) -> Progress {
   var progress = Progress()
-  for i, level in levels {
+  for i, level in all_levels {
     var placement = level.tested
     for (tie, cutting) in works[i].moves {
       placement.untie(Int(tie) % placement.slots.size)
@@ -16,13 +21,13 @@ fn played(works: [Work; 8]) -> Progress {
     }
 
     best: List<Tied?>? = if works[i].has_best { level.tested.slots } else { none }
-    progress.attempts[level.name] = Attempt {
+    progress.attempts[level.key] = Attempt {
       slots: placement.slots,
       most_stars: works[i].stars,
       best,
     }
 
-    progress.last_level = level.name
+    progress.last_level = level.key
   }
 
   progress
@@ -31,15 +36,21 @@ fn played(works: [Work; 8]) -> Progress {
 // Swaps the text of one frame's part, and expects every other frame to be as it was, both when
 // that's read and after the next save.
 fn expect_others_kept(progress: Progress, victim: Level, damage: fn(Str) -> Text) {
-  part = "\"{victim.name}\":{json.encode(progress.attempts[victim.name])}"
+  part = "\"{victim.key}\":{json.encode(progress.attempts[victim.key])}"
   text = json.encode(progress)
   expect text.contains(part)
   var found = Progress.read(text.replace(part, damage(part))) else Progress()
-  expect (found.reset else []).all(name => name == victim.name)
+
+  // A made frame's part may be reported under what the damage has left of its key.
+  for key in found.reset else [] {
+    expect key == victim.key
+      or (victim.key.starts_with(made_prefix) and all_levels.all(level => level.key != key))
+  }
+
   for _ in 0..2 {
-    for level in levels {
-      if level.name == victim.name { continue }
-      expect found.attempts.get(level.name) == progress.attempts.get(level.name)
+    for level in all_levels {
+      if level.key == victim.key { continue }
+      expect found.attempts.get(level.key) == progress.attempts.get(level.key)
     }
 
     found.replant(victim, found.placement(victim), victim.tested)
@@ -47,16 +58,16 @@ fn expect_others_kept(progress: Progress, victim: Level, damage: fn(Str) -> Text
   }
 }
 
-test "a save reads back as it was written" (works: [Work; 8]) {
+test "a save reads back as it was written" (works: [Work; 10]) {
   expect Progress.read(json.encode(played(works))) == played(works)
 }
 
 test "any value, anywhere in one frame's part, costs no other frame" (
-  works: [Work; 8],
+  works: [Work; 10],
   frame: u8,
   value: Sample,
 ) {
-  victim = levels[Int(frame) % levels.size]
+  victim = all_levels[Int(frame) % all_levels.size]
   path: List<Str> = each(
     [],
     ["most_stars"],
@@ -71,25 +82,34 @@ test "any value, anywhere in one frame's part, costs no other frame" (
 
   expect_others_kept(played(works), victim, part => {
     var tree = json.parse("\{{part}\}").tree() catch _ { panic("the part was JSON") }
-    _ = tree.put_at([victim.name[..]] + path, value.tree())
+    _ = tree.put_at([victim.key[..]] + path, value.tree())
     text = tree.json()
     text[1..text.size - 1]
   })
 }
 
 test "a slip of the hand in one frame's part costs no other frame, even if it breaks the JSON" (
-  works: [Work; 8],
+  works: [Work; 10],
   frame: u8,
   at: u16,
   erased: u8,
   typed: Text,
 ) {
-  victim = levels[Int(frame) % levels.size]
+  victim = all_levels[Int(frame) % all_levels.size]
   slip = each(typed, "", "\"", ",", "\{", "\}", "]", "\\")
   expect_others_kept(played(works), victim, part => {
     from = Int(at) % (part.size + 1)
     part[..from] + slip + part[min(from + erased, part.size)..]
   })
+}
+
+test "forgetting a made frame leaves every other frame's progress" (works: [Work; 10]) {
+  var progress = played(works)
+  progress.forget(namesakes[0])
+  for level in all_levels {
+    expect progress.attempts.get(level.key)
+      == if level.key == namesakes[0].key() { none } else { played(works).attempts.get(level.key) }
+  }
 }
 
 fn summary(text: Str) -> (List<Text>, List<Text>?)? {
@@ -105,6 +125,8 @@ test summary {
   `{"attempts": {"Strangers": {}, "The Arch": {"slots": [` => some((["Strangers"], some(["The Arch"])))
   `{"attempts": {"Strangers": {}, "The Ar` => some((["Strangers"], some([])))
   `{"last_level": 2, "attempts": {"Strangers": {}}}` => some((["Strangers"], some([])))
+  `{"last_level": "made:a", "attempts": {"made:a": 1, "made:b": {}}}` => some((["made:b"], some(["made:a"])))
+  `{"attempts": {"made:a": {"slots": [}, "made:b": {}}}` => some((["made:b"], some(["made:a"])))
   `{"attempts": 5}`                        => none
   "not a save"                             => none
   ""                                       => none
@@ -153,7 +175,7 @@ test "an edited best that earns no star is no best, and any that counts replaces
   progress.attempts[first.name] = Attempt { most_stars: 3, best: slots }
   expect progress.best(first) is none
   progress.keep_result(Trial(first, roses(90, 270)), 60)
-  expect progress.best(first)?.cover == 4 and progress.most_stars(first) == 3
+  expect progress.best(first)?.cover == 4 and progress.most_stars(first.key) == 3
 }
 
 // The diver's planting of one of the first two frames, with two cuttings turned, and how long it
@@ -187,6 +209,6 @@ test "after any tries, each frame has its most stars and the first of its larges
   for level in levels[..2] {
     own = counted.filter(it => it.0 == level.name)
     expect progress.best(level) == own.sorted_by(it => -it.1.cover).first()?.1
-    expect progress.most_stars(level) == (own.map(it => it.2).max() else 0)
+    expect progress.most_stars(level.key) == (own.map(it => it.2).max() else 0)
   }
 }
