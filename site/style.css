@@ -216,6 +216,14 @@ header nav [aria-current] { color: var(--sand) }
 .selection small { color: var(--soft) }
 .selection small::before { content: "\a"; white-space: pre }
 
+.slate .keeping { gap: 0.8rem }
+.readiness { display: grid; gap: 0.4rem; font-size: 0.9rem }
+.readiness :is(ol, ul) { margin: 0; padding-inline-start: 1.2rem }
+.readiness li { margin: 0 }
+
+/* A frame's name shows just as it was typed. */
+.name { white-space: pre-wrap; overflow-wrap: anywhere }
+
 /* The help sheet */
 
 .help, header nav button { border: 0; background: var(--glass) }

@@ -56,7 +56,7 @@ view LevelTabs() {
 view Slate(level: Level) {
   <aside class="slate">
     <hgroup>
-      <h2>{level.name}</h2>
+      <h2 class="name" dir="auto">{level.name}</h2>
       if game.stars is none { <p>{level.advice}</p> }
     </hgroup>
     <div role="status">

@@ -1,9 +1,10 @@
 // The workshop's controls.
 import icons { Icon }
 import ./basket { Basket, Edits }
+import ./blueprint { Flaw, max_name_length }
 import ./draft { Draft }
 import ./progress
-import ./report { Findings }
+import ./report { Findings, goals_in_words }
 import ./stroke { Tool }
 import ./workshop
 import ./years
@@ -38,20 +39,12 @@ pub view ToolAdvice() {
 pub view WorkshopSlate() {
   <aside class="slate">
     <hgroup><h2>"Workshop"</h2></hgroup>
-    <label>
-      "Name"
-      <input
-        dir="auto"
-        autocomplete="off"
-        value={progress.draft_name}
-        on.input={progress.save_draft_name(value)}
-      />
-    </label>
     if years.survey is some(survey) {
       <Findings survey={survey}/>
     } else if workshop.tool == :cuttings {
       <Basket/>
     }
+    <Keeping/>
     <Edits>
       <button
         class="ghost small"
@@ -62,4 +55,48 @@ pub view WorkshopSlate() {
       </button>
     </Edits>
   </aside>
+}
+
+view Keeping() {
+  <section class="keeping">
+    <label>
+      "Name"
+      <input
+        dir="auto"
+        autocomplete="off"
+        value={progress.draft_name}
+        on.input={progress.save_draft_name(value)}
+      />
+    </label>
+    <div class="readiness" aria-live="polite">
+      if workshop.preview is some(level) {
+        <h2>"Its goals"</h2>
+        <ol>
+          for goal in goals_in_words(level) { <li>{goal}</li> }
+        </ol>
+      }
+      if not workshop.flaws.is_empty() {
+        <h2>"Before you can keep it"</h2>
+        <ul>
+          for remedy in workshop.flaws.map(flaw => remedy_for(flaw)) { <li>{remedy}</li> }
+        </ul>
+      }
+    </div>
+    <button class="primary" disabled={not workshop.flaws.is_empty()} on.click={workshop.keep()}>
+      "Keep this frame"
+    </button>
+  </section>
+}
+
+fn remedy_for(flaw: Flaw) -> Text {
+  match flaw {
+    :no_name => "Give it a name."
+    :long_name => "Shorten its name to {max_name_length} characters."
+    :no_mesh => "Draw some mesh."
+    :mesh_in_pieces => "Join the mesh into one piece, by the sides of its squares."
+    :nothing_tied => "Tie some cuttings."
+    :lone_cutting(parent) => "{parent.title} has only one cutting, and needs at least two."
+    :not_grown => "Grow it for five years."
+    :in_pieces(parent) => "{parent.title} is still in pieces, and has to grow into one colony."
+  }
 }

@@ -1,5 +1,7 @@
 // The frame on show, and the player's changes to its planting.
 import extra/undo
+import widgets/toasts
+import ./blueprint { Blueprint }
 import ./coral { Parent }
 import ./drag { Drag, Grip, grip_at }
 import ./geometry { turned }
@@ -8,6 +10,7 @@ import ./level { Level }
 import ./levels { levels }
 import ./placement { Placement, Tied }
 import ./progress
+import ./shelf { max_frames }
 import ./trial { Trial }
 import ./workshop
 import ./years
@@ -78,6 +81,20 @@ task forget_choice {
 pub fn open_level(chosen: Level) {
   if chosen.key != @level?.key { show(chosen) }
 }
+
+pub fn open_made(blueprint: Blueprint) {
+  open_level(blueprint.level() else panic("only a sound frame is kept"))
+}
+
+pub fn keep_and_open(blueprint: Blueprint) {
+  match progress.keep(blueprint) {
+    :added | :already_kept => open_made(blueprint)
+    :full => refuse("My frames already holds {max_frames}. Delete one to make room for another.")
+    :unsound => refuse("That frame couldn't be read, since the workshop wouldn't keep it.")
+  }
+}
+
+fn refuse(reason: Str) { toasts.show(reason, kind: :warning, duration: 0s) }
 
 pub fn open_workshop() {
   if @level is not none { show(none) }

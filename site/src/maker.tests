@@ -1,7 +1,7 @@
 // What someone does and sees in the workshop, for the page tests. A square is (column, row),
 // counted from 0.
 import test_tabs { BrowserTab, css, open_tab }
-import ./player { canvas, ties }
+import ./player { canvas, skip_five_years, ties }
 
 pub fn open_workshop() -> BrowserTab {
   tab = open_tab("/")
@@ -67,3 +67,37 @@ pub fn plant_ledge(tab: BrowserTab, a: Int, b: Int, corner: (Int, Int) = (2, 3))
 }
 
 pub fn mesh(tab: BrowserTab) -> Text { tab.name_of(canvas) }
+
+pub const keep = "Keep this frame"
+
+pub fn missing(tab: BrowserTab) -> List<Text> { tab.texts(css(".readiness ul li")) }
+
+// The numbers in the goals, on a frame or in the workshop.
+pub fn goals(tab: BrowserTab) -> List<Int> {
+  lines = tab.texts(css(".goals p, .readiness ol li"))
+  lines.flat_map(line => line.words().list().filter_map(word => word.to_int()))
+}
+
+pub fn title(tab: BrowserTab) -> Text { tab.texts(css("hgroup h2"))[0] }
+
+// Draws, names, grows and keeps Ledge, with A at 30° and B at 330°.
+pub fn keep_ledge(tab: BrowserTab, corner: (Int, Int) = (2, 3)) {
+  draw_ledge(tab, corner: corner)
+  tab.type("Name", "Ledge")
+  plant_ledge(tab, 30, 330, corner: corner)
+  skip_five_years(tab)
+  tab.click(keep)
+}
+
+pub fn win_by_hints(tab: BrowserTab) {
+  while tab.is_enabled("Hint") { tab.click("Hint") }
+  skip_five_years(tab)
+  expect tab.count(css(".verdict .earned")) == 3
+}
+
+// From the diver's planting on Ledge, this turns B to 285°, which covers 20 squares.
+pub fn beat_ledge(tab: BrowserTab) {
+  player.press_tie(tab, "B")
+  for _ in 0..3 { tab.click("Turn left") }
+  skip_five_years(tab)
+}

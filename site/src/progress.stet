@@ -9,9 +9,12 @@ import ./level { Level, Stars }
 import ./levels { levels }
 import ./placement { Placement }
 import ./save { Best, Progress }
+import ./shelf { Keeping, Shelf }
 import ./trial { Trial }
 
+// These are saved apart from the progress, where a window that runs an older page can't drop them.
 const draft_key = "coral-frame-draft"
+const shelf_key = "coral-frame-made"
 
 // This is saved in place of a level's key, and no level has it.
 const in_workshop = "workshop"
@@ -29,6 +32,9 @@ live saved_draft = storage.slot(
   from_text: Blueprint.read_as_drawn,
   on.outside_change: game.catch_up(),
 )
+
+live saved_shelf =
+  storage.slot(shelf_key, Shelf(), from_text: Shelf.read, on.outside_change: game.catch_up())
 
 // A window that's already open keeps what it has if the whole save is spoiled, and loses nothing.
 live notice: Text? = if @saved.is_unreadable and @saved.found is none {
@@ -60,7 +66,8 @@ fn damage_in_words(reset: [Text]) -> Text {
 // This is none if the player was in the workshop.
 pub fn last_level() -> Level? {
   if @saved.value.last_level == in_workshop { return none }
-  levels.first_where(level => level.key == @saved.value.last_level) else levels[0]
+  key = @saved.value.last_level
+  levels.first_where(level => level.key == key) else (@saved_shelf.value.find(key)?.level() else levels[0])
 }
 
 pub fn most_stars(key: Str) -> Stars { @saved.value.most_stars(key) }
@@ -91,6 +98,16 @@ pub fn save_draft(before: Draft, after: Draft) {
   @saved_draft.change(it => {
     if it.draft() == before { it = Blueprint.as_drawn(it.name, after) }
   })
+}
+
+pub live my_frames = @saved_shelf.value.frames
+
+pub fn keep(blueprint: Blueprint) -> Keeping {
+  keeping = @saved_shelf.change(it => it.keep(blueprint))
+
+  // Progress outlives a frame that's lost to damage, but a newly kept one starts with none.
+  if keeping == :added { @saved.change(it => it.forget(blueprint)) }
+  keeping
 }
 
 // Writes over damage that the player has been told of, so that its notice doesn't keep coming back.

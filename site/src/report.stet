@@ -17,17 +17,20 @@ pub view StarRow(earned: Int, out_of: Int = 3) {
   </span>
 }
 
-pub view Goals(level: Level) {
-  earned = game.stars else 0
-  goals: List<Text> = [
+pub fn goals_in_words(level: Level) -> List<Text> {
+  [
     "Tie every cutting, and grow one colony per parent",
     "Also cover {level.goal()} squares",
     "Match the diver's {level.record} squares",
   ]
+}
+
+pub view Goals(level: Level) {
+  earned = game.stars else 0
 
   <section class="goals">
     <h2>"Goals"</h2>
-    for i, goal in goals key i {
+    for i, goal in goals_in_words(level) key i {
       <p>
         <StarRow earned={if i < earned { 1 } else { 0 }} out_of={1}/>{goal}
       </p>

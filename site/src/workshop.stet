@@ -1,6 +1,7 @@
 // The draft in the workshop, and the player's changes to its mesh and tie points.
 import extra/undo
 import widgets/toasts
+import ./blueprint { Blueprint, name_flaw, reef_flaws }
 import ./draft { Draft, grid_columns, grid_rows, max_ties }
 import ./frame { Frame, Square }
 import ./game
@@ -8,6 +9,7 @@ import ./layout { Spot }
 import ./placement { Placement }
 import ./progress
 import ./stroke { Stroke, Tool }
+import ./years
 
 pub var draft = progress.draft
 pub var history = undo.History<Draft>.new()
@@ -22,6 +24,15 @@ live shown = @stroke.map(it => it.outcome(@draft)) else @draft
 
 pub live frame = @shown.frame()
 pub live placement = Placement.unlimited(@shown.slots())
+
+// Any change to the draft ends its reef, so a survey is always of the present mesh and planting.
+live grown = if game.level is none and years.is_over { years.survey } else { none }
+live flaws_of_reef = reef_flaws(@draft.frame(), @draft.slots(), @grown)
+
+pub live flaws = name_flaw(progress.draft_name).map(it => [it] + @flaws_of_reef) else @flaws_of_reef
+
+// The level that the draft would make, once its planting is fit to be the diver's.
+pub live preview = if @flaws_of_reef.is_empty() { years.trial?.level } else { none }
 
 // The draft on show is always the saved one, whichever window last changed it.
 tested claim @draft == progress.draft
@@ -38,6 +49,8 @@ pub fn start_from(model: Frame) {
   game.open_workshop()
   change(it => { it = Draft.of(model) else panic("every frame fits the grid") })
 }
+
+pub fn keep() { game.keep_and_open(Blueprint.to_keep(progress.draft_name, @draft)) }
 
 pub fn take_tool(chosen: Tool) {
   if chosen == @tool { return }
