@@ -221,8 +221,32 @@ header nav [aria-current] { color: var(--sand) }
 .readiness :is(ol, ul) { margin: 0; padding-inline-start: 1.2rem }
 .readiness li { margin: 0 }
 
+/* My frames */
+
+.mine header { display: flex; align-items: baseline; gap: 0.75rem }
+.mine header small { margin-right: auto; color: var(--soft) }
+.mine ul { margin: 0; padding: 0; list-style: none; outline: none }
+.mine li { display: flex; flex-wrap: wrap; align-items: center; gap: 0.25rem 0.5rem; margin: 0; padding: 0.5rem 0; border-top: 1px solid var(--line) }
+
+.mine li > button {
+  flex: 1 1 16rem;
+  display: grid;
+  grid-template-columns: auto minmax(0, 1fr);
+  gap: 0.2rem 0.75rem;
+  padding: 0.25rem;
+  border-radius: var(--radius);
+  text-align: start;
+}
+
+.mine li > button:hover { background: var(--line) }
+.mine .name { align-self: end }
+.mine .stars { align-self: start }
+.thumbnail { grid-row: span 2; width: 4.5rem; height: 3.5rem }
+.thumbnail path { fill: #24505f; stroke: #8fb3bd; stroke-width: 0.08 }
+.thumbnail circle { fill: #e8e2cf }
+
 /* A frame's name shows just as it was typed. */
-.name { white-space: pre-wrap; overflow-wrap: anywhere }
+.name, .confirm h2 { white-space: pre-wrap; overflow-wrap: anywhere }
 
 /* The help sheet */
 

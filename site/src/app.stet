@@ -1,3 +1,4 @@
+import widgets/dialog
 import widgets/tabs
 import widgets/toasts
 import ./basket { Basket, Edits, Hint }
@@ -8,6 +9,7 @@ import ./game
 import ./help { Help, press_key }
 import ./level { Level }
 import ./levels { levels }
+import ./mine { FrameButtons, MyFrames }
 import ./progress
 import ./report { Findings, Goals, Outcome, StarRow, YourBest }
 import ./sea { Sea }
@@ -15,6 +17,8 @@ import ./workshop
 import ./years
 
 view Page() {
+  var is_listing = false
+
   <main class="dark" on.keydown={press_key(event)}>
     <Sea/>
     <header>
@@ -24,6 +28,7 @@ view Page() {
         <button aria-current={if game.level is none { "page" }} on.click={game.open_workshop()}>
           "Make a frame"
         </button>
+        <button on.click={@is_listing = true}>"My frames"</button>
       </nav>
       <LevelTabs/>
     </header>
@@ -33,6 +38,8 @@ view Page() {
       <Dock/>
     </tabs.Panel>
     if game.level is some(level) { <Slate level={level}/> } else { <WorkshopSlate/> }
+    if @is_listing { <MyFrames on.close={@is_listing = false}/> }
+    <dialog.ConfirmDialog/>
     <toasts.ToastList/>
   </main>
 }
@@ -68,6 +75,7 @@ view Slate(level: Level) {
     <Edits><Hint/></Edits>
     <div class="extras">
       <button class="small" on.click={workshop.start_from(level.frame)}>"Start from this frame"</button>
+      if game.made is some(blueprint) { <FrameButtons key={level.key} blueprint={blueprint}/> }
     </div>
   </aside>
 }

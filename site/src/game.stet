@@ -18,6 +18,7 @@ import ./years
 // This is none in the workshop, where the frame and its planting are the draft's.
 pub var level = progress.last_level()
 pub live level_index = levels.find_where(it => it.key == @level?.key)
+pub live made = if @level is some(level) { progress.my_frame(level.key) } else { none }
 pub live frame = @level?.frame else workshop.frame
 pub live parents = @level?.parents() else Parent.all.list()
 
@@ -109,10 +110,14 @@ fn show(take chosen: Level?) {
   progress.save_level(@level)
 }
 
-// Shows what another window has planted on this frame. The steps to undo would wipe that out.
+// Shows what another window has drawn, deleted or planted. The steps to undo would wipe that out.
 pub fn catch_up() {
   workshop.catch_up()
-  saved = progress.saved_placement(@level else return)
+  played = @level else return
+  is_deleted = @level_index is none and @made is none
+  if is_deleted { return open_level(levels[0]) }
+
+  saved = progress.saved_placement(played)
   if saved == @placement { return }
   interrupt()
   @level_placement = saved

@@ -1,6 +1,8 @@
 // What someone does and sees in the workshop, for the page tests. A square is (column, row),
 // counted from 0.
-import test_tabs { BrowserTab, css, open_tab }
+import json
+import test_tabs { BrowserTab, css, open_blank_tab, open_tab }
+import ./blueprint { Blueprint }
 import ./player { canvas, skip_five_years, ties }
 
 pub fn open_workshop() -> BrowserTab {
@@ -100,4 +102,31 @@ pub fn beat_ledge(tab: BrowserTab) {
   player.press_tie(tab, "B")
   for _ in 0..3 { tab.click("Turn left") }
   skip_five_years(tab)
+}
+
+// The name and the stars of each of My frames, as in "Ledge 3".
+pub fn my_frames(tab: BrowserTab) -> List<Text> {
+  tab.click("My frames")
+  rows = List.filled_by(tab.count(css(".mine li")), i => {
+    row = ".mine li:nth-child({i + 1})"
+    "{tab.texts(css("{row} .name"))[0]} {tab.count(css("{row} .earned"))}"
+  })
+
+  tab.click("Close")
+  rows
+}
+
+// `number` counts from 1.
+pub fn choose_mine(tab: BrowserTab, number: Int) {
+  tab.click("My frames")
+  tab.click(css(".mine li:nth-child({number}) > button"))
+}
+
+// Opens a browser whose My frames has these, as if they had been kept on an earlier visit.
+pub fn open_with(frames: [Blueprint]) -> BrowserTab {
+  tab = open_blank_tab()
+  tab.store(:local, "coral-frame-made", json.fill(`{"frames":?}`, frames))
+  tab.visit("/")
+  tab.set_frame_rate(2)
+  tab
 }

@@ -67,7 +67,7 @@ fn damage_in_words(reset: [Text]) -> Text {
 pub fn last_level() -> Level? {
   if @saved.value.last_level == in_workshop { return none }
   key = @saved.value.last_level
-  levels.first_where(level => level.key == key) else (@saved_shelf.value.find(key)?.level() else levels[0])
+  levels.first_where(level => level.key == key) else (my_frame(key)?.level() else levels[0])
 }
 
 pub fn most_stars(key: Str) -> Stars { @saved.value.most_stars(key) }
@@ -102,6 +102,8 @@ pub fn save_draft(before: Draft, after: Draft) {
 
 pub live my_frames = @saved_shelf.value.frames
 
+pub fn my_frame(key: Str) -> Blueprint? { @saved_shelf.value.find(key) }
+
 pub fn keep(blueprint: Blueprint) -> Keeping {
   keeping = @saved_shelf.change(it => it.keep(blueprint))
 
@@ -110,8 +112,15 @@ pub fn keep(blueprint: Blueprint) -> Keeping {
   keeping
 }
 
+pub fn delete(blueprint: Blueprint) {
+  @saved.change(it => it.forget(blueprint))
+  @saved_shelf.change(it => it.delete(blueprint))
+}
+
 // Writes over damage that the player has been told of, so that its notice doesn't keep coming back.
 // A slot wouldn't do that by itself until its value changed.
 fn mend() {
+  // A frozen window can miss the deletion of the frame that it's playing.
+  @saved_shelf.read_again()
   if @saved_draft.is_unreadable { _ = Storage.set(:local, draft_key, json.encode(@saved_draft.value)) }
 }

@@ -124,7 +124,7 @@ test "a frame can be drawn, tied and grown with the keyboard" {
 test "the frames' tabs can be reached by the keyboard from the workshop" {
   tab = open_workshop()
   expect tab.count(css("[role=tab][aria-selected=true]")) == 0
-  tab.press_in("Make a frame", "tab")
+  tab.press_in("My frames", "tab")
   tab.press("enter")
   expect tab.texts(css("hgroup h2")) == ["First Tie"]
 }
