@@ -1,10 +1,11 @@
-import test_tabs { css, in_row, open_tab }
+import json
+import test_tabs { BrowserTab, css, in_row, open_tab }
 import ./maker {
   beat_ledge, choose_mine, goals, keep, keep_ledge, my_frames, open_with, open_workshop,
   plant_ledge, tie_at, title, win_by_hints,
 }
 import ./player { best, choose_frame, plant_like_the_diver, press_tie, skip_five_years, ties }
-import ./samples { ledge }
+import ./samples { full_grid, ledge }
 
 with test_tabs
 
@@ -130,4 +131,70 @@ test "a browser that can save nothing still keeps a made frame for the visit" {
   win_by_hints(tab)
   choose_frame(tab, 1)
   expect my_frames(tab) == ["Ledge 3"]
+}
+
+fn spoil(tab: BrowserTab, key: Str, sound: Str, spoiled: Str) {
+  text = tab.stored(:local, key) else panic("it was saved")
+  expect text.contains(sound)
+  tab.store(:local, key, text.replace(sound, spoiled), is_heard: false)
+}
+
+test "a saved frame that can't be read or won is left out with a notice, and costs no other" {
+  set_time_limit(120s)
+  tab = open_with([full_grid, ledge(30, 330)])
+  win_by_hints(tab)
+  for number in [1, 2] {
+    choose_mine(tab, number)
+    win_by_hints(tab)
+  }
+
+  planting = json.encode(ledge(30, 330).planting)
+  (spoiled, notice) = each(
+    (
+      json.encode(ledge(330, 30).planting),
+      "A frame in My frames couldn't be read, so it's been left out: Ledge.",
+    ),
+    (planting[1..], "A frame in My frames couldn't be read. The rest have been kept."),
+  )
+
+  spoil(tab, "coral-frame-made", planting, spoiled)
+  for visit in 0..2 {
+    tab.reload()
+    expect tab.is_visible(notice) == (visit == 0) and my_frames(tab) == ["{full_grid.name} 3"]
+    expect title(tab) == "First Tie" and best(tab) == ["Your best: 43 squares"]
+    expect tab.count(css("header .earned")) == 3
+    choose_mine(tab, 1)
+    expect best(tab) == ["Your best: 164 squares"]
+    choose_frame(tab, 1)
+  }
+}
+
+test "damage to a made frame's progress resets only that, and the notice names the frame" {
+  tab = open_with([Blueprint { ..ledge(90, 270), name: "Sill" }, ledge(30, 330)])
+  choose_mine(tab, 1)
+  win_by_hints(tab)
+  choose_mine(tab, 2)
+  press_tie(tab, "A")
+  spoil(tab, "coral-frame", `"most_stars":0`, `"most_stars":{`)
+  tab.reload()
+  expect tab.is_visible("Your saved progress on Ledge couldn't be read, so it starts afresh.")
+  expect my_frames(tab) == ["Sill 3", "Ledge 0"]
+}
+
+test "a list that can't be read at all gets a notice, unless an open window can save it again" {
+  tab = open_with([ledge(30, 330)])
+  is_open = each(true, false)
+  tab.store(:local, "coral-frame-made", "not a save", is_heard: is_open)
+  if is_open { press_tie(tab, "A") }
+  tab.reload()
+  expect tab.is_visible("The page couldn't read My frames, so the list starts afresh.") != is_open
+  expect my_frames(tab).size == if is_open { 1 } else { 0 }
+}
+
+test "a window that finds damage as it saves says so before it writes over it" {
+  tab = open_with([ledge(30, 330)])
+  spoil(tab, "coral-frame-made", "#o##o#", "#o###")
+  press_tie(tab, "A")
+  expect tab.is_visible("A frame in My frames couldn't be read, so it's been left out: Ledge.")
+  expect tab.count("Dismiss") == 1
 }

@@ -5,7 +5,7 @@ import widgets/toasts
 import ./blueprint { Blueprint }
 import ./draft { Draft }
 import ./game
-import ./level { Level, Stars }
+import ./level { Level, Stars, made_prefix }
 import ./levels { levels }
 import ./placement { Placement }
 import ./save { Best, Progress }
@@ -36,23 +36,54 @@ live saved_draft = storage.slot(
 live saved_shelf =
   storage.slot(shelf_key, Shelf(), from_text: Shelf.read, on.outside_change: game.catch_up())
 
-// A window that's already open keeps what it has if the whole save is spoiled, and loses nothing.
-live notice: Text? = if @saved.is_unreadable and @saved.found is none {
+// A window that's already open keeps what it has if a whole save is spoiled, and loses nothing.
+live progress_notice: Text? = if @saved.is_unreadable and @saved.found is none {
   "The page couldn't read your saved progress, so every frame starts afresh."
 } else {
-  @saved.value.reset.map(names => damage_in_words(names))
+  @saved.value.reset.map(keys => damage_in_words(keys.filter_map(key => name_for(key))))
 }
 
-task report_damage {
-  restart on @notice
-
-  if @notice is some(text) { toasts.show(text, kind: :warning, duration: 0s) }
+live shelf_notice: Text? = if @saved_shelf.is_unreadable and @saved_shelf.found is none {
+  "The page couldn't read My frames, so the list starts afresh."
+} else {
+  @saved_shelf.value.lost.map(names => loss_in_words(names))
 }
 
-task report_lost_draft {
-  run while @saved_draft.is_unreadable and @saved_draft.found is none
+live draft_notice: Text? = if @saved_draft.is_unreadable and @saved_draft.found is none {
+  "Your draft couldn't be read, so it starts afresh."
+} else {
+  none
+}
 
-  toasts.show("Your draft couldn't be read, so it starts afresh.", kind: :warning, duration: 0s)
+live notices = [@progress_notice, @shelf_notice, @draft_notice].filter_map(notice => notice)
+var reported: List<Text> = []
+
+task watch_for_damage {
+  restart on @notices
+
+  report_damage()
+}
+
+fn report_damage() {
+  for notice in @notices {
+    if not @reported.has(notice) { toasts.show(notice, kind: :warning, duration: 0s) }
+  }
+
+  @reported = @notices
+}
+
+fn name_for(key: Str) -> Text? {
+  code = key.strip_prefix(made_prefix) else return Text(key)
+  Blueprint.from_code(code)?.name
+}
+
+fn loss_in_words(lost: [Text]) -> Text {
+  match lost {
+    [] => "A frame in My frames couldn't be read. The rest have been kept."
+    [name] => "A frame in My frames couldn't be read, so it's been left out: {name}."
+    else =>
+      "These frames in My frames couldn't be read, so they've been left out: {lost.join(", ")}."
+  }
 }
 
 fn damage_in_words(reset: [Text]) -> Text {
@@ -120,7 +151,15 @@ pub fn delete(blueprint: Blueprint) {
 // Writes over damage that the player has been told of, so that its notice doesn't keep coming back.
 // A slot wouldn't do that by itself until its value changed.
 fn mend() {
-  // A frozen window can miss the deletion of the frame that it's playing.
+  // A frozen window can miss another's save, such as the deletion of the frame that it's playing.
   @saved_shelf.read_again()
-  if @saved_draft.is_unreadable { _ = Storage.set(:local, draft_key, json.encode(@saved_draft.value)) }
+  @saved_draft.read_again()
+  report_damage()
+  if @saved_shelf.is_unreadable or @saved_shelf.value.lost is not none {
+    _ = Storage.set(:local, shelf_key, json.encode(@saved_shelf.value))
+  }
+
+  if @saved_draft.is_unreadable {
+    _ = Storage.set(:local, draft_key, json.encode(@saved_draft.value))
+  }
 }

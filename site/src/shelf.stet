@@ -10,7 +10,7 @@ const opening = `{"name":`
 // The newest frame comes first.
 pub type Shelf {
   pub readonly frames: List<Blueprint> = [],
-  pub lost: List<Text>? = none,  // If the save was damaged, this has any lost frames' names.
+  pub readonly lost: List<Text>? = none,  // If the save was damaged, this has any lost frames' names.
 }
 
 pub Shelf is Json { skip lost }
