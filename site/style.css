@@ -196,6 +196,8 @@ h1 { margin: 0 auto 0 0.5rem; font-size: 1.75rem; font-weight: 500 }
 
 .best { display: flex; flex-wrap: wrap; align-items: center; justify-content: space-between; gap: 0.4rem; font-size: 0.9rem }
 .extras { display: flex; flex-wrap: wrap; gap: 0.4rem }
+.extras input { width: 100%; font-size: 0.85rem }
+.mine .extras:has(input) { width: 100% }
 .best button, .extras button { background: var(--line); border-color: transparent }
 
 .edits { display: flex; flex-wrap: wrap; justify-content: space-between }

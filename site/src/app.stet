@@ -17,8 +17,6 @@ import ./workshop
 import ./years
 
 view Page() {
-  var is_listing = false
-
   <main class="dark" on.keydown={press_key(event)}>
     <Sea/>
     <header>
@@ -28,7 +26,7 @@ view Page() {
         <button aria-current={if game.level is none { "page" }} on.click={game.open_workshop()}>
           "Make a frame"
         </button>
-        <button on.click={@is_listing = true}>"My frames"</button>
+        <button on.click={mine.open_list()}>"My frames"</button>
       </nav>
       <LevelTabs/>
     </header>
@@ -38,7 +36,7 @@ view Page() {
       <Dock/>
     </tabs.Panel>
     if game.level is some(level) { <Slate level={level}/> } else { <WorkshopSlate/> }
-    if @is_listing { <MyFrames on.close={@is_listing = false}/> }
+    if mine.is_listing { <MyFrames/> }
     <dialog.ConfirmDialog/>
     <toasts.ToastList/>
   </main>
@@ -74,7 +72,9 @@ view Slate(level: Level) {
     <YourBest/>
     <Edits><Hint/></Edits>
     <div class="extras">
-      <button class="small" on.click={workshop.start_from(level.frame)}>"Start from this frame"</button>
+      <button class="small" on.click={workshop.start_from(level.frame)}>
+        "Start from this frame"
+      </button>
       if game.made is some(blueprint) { <FrameButtons key={level.key} blueprint={blueprint}/> }
     </div>
   </aside>

@@ -91,11 +91,11 @@ pub fn keep_and_open(blueprint: Blueprint) {
   match progress.keep(blueprint) {
     :added | :already_kept => open_made(blueprint)
     :full => refuse("My frames already holds {max_frames}. Delete one to make room for another.")
-    :unsound => refuse("That frame couldn't be read, since the workshop wouldn't keep it.")
+    :unsound => refuse("That link couldn't be read, since the workshop wouldn't keep its frame.")
   }
 }
 
-fn refuse(reason: Str) { toasts.show(reason, kind: :warning, duration: 0s) }
+pub fn refuse(reason: Str) { toasts.show(reason, kind: :warning, duration: 0s) }
 
 pub fn open_workshop() {
   if @level is not none { show(none) }

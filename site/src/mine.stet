@@ -1,5 +1,8 @@
-// My frames: the list, and what can be done with a frame in it.
+// My frames: the list, what can be done with a frame in it, and links to them.
+import browser
+import router
 import widgets/dialog
+import widgets/toasts
 import ./blueprint { Blueprint }
 import ./frame { square_at }
 import ./game
@@ -7,12 +10,36 @@ import ./progress
 import ./report { StarRow }
 import ./shelf { max_frames }
 
-pub view MyFrames(on.close) {
-  <dialog.Dialog class="mine" aria-label="My frames" on.close={on.close()}>
+pub var is_listing = false
+
+pub fn open_list() { @is_listing = true }
+
+// The frame is all in the fragment, which a browser doesn't send to the server.
+fn link_to(blueprint: Blueprint) -> Text {
+  "{window.origin}{window.location.pathname}#{blueprint.code()}"
+}
+
+task open_link {
+  restart on router.fragment()
+
+  code = router.fragment()
+  if code.is_empty() { return }
+
+  // The link is taken out of the address, so that a reload doesn't open it again.
+  router.replace(Href.on_this_site(router.url.cut('#').0) else "/")
+  @is_listing = false
+  match Blueprint.from_code(code) {
+    some(blueprint) => game.keep_and_open(blueprint)
+    none => game.refuse("That link couldn't be read. It may have been cut short.")
+  }
+}
+
+pub view MyFrames() {
+  <dialog.Dialog class="mine" aria-label="My frames" on.close={@is_listing = false}>
     <header>
       <h2 tabindex="-1" autofocus>"My frames"</h2>
       <small>"{progress.my_frames.size} of {max_frames}"</small>
-      <button class="small" on.click={on.close()}>"Close"</button>
+      <button class="small" on.click={@is_listing = false}>"Close"</button>
     </header>
     if progress.my_frames.is_empty() {
       <p>"There are none yet. Make a frame and keep it, or open a friend's link."</p>
@@ -24,7 +51,7 @@ pub view MyFrames(on.close) {
             class="plain"
             on.click={
               game.open_made(blueprint)
-              on.close()
+              @is_listing = false
             }
           >
             <Thumbnail blueprint={blueprint}/>
@@ -56,7 +83,32 @@ view Thumbnail(blueprint: Blueprint) {
 }
 
 pub view FrameButtons(blueprint: Blueprint) {
+  var link: Text? = none
+
+  action copy_link() {
+    restart if running
+
+    @link = link_to(blueprint)
+    if await Clipboard.write(link_to(blueprint)) {
+      toasts.show("The link has been copied.", kind: :success)
+    } else {
+      toasts.show("This browser wouldn't copy the link, so copy it by hand.")
+    }
+  }
+
+  <button class="small" on.click={copy_link()}>"Copy link"</button>
   <button class="small" on.click={delete(blueprint)}>"Delete"</button>
+  if @link is some(link) {
+    <input
+      aria-label="Link to this frame"
+      readonly
+      value={link}
+      on.mount={
+        element.focus()
+        element.select()
+      }
+    />
+  }
 }
 
 action delete(blueprint: Blueprint) {

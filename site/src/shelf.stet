@@ -10,7 +10,8 @@ const opening = `{"name":`
 // The newest frame comes first.
 pub type Shelf {
   pub readonly frames: List<Blueprint> = [],
-  pub readonly lost: List<Text>? = none,  // If the save was damaged, this has any lost frames' names.
+  // If the save was damaged, this has any lost frames' names.
+  pub readonly lost: List<Text>? = none,
 }
 
 pub Shelf is Json { skip lost }

@@ -50,7 +50,9 @@ pub fn start_from(model: Frame) {
   change(it => { it = Draft.of(model) else panic("every frame fits the grid") })
 }
 
-pub fn keep() { game.keep_and_open(Blueprint.to_keep(progress.draft_name, @draft)) }
+pub fn keep() {
+  game.keep_and_open(Blueprint.to_keep(progress.draft_name, @draft))
+}
 
 pub fn take_tool(chosen: Tool) {
   if chosen == @tool { return }

@@ -1,0 +1,128 @@
+import test_tabs { BrowserTab, css, in_row, open_tab }
+import ./blueprint { Blueprint }
+import ./maker {
+  beat_ledge, choose_mine, fill, goals, keep, my_frames, open_with, open_workshop, sweep, tie_at,
+  title, win_by_hints,
+}
+import ./player { best, choose_frame, findings, press_tie, skip_five_years, ties }
+import ./samples { full_grid, ledge }
+
+with test_tabs
+
+const cut_short = "That link couldn't be read. It may have been cut short."
+
+// Presses Copy link on the frame that's open, and gives the link's path and fragment.
+fn copy_link(tab: BrowserTab) -> Text {
+  tab.click("Copy link")
+  link = tab.value("Link to this frame")
+  expect tab.copied() == link and link.starts_with("http") and link.size <= 1000
+  "/" + (link.cut_last('/').1 else "")
+}
+
+fn open_link(link: Str) -> BrowserTab {
+  tab = open_tab(link, browser: "friend")
+  tab.set_frame_rate(2)
+  tab
+}
+
+fn saves(tab: BrowserTab) -> List<Text?> {
+  ["coral-frame", "coral-frame-made", "coral-frame-draft"].map(key => tab.stored(:local, key))
+}
+
+test "a link gives a friend the frame without its progress, and is only opened once" {
+  set_time_limit(120s)
+  tab = open_with([ledge(30, 330)])
+  choose_mine(tab, 1)
+  unplayed = copy_link(tab)
+  win_by_hints(tab)
+  beat_ledge(tab)
+  link = copy_link(tab)
+  expect link == unplayed
+
+  friend = open_link(link)
+  expect title(friend) == "Ledge" and ties(friend) == ["free", "free"] and goals(friend) == [12, 14]
+  expect best(friend).is_empty() and my_frames(friend) == ["Ledge 0"] and friend.address() == "/"
+  for letter in ["A", "B"] { press_tie(friend, letter) }
+  win_by_hints(friend)
+  choose_frame(friend, 1)
+  friend.visit(link)
+  expect title(friend) == "Ledge" and my_frames(friend) == ["Ledge 3"]
+  friend.click("Delete")
+  friend.click("Delete it")
+  friend.reload()
+  expect my_frames(friend).is_empty()
+  friend.visit(link[..link.size - 1])
+  expect friend.is_visible(cut_short) and my_frames(friend).is_empty()
+}
+
+test "the fullest frame is drawn, kept and sent, with its name just as it was typed" {
+  set_time_limit(180s)
+  tab = open_workshop()
+  fill(tab, (0, 0), 17, 13)
+  tab.click("Tie points")
+  squares = [1, 4, 8, 11].flat_map(row => [2, 6, 10, 14].map(column => (column, row)))
+  for square in squares + [(0, 0)] { sweep(tab, [square]) }
+  expect ties(tab).size == 16
+  tab.click("Cuttings")
+  for tie, square in squares {
+    if tie % 4 == 0 { tab.click(css(".basket button:nth-of-type({tie / 4 + 1})")) }
+    tie_at(tab, square, 45)
+  }
+
+  skip_five_years(tab)
+  expect findings(tab)
+    == ["Rose", "Gold", "Violet", "Mint"].map(it => "{it}: 1 colony")
+      + ["164 of 221 squares covered"]
+  tab.type("Name", full_grid.name)
+  tab.click(keep)
+
+  friend = open_link(copy_link(tab))
+  expect title(friend) == `<b>"Récif" {1} & #2 100%` and goals(friend) == [140, 164]
+  expect friend.texts(css(".spare")) == List.filled(4, Text("4 left"))
+}
+
+test "the longest link is copied from the list, and is well within 1,000 characters" {
+  longest = Blueprint { ..full_grid, name: "🐠".repeat(30) }
+  tab = open_with([ledge(30, 330), longest])
+  tab.click("My frames")
+  tab.click(in_row(longest.name, "Copy link"))
+  link = tab.copied() else ""
+  expect link.size < 750 and link.ends_with("/#{longest.code()}")
+  expect tab.value("Link to this frame") == link and tab.is_focused("Link to this frame")
+}
+
+test "a link that's already been sent still opens" {
+  tab = open_tab(
+    "/#g98wfVecokVMZWRnZWKCMBZdiMBECAKCMBZdiMBECBZkRiMjIyMjI0YjIyMjIyNGIyMjIyMjRiNvIyNvIw"
+  )
+  expect title(tab) == "Ledge" and goals(tab) == [12, 14]
+}
+
+test "a link that can't be read or kept gets a notice, and changes nothing" {
+  set_time_limit(120s)
+  tab = open_with(List.filled_by(50, i => Blueprint { ..ledge(90, 270), name: "Ledge {i}" }))
+  choose_mine(tab, 1)
+  press_tie(tab, "A")
+  before = saves(tab)
+  (code, notice) = each(
+    (
+      ledge(330, 30).code(),
+      "That link couldn't be read, since the workshop wouldn't keep its frame.",
+    ),
+    (ledge(30, 330).code(), "My frames already holds 50. Delete one to make room for another."),
+    (Text("%E0%A4"), cut_short),
+  )
+
+  tab.visit("/#{code}")
+  expect tab.is_visible(notice) and title(tab) == "Ledge 0" and saves(tab) == before
+  tab.reload()
+  expect not tab.is_visible(notice)
+}
+
+test "opening a link doesn't hide damage that's found on the way" {
+  tab = open_with([ledge(30, 330)])
+  tab.store(:local, "coral-frame-made", `{"frames":[5]}`, is_heard: false)
+  other = open_tab("/#{ledge(90, 270).code()}")
+  expect other.is_visible("A frame in My frames couldn't be read. The rest have been kept.")
+  expect goals(other) == [4, 4]
+}
