@@ -60,6 +60,16 @@ pub view Help() {
       <p>
         "Drag a cutting's round handle to turn it. Drag its letter to another tie point to move it, or off the frame to untie it. The thin sketch is how it would grow alone, with a dot for each year. Hint ties one cutting as the diver did."
       </p>
+      <h2>"Your own frames"</h2>
+      <p>
+        "Make a frame opens your draft, and Start from this frame replaces it with the mesh and tie points on show. Draw or erase mesh by pressing or dragging, add up to 16 tie points, and tie any cuttings that you like. With a keyboard, choose a tool, Tab to the grid, and use the arrow keys and Enter."
+      </p>
+      <p>
+        "To keep it, name it and let five years pass. The mesh has to be one piece, and each parent that you use needs at least two cuttings, grown into one colony. Your planting becomes the diver's, and sets the basket, the goals and the hints."
+      </p>
+      <p>
+        "My frames holds up to 50, and Delete removes one with its stars. Copy link gives a link to send to a friend, which has the whole frame and none of your progress."
+      </p>
       <shortcuts.Sheet class="wide-only" commands={commands}/>
       <button class="primary" on.click={@is_open = false}>"Back to the frame"</button>
     </dialog.Dialog>

@@ -37,6 +37,14 @@ test "arrow keys in the tabs, or under the help sheet, turn nothing" {
   expect ties(tab) == ["free", "Rose at 0°", "free"]
 }
 
+test "the help sheet explains the workshop, My frames and links" {
+  tab = open_tab("/")
+  tab.click("How to play")
+  for words in ["Make a frame", "Start from this frame", "My frames", "Delete", "Copy link"] {
+    expect tab.has_text(css("dialog"), words)
+  }
+}
+
 test "after a finger aims a cutting, an arrow key turns it and doesn't change the frame" {
   tab = open_tab("/")
   choose_frame(tab, 2)
