@@ -158,6 +158,7 @@ h1 { margin: 0 auto 0 0.5rem; font-size: 1.75rem; font-weight: 500 }
 .basket button {
   display: flex;
   align-items: center;
+  justify-content: start;
   gap: 0.5rem;
   padding: 0.3rem 0.6rem 0.3rem 0.4rem;
   border: 1px solid var(--line);
@@ -180,7 +181,8 @@ h1 { margin: 0 auto 0 0.5rem; font-size: 1.75rem; font-weight: 500 }
 
 .goals p, .findings p { display: flex; align-items: center; gap: 0.6rem; font-size: 0.9rem }
 .findings .sprig { width: 1.6rem }
-.findings small { margin-left: auto }
+.findings strong { flex: none }
+.findings small { margin-left: auto; overflow-wrap: anywhere }
 .findings label { margin-top: 0.3rem }
 
 .verdict { display: grid; justify-items: center; gap: 0.6rem; padding: 0.9rem; border-radius: var(--radius); background: var(--line); text-align: center }
@@ -196,7 +198,7 @@ h1 { margin: 0 auto 0 0.5rem; font-size: 1.75rem; font-weight: 500 }
 
 .best { display: flex; flex-wrap: wrap; align-items: center; justify-content: space-between; gap: 0.4rem; font-size: 0.9rem }
 .extras { display: flex; flex-wrap: wrap; gap: 0.4rem }
-.extras input { width: 100%; font-size: 0.85rem }
+.extras label { width: 100% }
 .mine .extras:has(input) { width: 100% }
 .best button, .extras button { background: var(--line); border-color: transparent }
 
@@ -218,6 +220,7 @@ header nav [aria-current] { color: var(--sand) }
 .selection small { color: var(--soft) }
 .selection small::before { content: "\a"; white-space: pre }
 
+.keeping input, .extras input { border-color: var(--line); background: rgb(190 230 240 / 0.08) }
 .slate .keeping { gap: 0.8rem }
 .readiness { display: grid; gap: 0.4rem; font-size: 0.9rem }
 .readiness :is(ol, ul) { margin: 0; padding-inline-start: 1.2rem }
@@ -226,7 +229,8 @@ header nav [aria-current] { color: var(--sand) }
 /* My frames */
 
 .mine header { display: flex; align-items: baseline; gap: 0.75rem }
-.mine header small { margin-right: auto; color: var(--soft) }
+.mine header button { background: var(--line); border-color: transparent }
+.mine header small { color: var(--soft) }
 .mine ul { margin: 0; padding: 0; list-style: none; outline: none }
 .mine li { display: flex; flex-wrap: wrap; align-items: center; gap: 0.25rem 0.5rem; margin: 0; padding: 0.5rem 0; border-top: 1px solid var(--line) }
 
@@ -258,10 +262,11 @@ dialog h2 { outline: none }
 
 @media (max-width: 60rem) {
   main { grid-template: none / minmax(0, 1fr); align-content: start; height: auto; min-height: 100dvh; padding: 0.5rem }
+  main > header { row-gap: 0.3rem }
   h1 { font-size: 1.4rem }
   [role="tablist"] { order: 1; width: 100% }
   [role="tab"] { padding-inline: 0 }
-  .water { height: min(88vw, 72dvh); margin-inline: -0.5rem }
+  .water { height: min(80vw, 72dvh); margin-inline: -0.5rem }
   .tools { width: 100% }
   .tools button { padding-inline: 0 }
   .dock { flex-direction: column; align-items: stretch; width: 100% }

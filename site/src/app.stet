@@ -19,7 +19,7 @@ import ./years
 view Page() {
   <main class="dark" on.keydown={press_key(event)}>
     <Sea/>
-    <header>
+    <header id="top">
       <h1>"The Coral Frame"</h1>
       <Help/>
       <nav aria-label="Your own frames">

@@ -1,5 +1,9 @@
 import test_tabs { BrowserTab, css, open_blank_tab, open_tab }
-import ./player { canvas, choose_frame, skip_five_years }
+import ./blueprint { Blueprint }
+import ./maker { goals, keep, mesh, middle, my_frames, open_with, title }
+import ./placement { Tied }
+import ./player { canvas, choose_frame, skip_five_years, ties }
+import ./samples { full_grid, ledge }
 
 with test_tabs
 
@@ -40,9 +44,9 @@ test "nothing spills out of its box at any width, while planting or after the ve
   }
 }
 
-fn expect_frame_and_edits_in_view(tab: BrowserTab) {
+fn expect_frame_and_edits_in_view(tab: BrowserTab, last: Str = "Hint") {
   // The heading is at the top of the page, so nothing has been scrolled.
-  for target in [css("h1"), canvas, "Undo", "Redo", "Clear", "Hint"] {
+  for target in [css("h1"), canvas, "Undo", "Redo", "Clear", last] {
     box = tab.bounding_box(target)
     is_in_view =
       box.x >= 0.0 and box.x + box.width <= 390.5 and box.y >= 0.0 and box.y + box.height <= 800.0
@@ -67,4 +71,87 @@ test "on a phone, every frame is in view with Undo, Redo, Clear and Hint" {
     words = tab.bounding_box(css(".verdict p"))
     expect words.y + words.height <= 800.0
   }
+}
+
+fn swipe(tab: BrowserTab, path: [(Int, Int)]) {
+  for i, square in path {
+    (x, y) = middle(tab, square)
+    if i == 0 { tab.finger_down(canvas, x, y) } else { tab.finger_move(canvas, x, y) }
+  }
+
+  tab.finger_up()
+}
+
+test "on a phone, a frame is made, kept, sent and deleted by touch" {
+  set_time_limit(120s)
+  tab = open_blank_tab()
+  tab.add_touch_screen()
+  tab.visit("/")
+  tab.resize(390, 800)
+  tab.set_frame_rate(2)
+  tab.tap("Start from this frame")
+  expect_frame_and_edits_in_view(tab, last: "Erase all")
+  tab.tap("Erase all")
+  swipe(tab, [(0, 9), (5, 9), (5, 10), (0, 10), (0, 11), (5, 11), (5, 12), (0, 12)])
+
+  // A touch that's canceled draws nothing.
+  (x, y) = middle(tab, (9, 9))
+  tab.finger_down(canvas, x, y)
+  expect mesh(tab) == "A frame of 25 squares"
+  tab.cancel_touch()
+  expect mesh(tab) == "A frame of 24 squares"
+
+  tab.tap("Tie points")
+  for column in [1, 4] { swipe(tab, [(column, 12)]) }
+  tab.tap("Cuttings")
+  swipe(tab, [(1, 12), (5, 5)])
+  swipe(tab, [(4, 12), (0, 5)])
+  expect ties(tab) == ["Rose at 30°", "Rose at 330°"]
+  expect_frame_and_edits_in_view(tab, last: "Erase all")
+  skip_five_years(tab)
+  tab.type("Name", "Ledge")
+  tab.tap(keep)
+  expect title(tab) == "Ledge" and goals(tab) == [12, 14]
+  expect_frame_and_edits_in_view(tab)
+  tab.tap("Copy link")
+  expect tab.copied() == tab.value("Link to this frame")
+  tab.tap("Delete")
+  tab.tap("Delete it")
+  expect my_frames(tab).is_empty()
+}
+
+test "the workshop, and frames of any shape or name, fit a phone" {
+  set_time_limit(120s)
+  tower = Blueprint {
+    name: "W".repeat(30),
+    drawing: List.filled(13, Text("o")),
+    planting: List.filled(13, some(Tied { parent: :violet, heading: 0 })),
+  }
+
+  crowd = Blueprint {
+    ..full_grid,
+    planting: List.filled(16, some(Tied { parent: :rose, heading: 3 })),
+  }
+
+  tab = open_with([tower, crowd, Blueprint { ..ledge(90, 270), drawing: ["oo"] }])
+  tab.resize(each(340, 390), 800)
+  for number in 1..=3 {
+    tab.click("My frames")
+    tab.click(css(".mine li:nth-child({number}) button", text: "Copy link"))
+    expect not tab.overflows_horizontally(css("dialog"))
+    tab.click(css(".mine li:nth-child({number}) > button"))
+    expect_frame_and_edits_in_view(tab)
+    maker.win_by_hints(tab)
+    expect not tab.overflows_horizontally(css("html, header, .dock, .slate"))
+  }
+
+  tab.click("Make a frame")
+  expect not tab.overflows_horizontally(css("html, header, .tools, .dock, .slate"))
+}
+
+test "pressing things at random in the workshop and My frames breaks nothing" {
+  set_time_limit(120s)
+  tab = open_with([ledge(30, 330), ledge(90, 270)])
+  tab.click("Start from this frame")
+  tab.run_random_steps(60)
 }

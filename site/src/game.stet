@@ -107,6 +107,9 @@ fn show(take chosen: Level?) {
   @level = chosen
   @history.clear()
   @chosen_tie = none
+
+  // On a phone, the buttons that lead to the workshop or a made frame are far below the picture.
+  if @level_index is none { Window.scroll_into_view("top") }
   progress.save_level(@level)
 }
 

@@ -88,6 +88,7 @@ test "the longest link is copied from the list, and is well within 1,000 charact
   tab.click(in_row(longest.name, "Copy link"))
   link = tab.copied() else ""
   expect link.size < 750 and link.ends_with("/#{longest.code()}")
+  expect tab.is_visible("It's been copied, ready to send.")
   expect tab.value("Link to this frame") == link and tab.is_focused("Link to this frame")
 }
 

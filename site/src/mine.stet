@@ -2,7 +2,6 @@
 import browser
 import router
 import widgets/dialog
-import widgets/toasts
 import ./blueprint { Blueprint }
 import ./frame { square_at }
 import ./game
@@ -84,30 +83,32 @@ view Thumbnail(blueprint: Blueprint) {
 
 pub view FrameButtons(blueprint: Blueprint) {
   var link: Text? = none
+  var was_copied = false
 
   action copy_link() {
     restart if running
 
     @link = link_to(blueprint)
-    if await Clipboard.write(link_to(blueprint)) {
-      toasts.show("The link has been copied.", kind: :success)
-    } else {
-      toasts.show("This browser wouldn't copy the link, so copy it by hand.")
-    }
+    @was_copied = await Clipboard.write(link_to(blueprint))
   }
 
   <button class="small" on.click={copy_link()}>"Copy link"</button>
   <button class="small" on.click={delete(blueprint)}>"Delete"</button>
   if @link is some(link) {
-    <input
-      aria-label="Link to this frame"
-      readonly
-      value={link}
-      on.mount={
-        element.focus()
-        element.select()
-      }
-    />
+    <label>
+      <input
+        aria-label="Link to this frame"
+        readonly
+        value={link}
+        on.mount={
+          element.focus()
+          element.select()
+        }
+      />
+      <small role="status">
+        if @was_copied { "It's been copied, ready to send." } else { "Copy this by hand, to send it." }
+      </small>
+    </label>
   }
 }
 
