@@ -39,9 +39,12 @@ pub spec fn squared_distance(one: Point, other: Point) -> Int {
   (one.x - other.x) * (one.x - other.x) + (one.y - other.y) * (one.y - other.y)
 }
 
-pub fn Point.is_within(self, distance: Int, other: Point) -> Bool {
+pub fn Point.is_within(self, distance: Size, other: Point) -> Bool {
   claim result == (squared_distance(self, other) <= distance * distance)
 
   (across, down) = (@x - other.x, @y - other.y)
+
+  // Most pairs are far apart, and squaring their large numbers is slow in a browser.
+  if across.abs() > distance or down.abs() > distance { return false }
   across * across + down * down <= distance * distance
 }
