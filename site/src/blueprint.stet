@@ -8,7 +8,9 @@ import ./draft { Draft }
 import ./frame { Frame }
 import ./level { Level, made_prefix, survey_after_five_years }
 import ./placement { Placement, Tied }
-import ./survey { Survey }
+import ./reef { grow }
+import ./survey { Survey, group_count }
+import ./trial { Trial, Verdict }
 
 pub const max_name_length = 30
 
@@ -39,8 +41,14 @@ pub fn Blueprint.from_code(code: Str) -> Blueprint? {
   bytes.try_decode<Blueprint>(try codec.from_base64_exact(code, codec.base64_url_safe))
 }
 
-// Two frames share their progress just when they're the same frame.
 pub fn Blueprint.key(self) -> Text { made_prefix + @code() }
+
+// A link gives back just the frame that it was made from, and two frames share their progress only
+// if they're the same frame.
+pub proof fn codes_tell_frames_apart(one: Blueprint, other: Blueprint) {
+  claim Blueprint.from_code(one.code()) == one
+  claim if one.key() == other.key() { one == other }
+}
 
 pub fn Blueprint.frame(self) -> Frame { Frame(@drawing.join("\n")) }
 
@@ -68,6 +76,14 @@ pub fn name_flaw(name: Str) -> Flaw? {
 
 // `grown` is the survey after five years, if they've passed.
 pub fn reef_flaws(frame: Frame, planting: [Tied?], grown: Survey?) -> List<Flaw> {
+  claim result.is_empty()
+    == (frame.is_one_piece()
+      and (any slot in planting { slot is not none })
+      and grown is some(survey)
+      and every parent: Parent {
+        planting.count(slot => slot?.parent == parent) != 1 and survey.colony_count(parent) <= 1
+      })
+
   var flaws = List<Flaw>()
   if not frame.is_one_piece() {
     flaws.push(if frame.squares.is_empty() { :no_mesh } else { :mesh_in_pieces })
@@ -85,6 +101,17 @@ pub fn reef_flaws(frame: Frame, planting: [Tied?], grown: Survey?) -> List<Flaw>
 
 // Whether the workshop would keep just this. The planting is grown again rather than believed.
 pub fn Blueprint.is_sound(self) -> Bool {
+  spec reef = grow(@frame(), Placement.of(@planting).cuttings(@frame()))
+  claim if result {
+    1 <= unicode.trim(@name).char_count() <= 30
+      and @frame().is_one_piece()
+      and @planting.size == @frame().ties.size <= 16
+      and (any slot in @planting { slot is not none })
+      and every parent: Parent {
+        @planting.count(slot => slot?.parent == parent) != 1 and group_count(reef, 60, parent) <= 1
+      }
+  }
+
   draft = @draft() else return false
   frame = @frame()
   if Blueprint.to_keep(@name, draft) != self or @planting.size != frame.ties.size { return false }
@@ -94,6 +121,31 @@ pub fn Blueprint.is_sound(self) -> Bool {
 }
 
 pub fn Blueprint.level(self) -> Level? {
+  claim (result is not none) == @is_sound()
+  claim if result is some(level) {
+    level.key == @key()
+      and level.name == @name
+      and identical(level.frame, @frame())
+      and level.tested.slots == @planting
+      and level.tested.is_complete()
+  }
+
+  // No frame is given that can't be won.
+  claim if result is some(level) {
+    again = Trial(level, level.tested)
+    Survey(again.reef, 60).covered.size == level.record
+      and again.verdict(60) == Verdict.matched_the_diver
+  }
+
   if not @is_sound() { return none }
-  Level.made(@key(), @name, @frame(), Placement.of(@planting))
+  level = Level.made(@key(), @name, @frame(), Placement.of(@planting))
+  spec again = Trial(level, level.tested)
+  prove every parent: Parent { group_count(again.reef, 60, parent) <= 1 }
+  prove every parent: Parent {
+    again.reef.cuttings.count(it => it.parent == parent)
+      == level.tested.basket.count(it => it == parent)
+  }
+
+  prove every parent in level.tested.basket { Survey(again.reef, 60).colony_count(parent) == 1 }
+  level
 }

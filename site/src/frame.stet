@@ -1,6 +1,6 @@
 // The steel mesh that cuttings are tied to.
 import ./geometry { Point, millimeter }
-import ./groups { Link, find_leaders }
+import ./groups { Link, are_connected, find_leaders }
 
 pub const square_side = 40 * millimeter
 
@@ -31,20 +31,42 @@ pub fn Frame.holds(self, point: Point) -> Bool {
   @squares.has(square_at(point))
 }
 
-// Squares that touch only at a corner aren't joined.
 pub fn Frame.is_one_piece(self) -> Bool {
-  squares = @squares.keys()
-  var links = List<Link>()
-  for one, square in squares {
-    for other, neighbor in squares {
-      is_right = neighbor.column == square.column + 1 and neighbor.row == square.row
-      is_below = neighbor.column == square.column and neighbor.row == square.row + 1
-      if is_right or is_below { links.push(Link { one, other }) }
+  spec links = shared_sides(@squares.keys())
+  claim result == (@squares.size > 0 and every i in 0..@squares.size { are_connected(links, 0, i) })
+
+  leaders = find_leaders(@squares.size, shared_sides(@squares.keys()))
+  not leaders.is_empty() and leaders.all(leader => leader == leaders[0])
+}
+
+// Squares that touch only at a corner aren't joined.
+spec fn share_a_side(one: Square, other: Square) -> Bool {
+  (one.row == other.row and one.column - other.column is 1 | -1)
+    or (one.column == other.column and one.row - other.row is 1 | -1)
+}
+
+fn shared_sides(squares: [Square]) -> List<Link> {
+  claim every link in result {
+    0 <= link.one < squares.size
+      and 0 <= link.other < squares.size
+      and share_a_side(squares[link.one], squares[link.other])
+  }
+
+  claim every one, square in squares {
+    every other, neighbor in squares {
+      if share_a_side(square, neighbor) { result.has(Link { one, other }) }
     }
   }
 
-  leaders = find_leaders(squares.size, links)
-  not leaders.is_empty() and leaders.all(leader => leader == leaders[0])
+  var links = List<Link>()
+  for one, square in squares {
+    for other, neighbor in squares {
+      apart = (square.column - neighbor.column).abs() + (square.row - neighbor.row).abs()
+      if apart == 1 { links.push(Link { one, other }) }
+    }
+  }
+
+  links
 }
 
 // A square is 40 millimeters each way, and includes its left and top edges.

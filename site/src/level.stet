@@ -6,6 +6,8 @@ import ./placement { Placement, Tied }
 import ./reef { grow }
 import ./survey { Survey }
 
+part proofs/hints
+
 // The goal is this share of the squares that the diver's own placement covers.
 const goal_percent = 85
 
@@ -67,19 +69,72 @@ pub fn Level.parents(self) -> List<Parent> {
 
 pub fn Level.empty_placement(self) -> Placement { Placement(@tested.basket, @frame.ties.size) }
 
+// The placement comes from this level's basket, all of which the diver has tied.
+spec fn Level.is_fit_for(self, placement: Placement) -> Bool {
+  @tested.is_complete()
+    and placement.basket == @tested.basket
+    and placement.slots.size == @tested.slots.size
+}
+
 // The first tie point at which the diver has a cutting, and the player has anything else.
 pub fn Level.next_hint(self, placement: Placement) -> Int? {
-  @tested.taken_ties().first_where(tie => placement.slots[tie] != @tested.slots[tie])
+  // The hints only run out once the planting is the diver's.
+  claim if result is none and @is_fit_for(placement) { placement.slots == @tested.slots }
+  claim if result is some(tie) {
+    @tested.slots[tie] is not none and placement.slots[tie] != @tested.slots[tie]
+  }
+
+  hint = @tested.taken_ties().first_where(tie => placement.slots[tie] != @tested.slots[tie])
+  if hint is none {
+    prove every i, slot in placement.slots {
+      if @is_fit_for(placement) { slot == @tested.slots[i] }
+    } by {
+      if @is_fit_for(placement) and slot is some(cutting) {
+        compare_counts(@tested.slots, placement.slots, cutting.parent)
+      }
+    }
+  }
+
+  hint
 }
 
 // Copies the diver's cutting at one tie point. If the basket has run out, a misplaced one is used.
 pub fn Level.follow_hint(self, edit placement: Placement, tie: Int) {
+  // Each hint puts one more cutting right, and disturbs none that was.
+  claim if @is_fit_for(old placement) and @tested.slots[tie] is not none {
+    placement.slots[tie] == @tested.slots[tie]
+  }
+
+  claim every i, slot in old placement.slots {
+    if i != tie and i < @tested.slots.size and slot == @tested.slots[i] {
+      placement.slots[i] == slot
+    }
+  }
+
   wanted = @tested.slots[tie] else return
+  spec is_fit = @is_fit_for(placement)
   placement.untie(tie)
-  for other in placement.taken_ties() {
+  spec before = placement
+  taken = placement.taken_ties()
+  for done, other in taken {
+    invariant placement.basket == before.basket and placement.slots.size == before.slots.size
+    invariant every i, slot in placement.slots {
+      slot == before.slots[i] or (slot is none and before.slots[i] != @tested.slots[i])
+    }
+
+    invariant placement.spare(wanted.parent) > 0 or every i in taken[..done] {
+      placement.slots[i]?.parent != wanted.parent or @tested.slots[i]?.parent == wanted.parent
+    }
+
     is_misplaced = placement.slots[other]?.parent == wanted.parent
       and @tested.slots[other]?.parent != wanted.parent
     if is_misplaced and placement.spare(wanted.parent) == 0 { placement.untie(other) }
+  }
+
+  prove if is_fit { placement.spare(wanted.parent) > 0 } by {
+    if is_fit and placement.spare(wanted.parent) == 0 {
+      compare_counts(placement.slots, @tested.slots, wanted.parent)
+    }
   }
 
   placement.tie(tie, wanted)

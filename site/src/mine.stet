@@ -106,7 +106,11 @@ pub view FrameButtons(blueprint: Blueprint) {
         }
       />
       <small role="status">
-        if @was_copied { "It's been copied, ready to send." } else { "Copy this by hand, to send it." }
+        if @was_copied {
+          "It's been copied, ready to send."
+        } else {
+          "Copy this by hand, to send it."
+        }
       </small>
     </label>
   }

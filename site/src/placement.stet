@@ -26,7 +26,16 @@ pub fn Placement.new(basket: [Parent], tie_count: Size) -> Placement {
 pub fn Placement.of(slots: [Tied?]) -> Placement {
   claim result.slots == slots and result.is_complete()
 
-  Placement { basket: slots.filter_map(slot => slot?.parent), slots }
+  var basket = List<Parent>()
+  for tie, slot in slots {
+    invariant every parent: Parent {
+      basket.count(it => it == parent) == tied_count(slots[..tie], parent)
+    }
+
+    if slot is some(cutting) { basket.push(cutting.parent) }
+  }
+
+  Placement { basket, slots }
 }
 
 // A placement whose basket never runs out, since it has more of each parent than there are slots.

@@ -13,6 +13,11 @@ pub type Shelf {
   // If the save was damaged, this has any lost frames' names.
   pub readonly lost: List<Text>? = none,
 }
+  claim @frames.size <= 50
+  // allow(slow-guard): there are at most 50.
+  claim every later in 0..@frames.size {
+    every earlier in 0..later { @frames[earlier] != @frames[later] }
+  }
 
 pub Shelf is Json { skip lost }
 
@@ -24,6 +29,10 @@ pub fn Shelf.new() -> Shelf { Shelf {} }
 
 // Only a frame that can't be read, or couldn't have been kept, is left out.
 pub fn Shelf.read(text: Str) -> Shelf? {
+  claim if result is some(shelf) {
+    every kept in shelf.frames { kept.is_sound() }
+  }
+
   outline = json.try_decode<Outline>(text)
   parts = outline?.frames.map(part => json.try_decode<Blueprint>(part.json()))
     else search_for_frames(text)
@@ -63,6 +72,11 @@ pub fn Shelf.find(self, key: Str) -> Blueprint? { @frames.first_where(it => it.k
 pub type Keeping = added | already_kept | full | unsound
 
 pub fn Shelf.keep(edit self, blueprint: Blueprint) -> Keeping {
+  claim (result == :already_kept) == old @frames.has(blueprint)
+  claim (result == :added)
+    == old (not @frames.has(blueprint) and blueprint.is_sound() and @frames.size < 50)
+  claim @frames == if result == :added { [blueprint] + old @frames } else { old @frames }
+
   if @frames.has(blueprint) { return :already_kept }
   if not blueprint.is_sound() { return :unsound }
   if @frames.size >= max_frames { return :full }
@@ -70,4 +84,10 @@ pub fn Shelf.keep(edit self, blueprint: Blueprint) -> Keeping {
   :added
 }
 
-pub fn Shelf.delete(edit self, blueprint: Blueprint) { @frames.retain(it => it != blueprint) }
+pub fn Shelf.delete(edit self, blueprint: Blueprint) {
+  claim every other: Blueprint {
+    @frames.has(other) == (other != blueprint and old @frames.has(other))
+  }
+
+  @frames.retain(it => it != blueprint)
+}
