@@ -122,8 +122,32 @@ test "a link that can't be read or kept gets a notice, and changes nothing" {
 
 test "opening a link doesn't hide damage that's found on the way" {
   tab = open_with([ledge(30, 330)])
-  tab.store(:local, "coral-frame-made", `{"frames":[5]}`, is_heard: false)
+  (key, text, notice) = each(
+    (
+      "coral-frame-made",
+      `{"frames":[5]}`,
+      "A frame in My frames couldn't be read. The rest have been kept.",
+    ),
+    ("coral-frame-made", "?", "The page couldn't read My frames, so the list starts afresh."),
+    (
+      "coral-frame",
+      "?",
+      "The page couldn't read your saved progress, so every frame starts afresh.",
+    ),
+  )
+
+  tab.store(:local, key, text, is_heard: false)
   other = open_tab("/#{ledge(90, 270).code()}")
-  expect other.is_visible("A frame in My frames couldn't be read. The rest have been kept.")
-  expect goals(other) == [4, 4]
+  expect other.is_visible(notice) and goals(other) == [4, 4]
+}
+
+test "a window that slept while another kept a frame loses neither that nor its progress" {
+  (tab, elsewhere) = (open_with([]), open_link("/#{ledge(30, 330).code()}"))
+  win_by_hints(elsewhere)
+  for key in ["coral-frame", "coral-frame-made"] {
+    tab.store(:local, key, elsewhere.stored(:local, key), is_heard: false)
+  }
+
+  for blueprint in [ledge(90, 270), ledge(30, 330)] { tab.visit("/#{blueprint.code()}") }
+  expect my_frames(tab) == ["Ledge 0", "Ledge 3"] and best(tab) == ["Your best: 14 squares"]
 }
