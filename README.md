@@ -1,6 +1,6 @@
 # The Coral Frame
 
-A puzzle in eight frames. Tie a diver's coral cuttings to a steel frame, turn them, and let five years pass. Relatives fuse, and strangers stop each other. The aim is one colony per parent, with little bare frame.
+A puzzle in eight frames, and any that you make. Tie a diver's coral cuttings to a steel frame, turn them, and let five years pass. Relatives fuse, and strangers stop each other. The aim is one colony per parent, with little bare frame.
 
     stet run --watch    # serves it at http://127.0.0.1:8080
     stet test           # needs Node 22.15 or later, and Chromium
@@ -18,7 +18,7 @@ A planting counts once its five years are over and it has earned a star. Your be
 
 ## Making a frame
 
-**Make a frame** opens your draft in the workshop, on a grid 17 squares across and 13 down. **Draw** and **Erase** change the mesh by a press or a drag. **Tie points** adds or removes one, in a mesh square, up to 16, and they're lettered in reading order. **Cuttings** ties any parent, with no basket and no stars. A cutting stays on its square when the letters change, and goes with its tie point or its square. **Start from this frame**, on any frame, replaces the draft with that frame's mesh and tie points. Each press, drag or replacement is one step to undo, and Escape abandons a drag.
+**Make a frame** opens your draft in the workshop, on a grid 17 squares across and 13 down. **Draw** and **Erase** change the mesh by a press or a drag. **Tie points** adds or removes one, in a mesh square, up to 16, and they're lettered in reading order. **Cuttings** ties any parent, with no basket and no stars. A cutting stays on its square when the letters change, and goes with its tie point or its square. **Start from this frame**, on any frame, replaces the draft with that frame's mesh and tie points. Each press, drag or replacement is one step to undo, and Escape abandons a drag. **Clear** unties the cuttings, and **Erase all** empties the grid. With a keyboard, choose a tool, Tab to the grid, and use the arrow keys and Enter.
 
 **Keep this frame** is enabled once the present mesh and planting have grown for five years, and all of these are true. Until then the workshop says what's missing.
 
@@ -39,6 +39,9 @@ The ticket left these open, and this is what was chosen:
 - A draft counts as grown while month 60 is on show, as with a verdict. Typing its name doesn't end the reef.
 - The name isn't a step to undo, and Start from this frame leaves it alone.
 - The draft's steps to undo last until a reload, even while you play another frame.
+- A tie point can't be added in open water, and a press there says so.
+- A reload returns to the workshop or the made frame that was open.
+- A link holds the diver's planting, as it must for the hints, so a determined friend could decode it.
 - Keeping a frame again doesn't move it up the list, and works when the list is full.
 
 ## Saving
@@ -47,7 +50,9 @@ The browser keeps each frame's planting, its most stars and its best. Two window
 
 - If one frame's part of the save can't be read, only that frame starts afresh, even if the damage stops the save from being JSON. A notice names the frames that were reset, or says that nothing could be read. It stays until it's dismissed, and comes back on a reload until the next save.
 - A window that's already open when the whole save is spoiled keeps what it has, and writes that back at its next save.
-- The draft and My frames are saved too. Damage to one kept frame, or to the draft, costs only that one, with a notice. A saved frame that the workshop wouldn't keep counts as damaged.
+- The draft and My frames are saved too. Damage to one kept frame, or to the draft, costs only that one, with a notice. A saved frame that the workshop wouldn't keep counts as damaged, and if it's kept again it starts afresh. These notices come back on a reload until a frame is next chosen or planted.
+- There are three keys: `coral-frame` has all the progress, `coral-frame-made` has My frames, and `coral-frame-draft` has the draft. A window that's running the page from before the workshop loses none of them. Progress whose frame's key has been misspelled, in valid JSON, is taken for an unknown frame's, with no notice.
+- Every kept frame is grown again as the page opens. With 50 of the largest, that took one to two seconds in Chromium, and it's repeated when another window keeps or deletes one.
 - A browser that's killed may lose the last minute.
 - A save from before bests were kept has no best until a planting counts. A window that's still running that older page drops the bests when it saves.
 - A best's squares aren't saved, but found by growing it again. One that has been edited so that it earns no star is ignored.
@@ -79,25 +84,30 @@ These hold for every call that returns. Nothing is proved about overflow or othe
 - **Placements** (placement.stet). No more cuttings are tied than the basket held, and the cuttings that are grown are the ones that were tied. Tying, untying, turning or moving one changes only the tie points concerned.
 - **Goals** (level.stet). A level's record is what its tested placement covers after five years, and its goal is 85% of that, rounded up.
 - **Stars** (trial.stet). A verdict is about the reef that the placement grows on the level's frame, and there's none before month 60. Each star is given just when it's earned, and never while two relatives are apart. The squares and the parents that a verdict names are right for that reef.
-- **Bests** (save.stet). Whatever a save holds, growing the best that's read from it covers just the squares given for it, and earns a star. A planting becomes its frame's best just when its five years are over, it has earned a star, and it covers more than the best so far. Keeping a result never lowers that best or touches another frame, and saving a planting changes no best. Neither takes away any stars. Getting these into the browser's storage and onto the slate is only tested.
+- **Bests** (save.stet). Whatever a save holds, growing the best that's read from it covers just the squares given for it, and earns a star. A planting becomes its frame's best just when its five years are over, it has earned a star, and it covers more than the best so far. Keeping a result never lowers that best or touches another frame, and saving a planting changes no best. Neither takes away any stars, and nor does anything else but forgetting a made frame. Getting these into the browser's storage and onto the slate is only tested.
+- **Hints** (level.stet). On a level whose diver ties the whole basket, each hint puts one more cutting as the diver did, and disturbs none that was right. They only run out once the planting is the diver's.
+- **Drafts** (draft.stet). A draft has at most 16 tie points. Drawing, erasing, or adding or removing a tie point changes only that square, so every other cutting stays where it is. Planting changes no mesh or tie point. Which letter goes with which square is only tested.
+- **Made frames** (blueprint.stet, frame.stet). Whatever a link or a save holds, a level that's made from it can be won: its tested placement ties its whole basket, covers exactly its record, and matches the diver, for three stars. Its trimmed name has 1 to 30 characters, its mesh is joined by its sides, something is tied, and each parent used has at least two cuttings and one colony. That's because each is checked, by growing it, on every call. That a good draft passes, and has the same goals once it's cropped, is only tested.
+- **Links** (blueprint.stet). A frame's code reads back as just that frame, and two different made frames never have the same key for their progress. Putting the code in a link and taking it out again, its length, and refusing one that's cut short are only tested.
+- **My frames** (shelf.stet, save.stet). The list has at most 50 frames, and none twice. Every frame that's read from a save has passed the checks above. A new frame is added, first, just when it passes them and there's room, and otherwise the list doesn't change. Deleting a frame removes no other, and forgetting its progress changes nothing under any other key. That the page forgets only the frame that's deleted or newly kept is only tested.
 - **Marks** (paint/). The contacts that are picked for joining tissue are just those between relatives. A fusion's ring is only for two different cuttings of one parent, and a bar only for strangers. For every meeting of two cuttings, a contact of the same kind within 14 mm is picked to be marked. While the years play, a ripple spreads from either kind, and it's only tested that none stays after a pause.
 
-The proofs take the table of sines, each parent's pace, interval and spread, and a frame's squares and tie points as given. They stop short of the page: its vars, its words and its pixels. The claims about order, goals, stars and bests suppose that growing and surveying the reef return, and those on rings and bars rely on Stet's experimental model of pages.
+The proofs take the table of sines, each parent's pace, interval and spread, and a frame's squares and tie points as given. They stop short of the page: its vars, its words and its pixels. The claims about order, goals, stars, bests and made frames suppose that growing and surveying the reef return, and those on rings and bars rely on Stet's experimental model of pages.
 
 ## What's only tested
 
 - The sines, the parents' numbers, and reading a frame's drawing.
 - That no polyp or contact is listed twice, that the order of the cuttings doesn't change the colonies, and that no branch crosses a stranger's. plantings.tests tries these on drawn plantings, and compares whole reefs with plain_reef.tests, a plain model that shares no code with the game's rules.
-- That each level's tested placement ties its whole basket, joins every parent, and covers at least 70% of its frame. It's the best that a search found, and you may beat it.
-- The hints, and which tie point's letter stands for each cutting in a colony.
-- That a save reads back, and that damage to one frame's part costs no other frame. save.tests puts drawn values and slips of the hand into drawn saves.
-- That the planting on show is the saved one, and that the reef on show belongs to it and its level. Both are checked after every event in the page tests.
-- The rest of the page: dragging, touch, keys, the timeline, undo, saving, the notices, two windows at once, a phone's layout, the words and figures that it shows, and sample pixels of the frame. The fish and the diver have only been looked at.
+- That no made frame has the key of one of the eight, and that each of the eight's tested placements ties its whole basket, joins every parent, and covers at least 70% of its frame. It's the best that a search found, and you may beat it.
+- Which tie point's letter stands for each cutting in a colony.
+- That a save reads back, and that damage to one frame's part costs no other frame. save.tests and shelf.tests put drawn values and slips of the hand into drawn saves.
+- That the planting and the draft on show are the saved ones, and that the reef on show belongs to them. These are checked after every event in the page tests.
+- The rest of the page: dragging, touch, keys, the timeline, undo, the workshop's tools, saving, the notices, two windows at once, a phone's layout, the words and figures that it shows, and sample pixels of the frame. The fish and the diver have only been looked at.
 
 One rule is checked as the page runs: a placement is only grown on a level with the same basket and as many tie points.
 
 ## The code
 
-In site/src, the rules have no vars or views. Read geometry, frame, coral, reef, groups, survey, placement, level, trial and save, in that order. The longer proofs are in site/src/proofs. The state is in game, years and progress, and paint/ draws the canvases. To add a level, put it in levels.stet with any placement, and design/search.stet will look for a better one.
+In site/src, the rules have no vars or views. Read geometry, frame, coral, reef, groups, survey, placement, level, trial, draft, blueprint, shelf and save, in that order. The longer proofs are in site/src/proofs. The state is in game, workshop, years and progress, bench and mine are the workshop's and My frames' views, and paint/ draws the canvases. To add a level, put it in levels.stet with any placement, and design/search.stet will look for a better one.
 
-The page uses Stet's look, icons, tabs, dialog, shortcuts, toasts and extra/undo. It leaves out extra/zoomable, since the whole frame always fits and a drag already turns a cutting, and tooltips, since the few buttons without words are for turning and playing.
+The page uses Stet's look, icons, tabs, dialog, shortcuts, toasts and extra/undo. It leaves out extra/zoomable, since the whole frame always fits and a drag already turns a cutting, extra/data_table, since My frames is a short list of pictures in one fixed order, widgets/list_keys, since the grid's cursor moves in two directions, and tooltips, since the few buttons without words are for turning and playing.
