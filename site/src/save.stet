@@ -59,7 +59,11 @@ pub fn Progress.read(text: Str) -> Progress? {
 // The keys of the eight frames, and of any made ones that this text mentions.
 fn keys_in(text: Str) -> List<Text> {
   var keys = Set.of(levels.map(level => level.key))
-  for after in text.split_text(made_prefix).list()[1..] { keys.add(made_prefix + after.cut('"').0) }
+  for after in text.split_text(made_prefix).list()[1..] {
+    code = after.cut('"').0
+    if Blueprint.from_code(code) is not none { keys.add(made_prefix + code) }
+  }
+
   keys.into_list()
 }
 

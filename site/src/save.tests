@@ -125,11 +125,17 @@ test summary {
   `{"attempts": {"Strangers": {}, "The Arch": {"slots": [` => some((["Strangers"], some(["The Arch"])))
   `{"attempts": {"Strangers": {}, "The Ar` => some((["Strangers"], some([])))
   `{"last_level": 2, "attempts": {"Strangers": {}}}` => some((["Strangers"], some([])))
-  `{"last_level": "made:a", "attempts": {"made:a": 1, "made:b": {}}}` => some((["made:b"], some(["made:a"])))
-  `{"attempts": {"made:a": {"slots": [}, "made:b": {}}}` => some((["made:b"], some(["made:a"])))
   `{"attempts": 5}`                        => none
   "not a save"                             => none
   ""                                       => none
+}
+
+test "a made frame's part is found by its key, and stray text isn't taken for one" {
+  (one, other) = (namesakes[0].key(), namesakes[1].key())
+  broken = each("1", `{"slots": [}`)
+  text = `{"last_level": "ONE", "attempts": {"ONE": BROKEN, "OTHER": {}, "made:slots": []}}`
+  expect summary(text.replace("ONE", one).replace("OTHER", other).replace("BROKEN", broken))
+    == (List.filled(1, other), some(List.filled(1, one)))
 }
 
 const first = levels[0]
