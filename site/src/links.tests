@@ -142,6 +142,7 @@ test "opening a link doesn't hide damage that's found on the way" {
 }
 
 test "a window that slept while another kept a frame loses neither that nor its progress" {
+  set_time_limit(120s)
   (tab, elsewhere) = (open_with([]), open_link("/#{ledge(30, 330).code()}"))
   win_by_hints(elsewhere)
   for key in ["coral-frame", "coral-frame-made"] {

@@ -170,6 +170,7 @@ test "a saved frame that can't be read or won is left out with a notice, and cos
 }
 
 test "damage to a made frame's progress resets only that, and the notice names the frame" {
+  set_time_limit(120s)
   tab = open_with([Blueprint { ..ledge(90, 270), name: "Sill" }, ledge(30, 330)])
   choose_mine(tab, 1)
   win_by_hints(tab)

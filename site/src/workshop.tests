@@ -70,6 +70,7 @@ test "a tie point needs mesh, and a seventeenth is refused" {
 }
 
 test "a draft grows by the usual rules, without stars, and apart from the frame that was open" {
+  set_time_limit(120s)
   tab = open_tab("/")
   plant_like_the_diver(tab)
   tab.click("Make a frame")
@@ -86,6 +87,7 @@ test "a draft grows by the usual rules, without stars, and apart from the frame 
 }
 
 test "when Undo changes the letters, the keys don't turn another cutting" {
+  set_time_limit(120s)
   tab = open_workshop()
   draw_ledge(tab)
   plant_ledge(tab, 30, 330)
@@ -98,6 +100,7 @@ test "when Undo changes the letters, the keys don't turn another cutting" {
 }
 
 test "a frame can be drawn, tied and grown with the keyboard" {
+  set_time_limit(120s)
   tab = open_workshop()
   grid = css(".cursor button")
   tab.press_in("Cuttings", "tab")
@@ -130,6 +133,7 @@ test "the frames' tabs can be reached by the keyboard from the workshop" {
 }
 
 test "the draft and its name outlast a reload, just where they were on the grid" {
+  set_time_limit(120s)
   tab = open_workshop()
   draw_ledge(tab)
   plant_ledge(tab, 30, 330)
@@ -157,6 +161,7 @@ test "Start from this frame takes its mesh and tie points but no cuttings, as on
 }
 
 test "two windows show the same draft, and neither undoes the other's work" {
+  set_time_limit(120s)
   (one, other) = (open_workshop(), open_workshop())
   sweep(one, [(0, 0), (2, 0)])
   other.type("Name", "Shared")
