@@ -27,7 +27,7 @@ A planting counts once its five years are over and it has earned a star. Your be
 - Something is tied, and each parent used has at least two cuttings.
 - Each parent has grown into one colony.
 
-Your planting becomes the diver's, and sets the basket, the goals and the hints. The kept frame opens unplanted, without the grid's empty edges, and never changes. The draft stays.
+Your planting becomes the diver's, and sets the basket, the goals and the hints. The kept frame opens unplanted, without the grid's empty edges, and only its name can ever change. The draft stays.
 
 **My frames** lists up to 50 kept frames, newest first, and refuses another with a notice. They play like the eight, but have no Next frame. Two are the same frame just when their names, meshes, tie points and tested placements match, wherever on the grid they were drawn, and keeping that again only opens it. **Delete** asks first, and removes the frame and its progress. A window that's playing it goes to frame 1.
 
@@ -43,6 +43,20 @@ The ticket left these open, and this is what was chosen:
 - A reload returns to the workshop or the made frame that was open.
 - A link holds the diver's planting, as it must for the hints, so a determined friend could decode it.
 - Keeping a frame again doesn't move it up the list, and works when the list is full.
+
+## Renaming a frame
+
+**Rename**, in My frames or on one of your own frames, asks for a new name, and starts with the present one. Enter or **Rename it** accepts, and Escape or **Cancel** changes nothing. The name follows the workshop's rule. A refusal says why, changes nothing, and leaves the question open. Accepting the present name changes nothing. The eight can't be renamed.
+
+The frame keeps its mesh, tie points, basket, goals and hints, its planting, its stars and your best, and its place in the list, even a full one. Any window that's playing it stays on it, under the new name. Renaming from the list doesn't open the frame, or touch the draft or its name. Copy link then gives the new name, and links that were already sent still open under the name that they had.
+
+The ticket left these open, and this is what was chosen:
+
+- A name is refused if it would make the frame the same as another in My frames, since one of the two would have to lose its progress. Frames that differ in any other way may share a name.
+- The name still counts in telling frames apart. So after a rename, opening the old link yourself, or keeping the same draft under the old name, adds a second frame with no progress. The new link opens the renamed one.
+- Renaming isn't a step to undo, and leaves Undo and a growing reef as they are.
+- A link that's on show for copying by hand follows the name, and stops saying that it's been copied.
+- If another window deletes the frame while you're typing, accepting says so.
 
 ## Saving
 
