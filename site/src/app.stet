@@ -61,7 +61,7 @@ view LevelTabs() {
 view Slate(level: Level) {
   <aside class="slate">
     <hgroup>
-      <h2 class="name" dir="auto">{level.name}</h2>
+      <h2 class="name" dir="auto">{game.made?.name() else level.name}</h2>
       if game.stars is none { <p>{level.advice}</p> }
     </hgroup>
     <div role="status">
@@ -75,7 +75,7 @@ view Slate(level: Level) {
       <button class="small" on.click={workshop.start_from(level.frame)}>
         "Start from this frame"
       </button>
-      if game.made is some(blueprint) { <FrameButtons key={level.key} blueprint={blueprint}/> }
+      if game.made is some(kept) { <FrameButtons key={level.key} kept={kept}/> }
     </div>
   </aside>
 }

@@ -5,6 +5,7 @@ import ./blueprint { Blueprint }
 import ./coral { Parent }
 import ./drag { Drag, Grip, grip_at }
 import ./geometry { turned }
+import ./kept { Kept }
 import ./layout { Spot, inward_heading }
 import ./level { Level }
 import ./levels { levels }
@@ -83,13 +84,13 @@ pub fn open_level(chosen: Level) {
   if chosen.key != @level?.key { show(chosen) }
 }
 
-pub fn open_made(blueprint: Blueprint) {
-  open_level(blueprint.level() else panic("only a sound frame is kept"))
+pub fn open_made(kept: Kept) {
+  open_level(kept.as_filed().level() else panic("only a sound frame is kept"))
 }
 
 pub fn keep_and_open(blueprint: Blueprint) {
   match progress.keep(blueprint) {
-    :added | :already_kept => open_made(blueprint)
+    :added(kept) | :already_kept(kept) => open_made(kept)
     :full => refuse("My frames already holds {max_frames}. Delete one to make room for another.")
     :unsound => refuse("That link couldn't be read, since the workshop wouldn't keep its frame.")
   }

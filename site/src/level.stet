@@ -17,8 +17,8 @@ pub const made_prefix = "made:"
 pub type Stars = Int where 0 <= it <= 3
 
 pub type Level {
-  pub readonly key: Text,  // Its progress is saved under this.
-  pub readonly name: Text,
+  pub readonly key: Text,   // Its progress is saved under this.
+  pub readonly name: Text,  // One of My frames may be shown under a newer name.
   pub readonly advice: Text,
   pub readonly frame: Frame,
   pub readonly tested: Placement,

@@ -5,6 +5,7 @@ import widgets/dialog
 import ./blueprint { Blueprint }
 import ./frame { square_at }
 import ./game
+import ./kept { Kept }
 import ./progress
 import ./report { StarRow }
 import ./shelf { max_frames }
@@ -14,8 +15,8 @@ pub var is_listing = false
 pub fn open_list() { @is_listing = true }
 
 // The frame is all in the fragment, which a browser doesn't send to the server.
-fn link_to(blueprint: Blueprint) -> Text {
-  "{window.origin}{window.location.pathname}#{blueprint.code()}"
+fn link_to(kept: Kept) -> Text {
+  "{window.origin}{window.location.pathname}#{kept.blueprint().code()}"
 }
 
 task open_link {
@@ -44,20 +45,20 @@ pub view MyFrames() {
       <p>"There are none yet. Make a frame and keep it, or open a friend's link."</p>
     }
     <ul tabindex="-1">
-      for blueprint in progress.my_frames key blueprint.key() {
+      for kept in progress.my_frames key kept.key() {
         <li>
           <button
             class="plain"
             on.click={
-              game.open_made(blueprint)
+              game.open_made(kept)
               @is_listing = false
             }
           >
-            <Thumbnail blueprint={blueprint}/>
-            <strong class="name" dir="auto">{blueprint.name}</strong>
-            <StarRow earned={progress.most_stars(blueprint.key())}/>
+            <Thumbnail blueprint={kept.blueprint()}/>
+            <strong class="name" dir="auto">{kept.name()}</strong>
+            <StarRow earned={progress.most_stars(kept.key())}/>
           </button>
-          <div class="extras"><FrameButtons blueprint={blueprint}/></div>
+          <div class="extras"><FrameButtons kept={kept}/></div>
         </li>
       }
     </ul>
@@ -81,19 +82,19 @@ view Thumbnail(blueprint: Blueprint) {
   </svg>
 }
 
-pub view FrameButtons(blueprint: Blueprint) {
+pub view FrameButtons(kept: Kept) {
   var link: Text? = none
   var was_copied = false
 
   action copy_link() {
     restart if running
 
-    @link = link_to(blueprint)
-    @was_copied = await Clipboard.write(link_to(blueprint))
+    @link = link_to(kept)
+    @was_copied = await Clipboard.write(link_to(kept))
   }
 
   <button class="small" on.click={copy_link()}>"Copy link"</button>
-  <button class="small" on.click={delete(blueprint)}>"Delete"</button>
+  <button class="small" on.click={delete(kept)}>"Delete"</button>
   if @link is some(link) {
     <label>
       <input
@@ -116,17 +117,17 @@ pub view FrameButtons(blueprint: Blueprint) {
   }
 }
 
-action delete(blueprint: Blueprint) {
+action delete(kept: Kept) {
   skip if running
 
   is_sure = await dialog.confirm(
-    "Delete “{blueprint.name}”?",
+    "Delete “{kept.name()}”?",
     detail: "Its planting, its stars and your best go with it, and this can't be undone.",
     accept: "Delete it",
     is_destructive: true,
   )
 
   if not is_sure { return }
-  progress.delete(blueprint)
+  progress.delete(kept)
   game.catch_up()
 }

@@ -5,6 +5,7 @@ import widgets/toasts
 import ./blueprint { Blueprint }
 import ./draft { Draft }
 import ./game
+import ./kept { Kept }
 import ./level { Level, Stars, made_prefix }
 import ./levels { levels }
 import ./placement { Placement }
@@ -74,7 +75,7 @@ fn report_damage() {
 
 fn name_for(key: Str) -> Text? {
   code = key.strip_prefix(made_prefix) else return Text(key)
-  Blueprint.from_code(code)?.name
+  if my_frame(key) is some(kept) { kept.name() } else { Blueprint.from_code(code)?.name }
 }
 
 fn loss_in_words(lost: [Text]) -> Text {
@@ -98,7 +99,8 @@ fn damage_in_words(reset: [Text]) -> Text {
 pub fn last_level() -> Level? {
   if @saved.value.last_level == in_workshop { return none }
   key = @saved.value.last_level
-  levels.first_where(level => level.key == key) else (my_frame(key)?.level() else levels[0])
+  levels.first_where(level => level.key == key)
+    else (my_frame(key)?.as_filed().level() else levels[0])
 }
 
 pub fn most_stars(key: Str) -> Stars { @saved.value.most_stars(key) }
@@ -133,19 +135,19 @@ pub fn save_draft(before: Draft, after: Draft) {
 
 pub live my_frames = @saved_shelf.value.frames
 
-pub fn my_frame(key: Str) -> Blueprint? { @saved_shelf.value.find(key) }
+pub fn my_frame(key: Str) -> Kept? { @saved_shelf.value.find(key) }
 
 pub fn keep(blueprint: Blueprint) -> Keeping {
   keeping = @saved_shelf.change(it => it.keep(blueprint))
 
   // Progress outlives a frame that's lost to damage, but a newly kept one starts with none.
-  if keeping == :added { @saved.change(it => it.forget(blueprint)) }
+  if keeping is :added(kept) { @saved.change(it => it.forget(kept.as_filed())) }
   keeping
 }
 
-pub fn delete(blueprint: Blueprint) {
-  @saved.change(it => it.forget(blueprint))
-  @saved_shelf.change(it => it.delete(blueprint))
+pub fn delete(kept: Kept) {
+  @saved.change(it => it.forget(kept.as_filed()))
+  @saved_shelf.change(it => it.delete(kept))
 }
 
 // Writes over damage that the player has been told of, so that its notice doesn't keep coming back.

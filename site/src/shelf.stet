@@ -1,6 +1,7 @@
 // My frames: the ones that a player has kept, and how that list may change.
 import json { Json, RawJson }
 import ./blueprint { Blueprint }
+import ./kept { Kept }
 
 pub const max_frames = 50
 
@@ -9,17 +10,22 @@ const opening = `{"name":`
 
 // The newest frame comes first.
 pub type Shelf {
-  pub readonly frames: List<Blueprint> = [],
+  pub readonly frames: List<Kept> = [],
   // If the save was damaged, this has any lost frames' names.
   pub readonly lost: List<Text>? = none,
 }
   claim @frames.size <= 50
   // allow(slow-guard): there are at most 50.
   claim every later in 0..@frames.size {
-    every earlier in 0..later { @frames[earlier] != @frames[later] }
+    every earlier in 0..later { are_distinct(@frames[earlier], @frames[later]) }
   }
 
 pub Shelf is Json { skip lost }
+
+// They're different frames, and each has its own progress.
+fn are_distinct(one: Kept, other: Kept) -> Bool {
+  one.blueprint() != other.blueprint() and one.as_filed() != other.as_filed()
+}
 
 // A save whose frames haven't been read yet.
 data Outline { frames: List<RawJson> }
@@ -34,18 +40,19 @@ pub fn Shelf.read(text: Str) -> Shelf? {
   }
 
   outline = json.try_decode<Outline>(text)
-  parts = outline?.frames.map(part => json.try_decode<Blueprint>(part.json()))
-    else search_for_frames(text)
+  parts =
+    outline?.frames.map(part => json.try_decode<Kept>(part.json())) else search_for_frames(text)
   if outline is none and parts.is_empty() { return none }
 
   var shelf = Shelf(), lost = List<Text>()
   for part in parts {
     found = part else continue
     if shelf.frames.has(found) { continue }
-    if shelf.frames.size < max_frames and found.is_sound() {
+    is_new = shelf.frames.all(it => are_distinct(it, found))
+    if is_new and shelf.frames.size < max_frames and found.is_sound() {
       shelf.frames.push(found)
     } else {
-      lost.push(found.name)
+      lost.push(found.name())
     }
   }
 
@@ -55,10 +62,10 @@ pub fn Shelf.read(text: Str) -> Shelf? {
 
 // A stray quote or brace in one frame stops the whole save from being JSON, but each of the others
 // still runs from its opening to some closing brace.
-fn search_for_frames(text: Str) -> List<Blueprint?> {
+fn search_for_frames(text: Str) -> List<Kept?> {
   text.split_text(opening).list()[1..].map(rest => {
     for at, byte in rest.bytes {
-      if byte == '}' and json.try_decode<Blueprint>(opening + rest[..=at]) is some(found) {
+      if byte == '}' and json.try_decode<Kept>(opening + rest[..=at]) is some(found) {
         return some(found)
       }
     }
@@ -67,27 +74,47 @@ fn search_for_frames(text: Str) -> List<Blueprint?> {
   })
 }
 
-pub fn Shelf.find(self, key: Str) -> Blueprint? { @frames.first_where(it => it.key() == key) }
+pub fn Shelf.find(self, key: Str) -> Kept? { @frames.first_where(it => it.key() == key) }
 
-pub type Keeping = added | already_kept | full | unsound
+pub type Keeping = added(Kept) | already_kept(Kept) | full | unsound
 
 pub fn Shelf.keep(edit self, blueprint: Blueprint) -> Keeping {
-  claim (result == :already_kept) == old @frames.has(blueprint)
-  claim (result == :added)
-    == old (not @frames.has(blueprint) and blueprint.is_sound() and @frames.size < 50)
-  claim @frames == if result == :added { [blueprint] + old @frames } else { old @frames }
-
-  if @frames.has(blueprint) { return :already_kept }
-  if not blueprint.is_sound() { return :unsound }
-  if @frames.size >= max_frames { return :full }
-  @frames.insert(0, blueprint)
-  :added
-}
-
-pub fn Shelf.delete(edit self, blueprint: Blueprint) {
-  claim every other: Blueprint {
-    @frames.has(other) == (other != blueprint and old @frames.has(other))
+  spec is_kept = any kept in old @frames { kept.blueprint() == blueprint }
+  claim (result is :already_kept(_)) == is_kept
+  claim (result is :added(_)) == (not is_kept and blueprint.is_sound() and old @frames.size < 50)
+  claim @frames == if result is :added(kept) { [kept] + old @frames } else { old @frames }
+  claim if result is :added(kept) | :already_kept(kept) {
+    @frames.has(kept) and kept.blueprint() == blueprint
   }
 
-  @frames.retain(it => it != blueprint)
+  if @frames.first_where(it => it.blueprint() == blueprint) is some(kept) {
+    return :already_kept(kept)
+  }
+
+  if not blueprint.is_sound() { return :unsound }
+  if @frames.size >= max_frames { return :full }
+  kept = Kept(@free_place_for(blueprint)).named(blueprint.name)
+  @frames.insert(0, kept)
+  :added(kept)
+}
+
+// A renamed frame is still filed under its old name. If that's kept again, as from an old link,
+// it's filed under a number, so that the two don't share their progress.
+fn Shelf.free_place_for(self, blueprint: Blueprint) -> Blueprint {
+  var filed = copy blueprint, number = 0
+  while @frames.any(it => it.as_filed() == filed) {
+    number += 1
+    filed.name = "{number}"
+  }
+
+  filed
+}
+
+// The frame goes even if it's been renamed meanwhile.
+pub fn Shelf.delete(edit self, kept: Kept) {
+  claim every other: Kept {
+    @frames.has(other) == (other.as_filed() != kept.as_filed() and old @frames.has(other))
+  }
+
+  @frames.retain(it => it.as_filed() != kept.as_filed())
 }

@@ -5,40 +5,86 @@ fn named(name: Str) -> Blueprint { Blueprint { ..ledge(90, 270), name } }
 
 fn shelf_of(frames: [Blueprint]) -> Shelf {
   var shelf = Shelf()
-  for blueprint in reverse frames { expect shelf.keep(blueprint) == :added }
+  for blueprint in reverse frames { expect shelf.keep(blueprint) is :added(_) }
   shelf
 }
+
+fn blueprints(shelf: Shelf) -> List<Blueprint> { shelf.frames.map(it => it.blueprint()) }
 
 test "the newest comes first, and only the very same frame counts as already kept" {
   moved_tie = Blueprint { ..ledge(90, 270), drawing: ["######", "######", "######", "#o#o##"] }
   smaller = Blueprint { ..ledge(90, 270), drawing: ["######", "#o##o#"] }
   frames = [named("ledge"), moved_tie, smaller, ledge(30, 330), ledge(90, 270)]
   var shelf = shelf_of(frames)
-  expect shelf.keep(ledge(30, 330)) == :already_kept and shelf.keep(ledge(330, 30)) == :unsound
-  expect shelf.frames == frames and Set.of(frames.map(it => it.key())).size == 5
-  shelf.delete(smaller)
-  expect shelf.frames == frames[..2] + frames[3..]
-  expect shelf.find(smaller.key()) is none and shelf.find(moved_tie.key()) == moved_tie
+  expect shelf.keep(ledge(30, 330)) == :already_kept(Kept(ledge(30, 330)))
+    and shelf.keep(ledge(330, 30)) == :unsound
+  expect blueprints(shelf) == frames and Set.of(frames.map(it => it.key())).size == 5
+  shelf.delete(Kept(smaller))
+  expect blueprints(shelf) == frames[..2] + frames[3..]
+  expect shelf.find(smaller.key()) is none and shelf.find(moved_tie.key()) == Kept(moved_tie)
 }
 
 test "a full shelf refuses another frame, until one is deleted" {
   frames = List.filled_by(50, i => named("Ledge {i}"))
   var shelf = shelf_of(frames)
-  expect shelf.keep(named("More")) == :full and shelf.keep(frames[7]) == :already_kept
-  expect Shelf.read(json.encode(shelf)) == shelf and shelf.frames == frames
+  expect shelf.keep(named("More")) == :full
+    and shelf.keep(frames[7]) == :already_kept(Kept(frames[7]))
+  expect Shelf.read(json.encode(shelf)) == shelf and blueprints(shelf) == frames
   overfull = json.fill(`{"frames": ?}`, frames + [frames[0], named("More")])
-  expect Shelf.read(overfull) == Shelf { frames, lost: ["More"] }
-  shelf.delete(frames[7])
-  expect shelf.keep(named("More")) == :added
+  expect Shelf.read(overfull) == Shelf { frames: shelf.frames, lost: ["More"] }
+  shelf.delete(Kept(frames[7]))
+  expect shelf.keep(named("More")) is :added(_)
+}
+
+const renamed = Kept(named("Ledge")).named("Shelf")
+
+test "a frame that was never renamed is saved as it was before renaming came" {
+  text = `{"frames":[{"name":"Ledge","drawing":["######","######","######","#o##o#"],"planting":[{"parent":"rose","heading":6},{"parent":"rose","heading":18}]}]}`
+  expect Shelf.read(text) == Shelf { frames: [Kept(named("Ledge"))] }
+  expect json.encode(shelf_of([named("Ledge")])) == text
+}
+
+test "a page from before renaming reads a renamed frame, and finds its progress" {
+  expect json.try_decode<Blueprint>(json.encode(renamed))?.key() == renamed.key()
+}
+
+test "a renamed frame is known by its new name, and its old name makes another frame" {
+  var shelf = Shelf { frames: [Kept(named("1")), renamed] }
+  expect shelf.keep(named("Shelf")) == :already_kept(renamed)
+  expect shelf.keep(named("Ledge")) is :added(_) and shelf.keep(named("2")) is :added(_)
+  expect blueprints(shelf) == ["2", "Ledge", "1", "Shelf"].map(name => named(name))
+  expect Set.of(shelf.frames.map(it => it.key())).size == 4
+  expect Shelf.read(json.encode(shelf)) == shelf
+  shelf.delete(Kept(named("Ledge")))
+  expect blueprints(shelf) == ["2", "Ledge", "1"].map(name => named(name))
+}
+
+test "a saved frame with a bad new name, or another's name or progress, is lost by name" {
+  bad = each(
+    Kept(named("Sill")).named(""),
+    Kept(named("Sill")).named(" Step"),
+    Kept(named("Sill")).named("x".repeat(31)),
+    Kept(named("Shelf")),
+    Kept(named("Ledge")),
+  )
+
+  expect Shelf.read(json.fill(`{"frames": ?}`, [renamed, bad]))
+    == Shelf { frames: [renamed], lost: [bad.name()] }
 }
 
 // These names look like parts of a save.
-const awkward = [named(`{"name":`), named(`"]}]},\`), ledge(30, 330), named("}\{")]
+const awkward = [
+  Kept(named(`{"name":`)),
+  Kept(named(`"]}]},\`)),
+  Kept(ledge(30, 330)),
+  Kept(named("}\{")),
+  Kept(ledge(30, 285)).named(`"},{"name":`),
+]
 
 // Swaps the text of one frame, and expects the others back in order, and any loss to be reported.
 fn expect_others_kept(victim: Int, damage: fn(Str) -> Text) {
   part = json.encode(awkward[victim])
-  text = json.encode(shelf_of(awkward))
+  text = json.encode(Shelf { frames: awkward })
   expect text.contains(part)
   found = Shelf.read(text.replace(part, damage(part))) else Shelf()
   others = awkward.filter(it => it != awkward[victim])
@@ -52,6 +98,7 @@ test "any value, anywhere in one saved frame, costs no other" (victim: u8, value
   path: List<Str> = each(
     [],
     ["name"],
+    ["new_name"],
     ["drawing"],
     ["drawing", "3"],
     ["planting"],
@@ -82,7 +129,7 @@ test "a slip of the hand in one saved frame costs no other, even if it breaks th
 
 test "a saved frame whose planting no longer joins is lost, by name" {
   text = json.fill(`{"frames": ?}`, [named("Kept"), ledge(330, 30)])
-  expect Shelf.read(text) == Shelf { frames: [named("Kept")], lost: ["Ledge"] }
+  expect Shelf.read(text) == Shelf { frames: [Kept(named("Kept"))], lost: ["Ledge"] }
 }
 
 expect Shelf.read("not a save") is none and Shelf.read(`{"frames": 5}`) is none
