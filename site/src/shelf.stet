@@ -1,6 +1,7 @@
 // My frames: the ones that a player has kept, and how that list may change.
 import json { Json, RawJson }
-import ./blueprint { Blueprint }
+import unicode
+import ./blueprint { Blueprint, Flaw, name_flaw }
 import ./kept { Kept }
 
 pub const max_frames = 50
@@ -108,6 +109,21 @@ fn Shelf.free_place_for(self, blueprint: Blueprint) -> Blueprint {
   }
 
   filed
+}
+
+pub type Renaming = renamed | bad_name(Flaw) | already_kept | gone
+
+// `chosen` may be out of date, if another window has renamed or deleted it.
+pub fn Shelf.rename(edit self, chosen: Kept, typed: Str) -> Renaming {
+  at = @frames.find_where(it => it.as_filed() == chosen.as_filed()) else return :gone
+  if name_flaw(typed) is some(flaw) { return :bad_name(flaw) }
+  name = unicode.trim(typed)
+  if name == @frames[at].name() { return :renamed }
+
+  renamed = @frames[at].named(name)
+  if @frames.any(it => it.blueprint() == renamed.blueprint()) { return :already_kept }
+  @frames[at] = renamed
+  :renamed
 }
 
 // The frame goes even if it's been renamed meanwhile.

@@ -72,6 +72,63 @@ test "a saved frame with a bad new name, or another's name or progress, is lost 
     == Shelf { frames: [renamed], lost: [bad.name()] }
 }
 
+test "a name is trimmed, and is refused only if it's bad or would make two frames the same" {
+  var shelf = shelf_of([named("Sill"), named("Ledge"), ledge(30, 330)])
+  before = copy shelf
+  (sill, other) = (before.frames[0], before.frames[2])
+  expect shelf.rename(sill, " \u{a0} ") == :bad_name(:no_name)
+  expect shelf.rename(sill, "🐠".repeat(31)) == :bad_name(:long_name)
+  expect shelf.rename(sill, " Ledge") == :already_kept
+  expect shelf.rename(Kept(named("Step")), "Stair") == :gone
+  expect shelf.rename(sill, "Sill ") == :renamed and shelf == before
+  expect shelf.rename(other, "Sill") == :renamed
+  expect shelf.rename(sill, "\u{3000}{"🐠".repeat(30)}  ") == :renamed
+  expect shelf.frames.map(it => Text(it.name())) == ["🐠".repeat(30), "Ledge", "Sill"]
+  expect shelf.rename(sill, "Sill") == :renamed and shelf.rename(other, "Ledge") == :renamed
+  expect shelf == before
+}
+
+type Step = keep(name: u8, is_harder: Bool) | rename(row: u8, name: u8) | delete(row: u8)
+
+// There are few names, so that they often clash, and two of them are numbers.
+fn drawn_name(number: u8) -> Str { ["Ledge", "Shelf", "1", "2"][number % 4] }
+
+test "after any steps, the list matches a plain one, and each frame has the key it began with" (
+  steps: [Step; 12],
+) {
+  var shelf = Shelf(), plain = List<(Blueprint, Text)>()
+  for step in steps {
+    match step {
+      :keep(name, is_harder) => {
+        blueprint = Blueprint {
+          ..ledge(90, if is_harder { 285 } else { 270 }),
+          name: drawn_name(name),
+        }
+
+        _ = shelf.keep(blueprint)
+        if plain.all(it => it.0 != blueprint) {
+          expect plain.all(it => it.1 != shelf.frames[0].key())
+          plain.insert(0, (blueprint, shelf.frames[0].key()))
+        }
+      }
+      :rename(row, name) => if not plain.is_empty() {
+        at = Int(row) % plain.size
+        _ = shelf.rename(copy shelf.frames[at], drawn_name(name))
+        wanted = Blueprint { ..plain[at].0, name: drawn_name(name) }
+        if plain.all(it => it.0 != wanted) { plain[at].0 = wanted }
+      }
+      :delete(row) => if not plain.is_empty() {
+        shelf.delete(copy shelf.frames[Int(row) % plain.size])
+        _ = plain.remove(Int(row) % plain.size)
+      }
+    }
+
+    expect shelf.frames.map(it => (it.blueprint(), it.key())) == plain
+  }
+
+  expect Shelf.read(json.encode(shelf)) == shelf
+}
+
 // These names look like parts of a save.
 const awkward = [
   Kept(named(`{"name":`)),
