@@ -220,7 +220,7 @@ header nav [aria-current] { color: var(--sand) }
 .selection small { color: var(--soft) }
 .selection small::before { content: "\a"; white-space: pre }
 
-.keeping input, .extras input { border-color: var(--line); background: rgb(190 230 240 / 0.08) }
+.keeping input, .extras input, .rename input { border-color: var(--line); background: rgb(190 230 240 / 0.08) }
 .slate .keeping { gap: 0.8rem }
 .readiness { display: grid; gap: 0.4rem; font-size: 0.9rem }
 .readiness :is(ol, ul) { margin: 0; padding-inline-start: 1.2rem }
@@ -250,6 +250,8 @@ header nav [aria-current] { color: var(--sand) }
 .thumbnail { grid-row: span 2; width: 4.5rem; height: 3.5rem }
 .thumbnail path { fill: #24505f; stroke: #8fb3bd; stroke-width: 0.08 }
 .thumbnail circle { fill: #e8e2cf }
+
+dialog.rename { width: 28rem }
 
 /* A frame's name shows just as it was typed. */
 .name, .confirm h2 { white-space: pre-wrap; overflow-wrap: anywhere }

@@ -11,6 +11,7 @@ import ./level { Level }
 import ./levels { levels }
 import ./mine { FrameButtons, MyFrames }
 import ./progress
+import ./rename { RenameDialog }
 import ./report { Findings, Goals, Outcome, StarRow, YourBest }
 import ./sea { Sea }
 import ./workshop
@@ -37,6 +38,7 @@ view Page() {
     </tabs.Panel>
     if game.level is some(level) { <Slate level={level}/> } else { <WorkshopSlate/> }
     if mine.is_listing { <MyFrames/> }
+    if rename.chosen is some(kept) { <RenameDialog kept={kept}/> }
     <dialog.ConfirmDialog/>
     <toasts.ToastList/>
   </main>

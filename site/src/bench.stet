@@ -88,7 +88,7 @@ view Keeping() {
   </section>
 }
 
-fn remedy_for(flaw: Flaw) -> Text {
+pub fn remedy_for(flaw: Flaw) -> Text {
   match flaw {
     :no_name => "Give it a name."
     :long_name => "Shorten its name to {max_name_length} characters."

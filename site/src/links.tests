@@ -1,8 +1,8 @@
 import test_tabs { BrowserTab, css, in_row, open_tab }
 import ./blueprint { Blueprint }
 import ./maker {
-  beat_ledge, choose_mine, fill, goals, keep, my_frames, open_with, open_workshop, sweep, tie_at,
-  title, win_by_hints,
+  beat_ledge, choose_mine, fill, goals, keep, my_frames, open_with, open_workshop, rename_to, saves,
+  sweep, tie_at, title, win_by_hints,
 }
 import ./player { best, choose_frame, findings, press_tie, skip_five_years, ties }
 import ./samples { full_grid, ledge }
@@ -23,10 +23,6 @@ fn open_link(link: Str) -> BrowserTab {
   tab = open_tab(link, browser: "friend")
   tab.set_frame_rate(2)
   tab
-}
-
-fn saves(tab: BrowserTab) -> List<Text?> {
-  ["coral-frame", "coral-frame-made", "coral-frame-draft"].map(key => tab.stored(:local, key))
 }
 
 test "a link gives a friend the frame without its progress, and is only opened once" {
@@ -97,6 +93,47 @@ test "a link that's already been sent still opens" {
     "/#g98wfVecokVMZWRnZWKCMBZdiMBECAKCMBZdiMBECBZkRiMjIyMjI0YjIyMjIyNGIyMjIyMjRiNvIyNvIw"
   )
   expect title(tab) == "Ledge" and goals(tab) == [12, 14]
+}
+
+test "after a rename the link has the new name, and one that was sent keeps the old" {
+  set_time_limit(120s)
+  tab = open_with([ledge(30, 330)])
+  choose_mine(tab, 1)
+  win_by_hints(tab)
+  old_link = copy_link(tab)
+  name = `<b>"Récif" {1} & #2 100%`
+  rename_to(tab, name)
+  shown = tab.value("Link to this frame")
+  expect title(tab) == name and tab.is_visible("Copy this by hand, to send it.")
+  new_link = copy_link(tab)
+  expect shown.ends_with(new_link) and tab.is_visible("It's been copied, ready to send.")
+
+  for (browser, link, expected) in [("second", new_link, name), ("third", old_link, "Ledge")] {
+    friend = open_tab(link, browser: browser)
+    expect title(friend) == expected and ties(friend) == ["free", "free"]
+    expect goals(friend) == [12, 14] and my_frames(friend) == ["{expected} 0"]
+  }
+}
+
+test "the old link gives its maker a second frame, whose progress is its own" {
+  set_time_limit(120s)
+  tab = open_with([ledge(30, 330)])
+  choose_mine(tab, 1)
+  win_by_hints(tab)
+  old_link = copy_link(tab)
+  rename_to(tab, "Shelf")
+  new_link = copy_link(tab)
+  tab.visit(old_link)
+  tab.reload()
+  expect title(tab) == "Ledge" and ties(tab) == ["free", "free"] and best(tab).is_empty()
+  expect my_frames(tab) == ["Ledge 0", "Shelf 3"] and copy_link(tab) == old_link
+  rename_to(tab, "Shelf")
+  expect tab.is_visible("My frames already has this very frame under that name. Choose another.")
+  tab.click("Cancel")
+  tab.click("Delete")
+  tab.click("Delete it")
+  tab.visit(new_link)
+  expect my_frames(tab) == ["Shelf 3"] and best(tab) == ["Your best: 14 squares"]
 }
 
 test "a link that can't be read or kept gets a notice, and changes nothing" {

@@ -122,6 +122,17 @@ pub fn choose_mine(tab: BrowserTab, number: Int) {
   tab.click(css(".mine li:nth-child({number}) > button"))
 }
 
+// Answers the question that Rename asks.
+pub fn rename_to(tab: BrowserTab, name: Str, button: Str = "Rename") {
+  tab.click(button)
+  tab.type("New name", name)
+  tab.click("Rename it")
+}
+
+pub fn saves(tab: BrowserTab) -> List<Text?> {
+  ["coral-frame", "coral-frame-made", "coral-frame-draft"].map(key => tab.stored(:local, key))
+}
+
 // Opens a browser whose My frames has these, as if they had been kept on an earlier visit.
 pub fn open_with(frames: [Blueprint]) -> BrowserTab {
   tab = open_blank_tab()

@@ -7,6 +7,7 @@ import ./frame { square_at }
 import ./game
 import ./kept { Kept }
 import ./progress
+import ./rename
 import ./report { StarRow }
 import ./shelf { max_frames }
 
@@ -14,10 +15,10 @@ pub var is_listing = false
 
 pub fn open_list() { @is_listing = true }
 
+var page_address = "{window.origin}{window.location.pathname}"
+
 // The frame is all in the fragment, which a browser doesn't send to the server.
-fn link_to(kept: Kept) -> Text {
-  "{window.origin}{window.location.pathname}#{kept.blueprint().code()}"
-}
+fn link_to(kept: Kept) -> Text { "{@page_address}#{kept.blueprint().code()}" }
 
 task open_link {
   restart on router.fragment()
@@ -28,6 +29,7 @@ task open_link {
   // The link is taken out of the address, so that a reload doesn't open it again.
   router.replace(Href.on_this_site(router.url.cut('#').0) else "/")
   @is_listing = false
+  rename.close()
   match Blueprint.from_code(code) {
     some(blueprint) => game.keep_and_open(blueprint)
     none => game.refuse("That link couldn't be read. It may have been cut short.")
@@ -83,19 +85,23 @@ view Thumbnail(blueprint: Blueprint) {
 }
 
 pub view FrameButtons(kept: Kept) {
-  var link: Text? = none
-  var was_copied = false
+  var is_showing_link = false
+  var copied: Text? = none
 
   action copy_link() {
     restart if running
 
-    @link = link_to(kept)
-    @was_copied = await Clipboard.write(link_to(kept))
+    link = link_to(kept)
+    @is_showing_link = true
+    @copied = if await Clipboard.write(link) { link } else { none }
   }
 
   <button class="small" on.click={copy_link()}>"Copy link"</button>
+  <button class="small" on.click={rename.ask(kept)}>"Rename"</button>
   <button class="small" on.click={delete(kept)}>"Delete"</button>
-  if @link is some(link) {
+  if @is_showing_link {
+    // A new name makes a new link, which hasn't been copied.
+    link = link_to(kept)
     <label>
       <input
         aria-label="Link to this frame"
@@ -107,7 +113,7 @@ pub view FrameButtons(kept: Kept) {
         }
       />
       <small role="status">
-        if @was_copied {
+        if @copied == link {
           "It's been copied, ready to send."
         } else {
           "Copy this by hand, to send it."

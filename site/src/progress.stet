@@ -10,7 +10,7 @@ import ./level { Level, Stars, made_prefix }
 import ./levels { levels }
 import ./placement { Placement }
 import ./save { Best, Progress }
-import ./shelf { Keeping, Shelf }
+import ./shelf { Keeping, Renaming, Shelf }
 import ./trial { Trial }
 
 // These are saved apart from the progress, where a window that runs an older page can't drop them.
@@ -143,6 +143,10 @@ pub fn keep(blueprint: Blueprint) -> Keeping {
   // Progress outlives a frame that's lost to damage, but a newly kept one starts with none.
   if keeping is :added(kept) { @saved.change(it => it.forget(kept.as_filed())) }
   keeping
+}
+
+pub fn rename(kept: Kept, name: Str) -> Renaming {
+  @saved_shelf.change(it => it.rename(kept, name))
 }
 
 pub fn delete(kept: Kept) {

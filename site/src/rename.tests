@@ -1,0 +1,143 @@
+import test_tabs { BrowserTab, css, in_row, open_tab }
+import ./maker {
+  choose_mine, goals, keep, keep_ledge, my_frames, open_with, open_workshop, plant_ledge, rename_to,
+  saves, title, win_by_hints,
+}
+import ./player { best, choose_frame, findings, press_tie, skip_five_years, ties }
+import ./samples { ledge }
+
+with test_tabs
+
+fn open_ledge() -> BrowserTab {
+  tab = open_with([ledge(30, 330)])
+  choose_mine(tab, 1)
+  tab
+}
+
+// Ties Rose at A and at B on a Ledge, at these angles, and leaves B chosen.
+fn plant(tab: BrowserTab, a: Int, b: Int) {
+  for tie, degrees in [a, b] {
+    press_tie(tab, ["A", "B"][tie])
+    now = ties(tab)[tie].strip_prefix("Rose at ")?.strip_suffix("°")?.to_int()
+      else panic("it's tied")
+    steps = ((degrees - now) / 15 + 12).floor_mod(24) - 12
+    for _ in 0..steps.abs() {
+      tab.press(if steps > 0 { "right" } else { "left" })
+    }
+  }
+
+  expect ties(tab) == ["Rose at {a}°", "Rose at {b}°"]
+}
+
+test "a renamed frame keeps its planting, goals, stars, best and hints" {
+  set_time_limit(120s)
+  tab = open_ledge()
+  plant(tab, 30, 285)
+  skip_five_years(tab)
+  tab.click("Replant")
+  plant(tab, 15, 345)
+  rename_to(tab, "  Shelf  ")
+  for _ in 0..2 {
+    expect title(tab) == "Shelf" and ties(tab) == ["Rose at 15°", "Rose at 345°"]
+    expect goals(tab) == [12, 14] and best(tab) == ["Your best: 20 squares"]
+    expect my_frames(tab) == ["Shelf 3"]
+    tab.reload()
+  }
+
+  tab.click("Bring back my best")
+  expect ties(tab) == ["Rose at 30°", "Rose at 285°"]
+  for button in ["Clear", "Hint", "Hint"] { tab.click(button) }
+  skip_five_years(tab)
+  expect findings(tab).last() == "14 of 24 squares covered"
+}
+
+test "renaming from the list opens nothing, and leaves a namesake and the draft alone" {
+  set_time_limit(120s)
+  tab = open_workshop()
+  keep_ledge(tab)
+  plant(tab, 90, 270)
+  skip_five_years(tab)
+  tab.click("Make a frame")
+  plant_ledge(tab, 30, 285)
+  skip_five_years(tab)
+  tab.click(keep)
+  win_by_hints(tab)
+  choose_frame(tab, 1)
+  draft = tab.stored(:local, "coral-frame-draft")
+  tab.click("My frames")
+  button = css(".mine li:nth-child(2) button", text: "Rename")
+  rename_to(tab, "Easy", button: button)
+  expect tab.texts(css(".mine .name")) == ["Ledge", "Easy"] and tab.is_focused(button)
+  tab.click("Close")
+  expect title(tab) == "First Tie" and not tab.is_visible("Rename")
+  expect my_frames(tab) == ["Ledge 3", "Easy 1"]
+  for (number, squares) in [(1, 20), (2, 4)] {
+    choose_mine(tab, number)
+    expect best(tab) == ["Your best: {squares} squares"] and tab.is_visible("Rename")
+  }
+
+  tab.click("Make a frame")
+  expect tab.value("Name") == "Ledge" and tab.stored(:local, "coral-frame-draft") == draft
+}
+
+test "a bad name is refused with the reason, and backing out or keeping the name changes nothing" {
+  set_time_limit(120s)
+  tab = open_ledge()
+  before = saves(tab)
+  tab.click("Rename")
+  for (name, remedy) in [
+    (Text("   "), "Give it a name."),
+    ("x".repeat(31), "Shorten its name to 30 characters."),
+  ] {
+    tab.type("New name", name)
+    expect tab.count(css(".rename [role=alert]")) == 0
+    tab.click("Rename it")
+    expect tab.texts(css(".rename [role=alert]")) == ["A name has 1 to 30 characters. {remedy}"]
+    expect tab.is_focused("New name") and tab.value("New name") == name
+  }
+
+  tab.type("New name", "Shelf")
+  if each(true, false) { tab.press("escape") } else { tab.click("Cancel") }
+  expect title(tab) == "Ledge" and tab.count(css("dialog")) == 0
+  tab.click("Rename")
+  expect tab.value("New name") == "Ledge"
+  tab.press("enter")
+  expect tab.count(css("dialog")) == 0 and not tab.is_visible("Dismiss") and saves(tab) == before
+  rename_to(tab, "x".repeat(30))
+  expect title(tab) == "x".repeat(30)
+}
+
+test "keys that are typed in a name don't turn, untie or grow the cuttings" {
+  set_time_limit(120s)
+  tab = open_ledge()
+  plant(tab, 30, 330)
+  tab.press_in("Rename", "enter")
+  for key in "B i g g backspace space a p left left g right right enter".words() { tab.press(key) }
+  expect title(tab) == "Big gap" and ties(tab) == ["Rose at 30°", "Rose at 330°"]
+  expect tab.is_visible("Let five years pass") and tab.is_focused("Rename")
+
+  // B is still chosen, and the steps to undo are still there.
+  tab.press("left")
+  expect ties(tab)[1] == "Rose at 315°"
+  while tab.is_enabled("Undo") { tab.click("Undo") }
+  expect ties(tab) == ["free", "free"] and title(tab) == "Big gap"
+}
+
+test "a frame that's renamed like one of the eight takes only its own progress when it goes" {
+  set_time_limit(120s)
+  tab = open_with([ledge(30, 330)])
+  win_by_hints(tab)
+  choose_mine(tab, 1)
+  plant(tab, 90, 270)
+  skip_five_years(tab)
+  rename_to(tab, "First Tie")
+  expect my_frames(tab) == ["First Tie 1"] and best(tab) == ["Your best: 4 squares"]
+  expect tab.count(css(".verdict .earned")) == 1
+  tab.click("Delete")
+  expect tab.is_visible("Delete “First Tie”?")
+  tab.click("Delete it")
+  tab.reload()
+  expect my_frames(tab).is_empty() and tab.count(css("header .earned")) == 3
+  expect best(tab) == ["Your best: 43 squares"]
+  expect tab.stored(:local, "coral-frame")?.contains("made:") == false
+}
