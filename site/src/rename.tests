@@ -1,4 +1,6 @@
+import json
 import test_tabs { BrowserTab, css, in_row, open_tab }
+import ./blueprint { Blueprint }
 import ./maker {
   choose_mine, goals, keep, keep_ledge, my_frames, open_with, open_workshop, plant_ledge, rename_to,
   saves, title, win_by_hints,
@@ -140,4 +142,91 @@ test "a frame that's renamed like one of the eight takes only its own progress w
   expect my_frames(tab).is_empty() and tab.count(css("header .earned")) == 3
   expect best(tab) == ["Your best: 43 squares"]
   expect tab.stored(:local, "coral-frame")?.contains("made:") == false
+}
+
+test "another window stays on the frame, with its planting, under the new name" {
+  set_time_limit(120s)
+  (one, other) = (open_ledge(), open_tab("/"))
+  plant(one, 90, 270)
+  rename_to(one, "Shelf")
+  expect title(other) == "Shelf" and ties(other) == ["Rose at 90°", "Rose at 270°"]
+  skip_five_years(other)
+  for tab in [one, other] {
+    expect best(tab) == ["Your best: 4 squares"] and my_frames(tab) == ["Shelf 1"]
+  }
+}
+
+test "a window that slept through a rename stays on the frame, and doesn't bring the old name back" {
+  set_time_limit(120s)
+  tab = open_ledge()
+  renamed = Kept(ledge(30, 330)).named("Shelf")
+  tab.store(:local, "coral-frame-made", json.fill(`{"frames":[?]}`, renamed), is_heard: false)
+  win_by_hints(tab)
+  for _ in 0..2 {
+    expect title(tab) == "Shelf" and my_frames(tab) == ["Shelf 3"]
+    tab.reload()
+  }
+}
+
+test "a question that's open while another window renames the frame is still about that frame" {
+  set_time_limit(120s)
+  (one, other) = (open_ledge(), open_tab("/"))
+  one.click("Rename")
+  one.type("New name", "Sill")
+  rename_to(other, "Shelf")
+  one.click("Rename it")
+  expect my_frames(other) == ["Sill 0"]
+  one.click("Delete")
+  rename_to(other, "Step")
+  one.click("Delete it")
+  expect my_frames(other).is_empty()
+}
+
+test "a frame that's deleted while its name is typed isn't brought back, and the dialog says why" {
+  tab = open_ledge()
+  tab.click("Rename")
+  tab.type("New name", "Shelf")
+  tab.store(:local, "coral-frame-made", `{"frames":[]}`, is_heard: each(true, false))
+  tab.click("Rename it")
+  expect tab.is_visible("This frame is no longer in My frames, so it can't be renamed.")
+  tab.click("Cancel")
+  expect title(tab) == "First Tie" and my_frames(tab).is_empty()
+}
+
+test "a save from before renaming opens with its progress, which a rename leaves as it is" {
+  set_time_limit(120s)
+  tab = open_tab("/")
+  key = "made:g98wfVecokVMZWRnZWKCMBZdiMBECAKCMBZdiMBECBZkRiMjIyMjI0YjIyMjIyNGIyMjIyMjRiNvIyNvIw"
+  old_progress = `{"last_level":"KEY","attempts":{"KEY":{"slots":[{"parent":"rose","heading":1},null],"most_stars":3,"best":[{"parent":"rose","heading":2},{"parent":"rose","heading":19}]}}}`.replace(
+    "KEY",
+    key,
+  )
+  old_frames = `{"frames":[{"name":"Ledge","drawing":["######","######","######","#o##o#"],"planting":[{"parent":"rose","heading":2},{"parent":"rose","heading":22}]}]}`
+  tab.store(:local, "coral-frame", old_progress, is_heard: false)
+  tab.store(:local, "coral-frame-made", old_frames, is_heard: false)
+  tab.reload()
+  for name in ["Ledge", "Shelf"] {
+    rename_to(tab, name)
+    expect my_frames(tab) == ["{name} 3"] and best(tab) == ["Your best: 20 squares"]
+    expect ties(tab) == ["Rose at 15°", "free"]
+      and tab.stored(:local, "coral-frame") == old_progress
+  }
+}
+
+test "a notice of damage to a renamed frame's progress has its new name" {
+  tab = open_ledge()
+  rename_to(tab, "Shelf")
+  text = `{"attempts":{"KEY":5}}`.replace("KEY", ledge(30, 330).key())
+  tab.store(:local, "coral-frame", text, is_heard: false)
+  tab.reload()
+  expect tab.is_visible("Your saved progress on Shelf couldn't be read, so it starts afresh.")
+}
+
+test "a name from a link, that a field can't hold, is unchanged if it's accepted as it stands" {
+  tab = open_with([Blueprint { ..ledge(30, 330), name: "Two\nlines" }])
+  tab.click("My frames")
+  before = saves(tab)
+  tab.click("Rename")
+  tab.press("enter")
+  expect tab.count(css(".rename")) == 0 and saves(tab) == before
 }
