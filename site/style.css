@@ -198,7 +198,7 @@ h1 { margin: 0 auto 0 0.5rem; font-size: 1.75rem; font-weight: 500 }
 
 .best { display: flex; flex-wrap: wrap; align-items: center; justify-content: space-between; gap: 0.4rem; font-size: 0.9rem }
 .extras { display: flex; flex-wrap: wrap; gap: 0.4rem }
-.extras label { width: 100% }
+.extras label, .extras .extras { width: 100% }
 .mine .extras:has(input) { width: 100% }
 .best button, .extras button { background: var(--line); border-color: transparent }
 

@@ -77,7 +77,9 @@ view Slate(level: Level) {
       <button class="small" on.click={workshop.start_from(level.frame)}>
         "Start from this frame"
       </button>
-      if game.made is some(kept) { <FrameButtons key={level.key} kept={kept}/> }
+      if game.made is some(kept) {
+        <div class="extras"><FrameButtons key={level.key} kept={kept}/></div>
+      }
     </div>
   </aside>
 }

@@ -1,4 +1,5 @@
-import test_tabs { BrowserTab, css, open_blank_tab, open_tab }
+import json
+import test_tabs { BrowserTab, css, in_row, open_blank_tab, open_tab }
 import ./blueprint { Blueprint }
 import ./maker { goals, keep, mesh, middle, my_frames, open_with, title }
 import ./placement { Tied }
@@ -44,14 +45,16 @@ test "nothing spills out of its box at any width, while planting or after the ve
   }
 }
 
+fn expect_in_view(tab: BrowserTab, target: Str) {
+  box = tab.bounding_box(target)
+  is_in_view =
+    box.x >= 0.0 and box.x + box.width <= 390.5 and box.y >= 0.0 and box.y + box.height <= 800.0
+  expect (target, is_in_view) == (target, true)
+}
+
 fn expect_frame_and_edits_in_view(tab: BrowserTab, last: Str = "Hint") {
   // The heading is at the top of the page, so nothing has been scrolled.
-  for target in [css("h1"), canvas, "Undo", "Redo", "Clear", last] {
-    box = tab.bounding_box(target)
-    is_in_view =
-      box.x >= 0.0 and box.x + box.width <= 390.5 and box.y >= 0.0 and box.y + box.height <= 800.0
-    expect (target, is_in_view) == (target, true)
-  }
+  for target in [css("h1"), canvas, "Undo", "Redo", "Clear", last] { expect_in_view(tab, target) }
 }
 
 test "on a phone, every frame is in view with Undo, Redo, Clear and Hint" {
@@ -118,6 +121,37 @@ test "on a phone, a frame is made, kept, sent and deleted by touch" {
   tab.tap("Delete")
   tab.tap("Delete it")
   expect my_frames(tab).is_empty()
+}
+
+test "on a phone, the oldest of 50 frames is renamed by touch, and stays last" {
+  set_time_limit(120s)
+  tab = open_blank_tab()
+  tab.add_touch_screen()
+  frames = List.filled_by(50, i => Blueprint { ..ledge(90, 270), name: "Ledge {i}" })
+  tab.store(:local, "coral-frame-made", json.fill(`{"frames":?}`, frames))
+  tab.visit("/")
+  tab.resize(390, 800)
+  tab.set_frame_rate(2)
+  tab.tap("My frames")
+
+  // The second time, the dialog's title has the widest name.
+  wide = "W".repeat(30)
+  for present in ["Ledge 49", wide] {
+    tab.tap(in_row(present, "Rename"))
+    for name in [wide + "W", wide] {
+      tab.type("New name", name)
+      for target in [css(".rename"), "New name", "Cancel", "Rename it"] {
+        expect_in_view(tab, target)
+      }
+
+      expect not tab.overflows_horizontally(css("html, dialog"))
+      tab.tap("Rename it")
+    }
+  }
+
+  expect tab.texts(css(".mine .name")) == frames[..49].map(it => it.name) + [wide]
+  expect tab.is_visible("50 of 50") and not tab.overflows_horizontally(css("html, dialog"))
+  expect_in_view(tab, in_row(wide, "Delete"))
 }
 
 test "the workshop, and frames of any shape or name, fit a phone" {

@@ -68,7 +68,7 @@ pub view Help() {
         "To keep it, name it and let five years pass. The mesh has to be one piece, and each parent that you use needs at least two cuttings, grown into one colony. Your planting becomes the diver's, and sets the basket, the goals and the hints."
       </p>
       <p>
-        "My frames holds up to 50, and Delete removes one with its stars. Copy link gives a link to send to a friend, which has the whole frame and none of your progress."
+        "My frames holds up to 50. Rename gives one a new name, and keeps its planting, its stars and your best. Delete removes one with its stars. Copy link gives a link to send to a friend, which has the whole frame and none of your progress."
       </p>
       <shortcuts.Sheet class="wide-only" commands={commands}/>
       <button class="primary" on.click={@is_open = false}>"Back to the frame"</button>

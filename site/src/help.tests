@@ -40,7 +40,14 @@ test "arrow keys in the tabs, or under the help sheet, turn nothing" {
 test "the help sheet explains the workshop, My frames and links" {
   tab = open_tab("/")
   tab.click("How to play")
-  for words in ["Make a frame", "Start from this frame", "My frames", "Delete", "Copy link"] {
+  for words in [
+    "Make a frame",
+    "Start from this frame",
+    "My frames",
+    "Rename",
+    "Delete",
+    "Copy link",
+  ] {
     expect tab.has_text(css("dialog"), words)
   }
 }
