@@ -30,3 +30,10 @@ pub fn Kept.is_sound(self) -> Bool {
   name = @name()
   unicode.trim(name) == name and name_flaw(name) is none and @filed.value.is_sound()
 }
+
+// Whatever a frame is renamed, its link gives a friend the same frame under that name.
+pub proof fn link_follows_name(kept: Kept, name: Str) {
+  spec sent = kept.named(name).blueprint()
+  claim Blueprint.from_code(sent.code()) == Blueprint { ..kept.as_filed(), name }
+  claim if kept.named(name).is_sound() { sent.is_sound() }
+}

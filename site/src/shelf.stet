@@ -1,7 +1,7 @@
 // My frames: the ones that a player has kept, and how that list may change.
 import json { Json, RawJson }
 import unicode
-import ./blueprint { Blueprint, Flaw, name_flaw }
+import ./blueprint { Blueprint, Flaw, codes_tell_frames_apart, name_flaw }
 import ./kept { Kept }
 
 pub const max_frames = 50
@@ -25,6 +25,9 @@ pub Shelf is Json { skip lost }
 
 // They're different frames, and each has its own progress.
 fn are_distinct(one: Kept, other: Kept) -> Bool {
+  claim if result { one.key() != other.key() }
+
+  proof codes_tell_frames_apart(one.as_filed(), other.as_filed())
   one.blueprint() != other.blueprint() and one.as_filed() != other.as_filed()
 }
 
@@ -88,20 +91,23 @@ pub fn Shelf.keep(edit self, blueprint: Blueprint) -> Keeping {
     @frames.has(kept) and kept.blueprint() == blueprint
   }
 
+  // Whatever it's filed under, it won't be left out when the save is next read.
+  claim if result is :added(kept) { kept.is_sound() }
+
   if @frames.first_where(it => it.blueprint() == blueprint) is some(kept) {
     return :already_kept(kept)
   }
 
   if not blueprint.is_sound() { return :unsound }
   if @frames.size >= max_frames { return :full }
-  kept = Kept(@free_place_for(blueprint)).named(blueprint.name)
+  kept = Kept(@blueprint_to_file(blueprint)).named(blueprint.name)
   @frames.insert(0, kept)
   :added(kept)
 }
 
 // A renamed frame is still filed under its old name. If that's kept again, as from an old link,
 // it's filed under a number, so that the two don't share their progress.
-fn Shelf.free_place_for(self, blueprint: Blueprint) -> Blueprint {
+fn Shelf.blueprint_to_file(self, blueprint: Blueprint) -> Blueprint {
   var filed = copy blueprint, number = 0
   while @frames.any(it => it.as_filed() == filed) {
     number += 1
@@ -115,6 +121,37 @@ pub type Renaming = renamed | bad_name(Flaw) | already_kept | gone
 
 // `chosen` may be out of date, if another window has renamed or deleted it.
 pub fn Shelf.rename(edit self, chosen: Kept, typed: Str) -> Renaming {
+  spec wanted = Blueprint { ..chosen.as_filed(), name: unicode.trim(typed) }
+  spec is_listed = any kept in old @frames { kept.as_filed() == chosen.as_filed() }
+  spec is_taken = any kept in old @frames {
+    kept.as_filed() != chosen.as_filed() and kept.blueprint() == wanted
+  }
+
+  claim (result == :renamed) == (is_listed and 1 <= wanted.name.char_count() <= 30 and not is_taken)
+  claim if result != :renamed or (any kept in old @frames { kept.blueprint() == wanted }) {
+    identical(self, old self)
+  }
+
+  claim @frames.size == old @frames.size
+  claim every i, was in old @frames {
+    if result == :renamed and was.as_filed() == chosen.as_filed() {
+      @frames[i].blueprint() == wanted
+    } else {
+      @frames[i] == was
+    }
+  }
+
+  // No frame loses its place, the blueprint that its level is made from, or the key to its
+  // progress.
+  claim every i, was in old @frames {
+    @frames[i].as_filed() == was.as_filed() and @frames[i].key() == was.key()
+  }
+
+  // No new name gets a frame left out when the save is next read.
+  claim every i, was in old @frames {
+    if was.is_sound() { @frames[i].is_sound() }
+  }
+
   at = @frames.find_where(it => it.as_filed() == chosen.as_filed()) else return :gone
   if name_flaw(typed) is some(flaw) { return :bad_name(flaw) }
   name = unicode.trim(typed)
