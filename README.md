@@ -66,7 +66,9 @@ The browser keeps each frame's planting, its most stars and its best. Two window
 - A window that's already open when the whole save is spoiled keeps what it has, and writes that back at its next save.
 - The draft and My frames are saved too. Damage to one kept frame, or to the draft, costs only that one, with a notice. A saved frame that the workshop wouldn't keep counts as damaged, and if it's kept again it starts afresh. These notices come back on a reload until a frame is next chosen or planted.
 - There are three keys: `coral-frame` has all the progress, `coral-frame-made` has My frames, and `coral-frame-draft` has the draft. A window that's running the page from before the workshop loses none of them. Progress whose frame's key has been misspelled, in valid JSON, is taken for an unknown frame's, with no notice.
-- Every kept frame is grown again as the page opens. With 50 of the largest, that took one to two seconds in Chromium, and it's repeated when another window keeps or deletes one.
+- Every kept frame is grown again as the page opens. With 50 of the largest, that took one to two seconds in Chromium, and it's repeated when another window keeps, renames or deletes one.
+- A renamed frame stays filed under its first name, with the new one beside it, so renaming is one write and moves no progress. A second frame that's kept under that first name is filed under a number. A window that's still running the page from before renaming shows the filed names, and puts them back if it keeps or deletes a frame, but loses no progress.
+- If an edited save makes two kept frames the same, or gives them one key, the older is left out, whichever was edited.
 - A browser that's killed may lose the last minute.
 - A save from before bests were kept has no best until a planting counts. A window that's still running that older page drops the bests when it saves.
 - A best's squares aren't saved, but found by growing it again. One that has been edited so that it earns no star is ignored.
@@ -102,11 +104,12 @@ These hold for every call that returns. Nothing is proved about overflow or othe
 - **Hints** (level.stet). On a level whose diver ties the whole basket, each hint puts one more cutting as the diver did, and disturbs none that was right. They only run out once the planting is the diver's.
 - **Drafts** (draft.stet). A draft has at most 16 tie points. Drawing, erasing, or adding or removing a tie point changes only that square, so every other cutting stays where it is. Planting changes no mesh or tie point. Which letter goes with which square is only tested.
 - **Made frames** (blueprint.stet, frame.stet). Whatever a link or a save holds, a level that's made from it can be won: its tested placement ties its whole basket, covers exactly its record, and matches the diver, for three stars. Its trimmed name has 1 to 30 characters, its mesh is joined by its sides, something is tied, and each parent used has at least two cuttings and one colony. That's because each is checked, by growing it, on every call. That a good draft passes, and has the same goals once it's cropped, is only tested.
-- **Links** (blueprint.stet). A frame's code reads back as just that frame, and two different made frames never have the same key for their progress. Putting the code in a link and taking it out again, its length, and refusing one that's cut short are only tested.
+- **Links** (blueprint.stet, kept.stet, shelf.stet). A frame's code reads back as just that frame, whatever it's been renamed, and two frames in My frames never have the same key for their progress. Putting the code in a link and taking it out again, its length, and refusing one that's cut short are only tested.
 - **My frames** (shelf.stet, save.stet). The list has at most 50 frames, and none twice. Every frame that's read from a save has passed the checks above. A new frame is added, first, just when it passes them and there's room, and otherwise the list doesn't change. Deleting a frame removes no other, and forgetting its progress changes nothing under any other key. That the page forgets only the frame that's deleted or newly kept is only tested.
+- **Renaming** (shelf.stet, kept.stet). A frame is renamed just when it's still in the list, the trimmed name has 1 to 30 characters, and no other frame would then be the same. A refusal, or the present name, changes nothing. Otherwise that frame has the trimmed name, and no other changes. Every frame keeps its place, the blueprint that its level is made from, and the key to its progress, and one that passed the checks above still does. That the page takes its goals, hints, planting, stars and best from that blueprint and key is only tested.
 - **Marks** (paint/). The contacts that are picked for joining tissue are just those between relatives. A fusion's ring is only for two different cuttings of one parent, and a bar only for strangers. For every meeting of two cuttings, a contact of the same kind within 14 mm is picked to be marked. While the years play, a ripple spreads from either kind, and it's only tested that none stays after a pause.
 
-The proofs take the table of sines, each parent's pace, interval and spread, and a frame's squares and tie points as given. They stop short of the page: its vars, its words and its pixels. The claims about order, goals, stars, bests and made frames suppose that growing and surveying the reef return, and those on rings and bars rely on Stet's experimental model of pages.
+The proofs take the table of sines, each parent's pace, interval and spread, and a frame's squares and tie points as given. They stop short of the page: its vars, its words and its pixels. The claims about order, goals, stars, bests and made frames suppose that growing and surveying the reef return, those on keeping a frame that a free number is found to file it under, and those on rings and bars rely on Stet's experimental model of pages.
 
 ## What's only tested
 
@@ -116,12 +119,12 @@ The proofs take the table of sines, each parent's pace, interval and spread, and
 - Which tie point's letter stands for each cutting in a colony.
 - That a save reads back, and that damage to one frame's part costs no other frame. save.tests and shelf.tests put drawn values and slips of the hand into drawn saves.
 - That the planting and the draft on show are the saved ones, and that the reef on show belongs to them. These are checked after every event in the page tests.
-- The rest of the page: dragging, touch, keys, the timeline, undo, the workshop's tools, saving, the notices, two windows at once, a phone's layout, the words and figures that it shows, and sample pixels of the frame. The fish and the diver have only been looked at.
+- The rest of the page: dragging, touch, keys, the timeline, undo, the workshop's tools, the dialog for renaming, saving, the notices, two windows at once, a phone's layout, the words and figures that it shows, and sample pixels of the frame. The fish and the diver have only been looked at.
 
 One rule is checked as the page runs: a placement is only grown on a level with the same basket and as many tie points.
 
 ## The code
 
-In site/src, the rules have no vars or views. Read geometry, frame, coral, reef, groups, survey, placement, level, trial, draft, blueprint, shelf and save, in that order. The longer proofs are in site/src/proofs. The state is in game, workshop, years and progress, bench and mine are the workshop's and My frames' views, and paint/ draws the canvases. To add a level, put it in levels.stet with any placement, and design/search.stet will look for a better one.
+In site/src, the rules have no vars or views. Read geometry, frame, coral, reef, groups, survey, placement, level, trial, draft, blueprint, kept, shelf and save, in that order. The longer proofs are in site/src/proofs. The state is in game, workshop, years and progress, bench is the workshop's views, mine and rename are My frames', and paint/ draws the canvases. To add a level, put it in levels.stet with any placement, and design/search.stet will look for a better one.
 
 The page uses Stet's look, icons, tabs, dialog, shortcuts, toasts and extra/undo. It leaves out extra/zoomable, since the whole frame always fits and a drag already turns a cutting, extra/data_table, since My frames is a short list of pictures in one fixed order, widgets/list_keys, since the grid's cursor moves in two directions, and tooltips, since the few buttons without words are for turning and playing.
