@@ -90,7 +90,7 @@ The brief left these open, and this is what was chosen:
 
 ## What's proved
 
-These hold for every call that returns. Nothing is proved about overflow or other panics.
+The proofs are about the game's rules, and stop short of the page: its controls, its words and its pixels. What they say of progress and My frames holds for one window's copy of them. Getting that into the browser's storage and back, and sharing it between windows, is only tested. Two windows that save at nearly the same time can lose stars, a best or a frame (see REVIEWS.md).
 
 - **Growth** (coral.stet, reef.stet). Each cutting starts where it was tied. A tip with nothing in its way grows straight on, or forks at its parent's interval, until month 60 or the edge of the mesh. Nothing else grows, and nothing grows on from a tip that touched something.
 - **Contacts** (coral.stet, reef.stet). A tip meets just those polyps that have grown by its month and are within 10 mm, except around one fork of its own cutting. Contacts are listed in order of their months.
@@ -100,16 +100,16 @@ These hold for every call that returns. Nothing is proved about overflow or othe
 - **Placements** (placement.stet). No more cuttings are tied than the basket held, and the cuttings that are grown are the ones that were tied. Tying, untying, turning or moving one changes only the tie points concerned.
 - **Goals** (level.stet). A level's record is what its tested placement covers after five years, and its goal is 85% of that, rounded up.
 - **Stars** (trial.stet). A verdict is about the reef that the placement grows on the level's frame, and there's none before month 60. Each star is given just when it's earned, and never while two relatives are apart. The squares and the parents that a verdict names are right for that reef.
-- **Bests** (save.stet). Whatever a save holds, growing the best that's read from it covers just the squares given for it, and earns a star. A planting becomes its frame's best just when its five years are over, it has earned a star, and it covers more than the best so far. Keeping a result never lowers that best or touches another frame, and saving a planting changes no best. Neither takes away any stars, and nor does anything else but forgetting a made frame. Getting these into the browser's storage and onto the slate is only tested.
+- **Bests** (save.stet). Growing your best again covers just the squares given for it, and earns a star, even if the save was edited. A planting becomes the best just when its five years are over, it has earned a star, and it covers more than the best so far. Planting or growing never lowers a frame's stars or best, and a result on one frame changes no other.
 - **Hints** (level.stet). On a level whose diver ties the whole basket, each hint puts one more cutting as the diver did, and disturbs none that was right. They only run out once the planting is the diver's.
 - **Drafts** (draft.stet). A draft has at most 16 tie points. Drawing, erasing, or adding or removing a tie point changes only that square, so every other cutting stays where it is. Planting changes no mesh or tie point. Which letter goes with which square is only tested.
-- **Made frames** (blueprint.stet, frame.stet). Whatever a link or a save holds, a level that's made from it can be won: its tested placement ties its whole basket, covers exactly its record, and matches the diver, for three stars. Its trimmed name has 1 to 30 characters, its mesh is joined by its sides, something is tied, and each parent used has at least two cuttings and one colony. That's because each is checked, by growing it, on every call. That a good draft passes, and has the same goals once it's cropped, is only tested.
-- **Links** (blueprint.stet, kept.stet, shelf.stet). A frame's code reads back as just that frame, whatever it's been renamed, and two frames in My frames never have the same key for their progress. Putting the code in a link and taking it out again, its length, and refusing one that's cut short are only tested.
-- **My frames** (shelf.stet, save.stet). The list has at most 50 frames, and none twice. Every frame that's read from a save has passed the checks above. A new frame is added, first, just when it passes them and there's room, and otherwise the list doesn't change. Deleting a frame removes no other, and forgetting its progress changes nothing under any other key. That the page forgets only the frame that's deleted or newly kept is only tested.
-- **Renaming** (shelf.stet, kept.stet). A frame is renamed just when it's still in the list, the trimmed name has 1 to 30 characters, and no other frame would then be the same. A refusal, or the present name, changes nothing. Otherwise that frame has the trimmed name, and no other changes. Every frame keeps its place, the blueprint that its level is made from, and the key to its progress, and one that passed the checks above still does. That the page takes its goals, hints, planting, stars and best from that blueprint and key is only tested.
-- **Marks** (paint/). The contacts that are picked for joining tissue are just those between relatives. A fusion's ring is only for two different cuttings of one parent, and a bar only for strangers. For every meeting of two cuttings, a contact of the same kind within 14 mm is picked to be marked. While the years play, a ripple spreads from either kind, and it's only tested that none stays after a pause.
+- **Made frames** (blueprint.stet, frame.stet). Any frame that opens from a link or a save can be won: the diver's planting ties its whole basket, covers exactly its record, and earns three stars. It also meets the four conditions for Keep this frame. That's because they're checked, by growing it, every time. That a good draft passes the check, and is kept with the goals that the workshop showed, is only tested.
+- **Links** (blueprint.stet, kept.stet, shelf.stet). The code in a link reads back as the same frame, under the name that it had when the link was made. Putting the code in a link and taking it out again, its length, and refusing one that's cut short are only tested.
+- **My frames** (shelf.stet, save.stet). The list has at most 50 frames, none twice, and no two that share their progress. Every frame that's read from a save meets the conditions for keeping it. A new frame is added, at the top, just when it meets them and there's room, and otherwise the list doesn't change. Deleting a frame removes no other, and erasing one frame's progress changes no other's. That the page erases the right frame's progress is only tested.
+- **Renaming** (shelf.stet, kept.stet). A frame is renamed just when it's still in the list, the trimmed name has 1 to 30 characters, and no other frame would then be the same. A refusal, or the present name, changes nothing. Otherwise that frame has the trimmed name, and no other changes. The frame keeps its place in the list, its mesh, its tie points, the diver's planting and the key that its progress is saved under, and it's still fit to be kept. That the page then shows the same goals, hints, planting, stars and best is only tested.
+- **Marks** (paint/). Joining tissue is chosen just for relatives that have touched. A fusion's ring is only for two different cuttings of one parent, and a bar only for strangers. Wherever two cuttings meet, a mark of the right kind is chosen within 14 mm. Painting them, and the ripples that spread while the years play, is only tested.
 
-The proofs take the table of sines, each parent's pace, interval and spread, and a frame's squares and tie points as given. They stop short of the page: its vars, its words and its pixels. The claims about order, goals, stars, bests and made frames suppose that growing and surveying the reef return, those on keeping a frame that a free number is found to file it under, and those on rings and bars rely on Stet's experimental model of pages.
+The proofs take the table of sines, each parent's pace, interval and spread, and a frame's squares and tie points as given. They say that an answer is right when there is one, and not that the code never panics or hangs. Those on rings and bars rely on Stet's experimental model of pages.
 
 ## What's only tested
 
