@@ -1,0 +1,117 @@
+#!/usr/bin/env node
+// No window loses what another has saved, whatever it saves and however far behind it has fallen.
+import { test } from "node:test";
+import { ledge, link, range, twoWindows } from "./support/windows.mjs";
+
+const inRow = (name, label) => `
+  all(".mine li").find(it => it.querySelector(".name").textContent == "${name}")
+    .querySelectorAll(".extras button")[${["Copy link", "Rename", "Delete"].indexOf(label)}].click();
+`;
+
+const type = (selector, text) => `
+  all("${selector}")[0].value = "${text}";
+  all("${selector}")[0].dispatchEvent(new Event("input", { bubbles: true }));
+`;
+
+const chooseFrame = number => `all("[role=tab]")[${number - 1}].click()`;
+
+async function winFrame(window) {
+  await window.run(`while (!all(".edits button").at(-1).disabled) { press("Hint"); await null }`);
+  await window.press("Let five years pass");
+}
+
+// Every way that a window saves progress or My frames. It starts on Yours, does `first`, falls
+// behind, and does `last`. Then it shows `after`, and has `own` in My frames.
+const ways = {
+  "chooses a frame": { last: chooseFrame(3), own: ["Yours"], after: { best: "" } },
+  "ties a cutting": { last: `press("Hint")`, own: ["Yours"], after: { ties: ["Rose at 30°", "free"] } },
+  "earns stars": {
+    first: window => window.press("Hint", "Hint"),
+    last: `press("Let five years pass")`,
+    own: ["Yours"],
+    after: { best: "Your best: 14 squares" },
+  },
+  "opens a link": {
+    last: `location.hash = "${link({ name: "Extra" })}"`,
+    own: ["Extra", "Yours"],
+    after: { title: "Extra" },
+  },
+  "keeps its draft": {
+    async first(window) {
+      await window.press("Start from this frame");
+      await window.run(type(".keeping input", "Draft"));
+      for (const tie of range(2)) await window.run(`all(".tie")[${tie}].click()`);
+      await window.press("Let five years pass");
+    },
+    last: `press("Keep this frame")`,
+    own: ["Draft", "Yours"],
+    after: { title: "Draft" },
+  },
+  "renames a frame": {
+    first: window => window.press("Rename").then(() => window.run(type("#new-name", "Shelf"))),
+    last: `press("Rename it")`,
+    own: ["Shelf"],
+    after: { title: "Shelf" },
+  },
+  "deletes a frame": {
+    first: window => window.press("Delete"),
+    last: `press("Delete it")`,
+    own: [],
+    after: { title: "First Tie" },
+  },
+};
+
+for (const [way, { first, last, own, after }] of Object.entries(ways)) {
+  test(`a window that has fallen behind ${way}, and both windows' work is kept`, async t => {
+    const [busy, other] = await twoWindows(t, ["Yours", "Named", "Spare"].map(ledge));
+    for (const window of [busy, other]) await window.reduceMotion();
+    await other.visit();
+    await busy.visit(link({ name: "Yours" }));
+    await busy.shows({ title: "Yours" });
+    await first?.(busy);
+
+    await busy.whileBusy(async () => {
+      await other.press("My frames");
+      await other.run(inRow("Spare", "Delete"));
+      await other.press("Delete it");
+      await other.run(inRow("Named", "Rename"));
+      await other.run(type("#new-name", "Newer"));
+      await other.press("Rename it");
+      await other.run(`location.hash = "${link({ name: "Added" })}"`);
+      await other.shows({ title: "Added" });
+      await other.run(chooseFrame(2));
+      await winFrame(other);
+      await other.becomes(`localStorage["coral-frame"].includes('"most_stars":3')`, true);
+    }, last);
+
+    const both = { stars: [0, 3], frames: ["Added", "Newer", ...own].sort() };
+    await busy.shows({ ...after, ...both });
+    await other.shows(both);
+    await other.reload();
+    await other.shows(both);
+  });
+}
+
+test("two windows that keep frames at the very same time, again and again, lose none", async t => {
+  const windows = await twoWindows(t, []);
+  for (const window of windows) await window.visit();
+  const frames = [];
+  for (const round of range(25)) {
+    await Promise.all(windows.map(async (window, number) => {
+      const name = `No${100 * (number + 1) + round}`;
+      frames.push(name);
+      await window.run(`location.hash = "${link({ name })}"`);
+      await window.shows({ title: name });
+    }));
+  }
+
+  for (const window of windows) await window.shows({ frames: frames.sort() });
+});
+
+test("a window that's reloaded straight after a change has saved it", async t => {
+  const [window] = await twoWindows(t, []);
+  await window.visit();
+  await window.run(`window.isOld = true; location.reload(); press("Hint")`);
+  await window.becomes("window.isOld", undefined);
+  await window.shows({ ties: ["Rose at 30°", "free", "free"] });
+});
