@@ -3,7 +3,7 @@
 A puzzle in eight frames, and any that you make. Tie a diver's coral cuttings to a steel frame, turn them, and let five years pass. Relatives fuse, and strangers stop each other. The aim is one colony per parent, with little bare frame.
 
     stet run --watch    # serves it at http://127.0.0.1:8080
-    stet test           # needs Node 22.15 or later, and Chromium
+    stet test --scripts # needs Node 22.15 or later, and Chromium
     stet prove
 
 It's written in Stet. Stet's pages are experimental, and this one has only been tried in Chromium.
@@ -62,6 +62,16 @@ The ticket left these open, and this is what was chosen:
 
 The browser keeps each frame's planting, its most stars and its best. Two windows on one frame show the same planting, and a change in one clears the other's Undo.
 
+Windows take turns to save progress and My frames, and each hears what the others have saved before it adds its own change. So both windows' work is kept, however busy either has been, and a deleted frame stays deleted. If both change the same planting, name or draft at once, either may win. A planting or a result shows at once, and is saved about a twentieth of a second later. Keeping, renaming and deleting wait for the turn, so a window that hangs during its own holds them up until it recovers or is closed.
+
+A browser can't say when a window has heard everything, which leaves these gaps. None grows with the number of frames kept.
+
+- In its turn, a window listens for a few milliseconds. It could write over the save before, if the browser took longer than that to pass it on.
+- A site on plain http, other than on your own computer, gets no lock to take turns by. There, one of two saves that are within about 30 milliseconds may be lost.
+- A window that's closed or reloaded before its turn saves without waiting. It could write over what another saved during its last step, which is about a tenth of a second at most.
+
+The rest is about what's saved, and what happens if it's damaged or old.
+
 - If one frame's part of the save can't be read, only that frame starts afresh, even if the damage stops the save from being JSON. A notice names the frames that were reset, or says that nothing could be read. It stays until it's dismissed, and comes back on a reload until the next save.
 - A window that's already open when the whole save is spoiled keeps what it has, and writes that back at its next save.
 - The draft and My frames are saved too. Damage to one kept frame, or to the draft, costs only that one, with a notice. A saved frame that the workshop wouldn't keep counts as damaged, and if it's kept again it starts afresh. These notices come back on a reload until a frame is next chosen or planted.
@@ -90,7 +100,7 @@ The brief left these open, and this is what was chosen:
 
 ## What's proved
 
-The proofs are about the game's rules, and stop short of the page: its controls, its words and its pixels. What they say of progress and My frames holds for one window's copy of them. Getting that into the browser's storage and back, and sharing it between windows, is only tested. Two windows that save at nearly the same time can lose stars, a best or a frame (see REVIEWS.md).
+The proofs are about the game's rules, and stop short of the page: its controls, its words and its pixels. What they say of progress and My frames holds for one window's copy of them. Getting that into the browser's storage and back, and sharing it between windows, is only tested.
 
 - **Growth** (coral.stet, reef.stet). Each cutting starts where it was tied. A tip with nothing in its way grows straight on, or forks at its parent's interval, until month 60 or the edge of the mesh. Nothing else grows, and nothing grows on from a tip that touched something.
 - **Contacts** (coral.stet, reef.stet). A tip meets just those polyps that have grown by its month and are within 10 mm, except around one fork of its own cutting. Contacts are listed in order of their months.
@@ -118,6 +128,7 @@ The proofs take the table of sines, each parent's pace, interval and spread, and
 - That no made frame has the key of one of the eight, and that each of the eight's tested placements ties its whole basket, joins every parent, and covers at least 70% of its frame. It's the best that a search found, and you may beat it.
 - Which tie point's letter stands for each cutting in a colony.
 - That a save reads back, and that damage to one frame's part costs no other frame. save.tests and shelf.tests put drawn values and slips of the hand into drawn saves.
+- That no window loses another's work. The scripts in test/ drive real windows, and try every way of saving from one that has fallen behind.
 - That the planting and the draft on show are the saved ones, and that the reef on show belongs to them. These are checked after every event in the page tests.
 - The rest of the page: dragging, touch, keys, the timeline, undo, the workshop's tools, the dialog for renaming, saving, the notices, two windows at once, a phone's layout, the words and figures that it shows, and sample pixels of the frame. The fish and the diver have only been looked at.
 
@@ -125,6 +136,6 @@ One rule is checked as the page runs: a placement is only grown on a level with 
 
 ## The code
 
-In site/src, the rules have no vars or views. Read geometry, frame, coral, reef, groups, survey, placement, level, trial, draft, blueprint, kept, shelf and save, in that order. The longer proofs are in site/src/proofs. The state is in game, workshop, years and progress, bench is the workshop's views, mine and rename are My frames', and paint/ draws the canvases. To add a level, put it in levels.stet with any placement, and design/search.stet will look for a better one.
+In site/src, the rules have no vars or views. Read geometry, frame, coral, reef, groups, survey, placement, level, trial, draft, blueprint, kept, shelf and save, in that order. The longer proofs are in site/src/proofs. The state is in game, workshop, years and progress, turns says when a window may save, bench is the workshop's views, mine and rename are My frames', and paint/ draws the canvases. To add a level, put it in levels.stet with any placement, and design/search.stet will look for a better one.
 
 The page uses Stet's look, icons, tabs, dialog, shortcuts, toasts and extra/undo. It leaves out extra/zoomable, since the whole frame always fits and a drag already turns a cutting, extra/data_table, since My frames is a short list of pictures in one fixed order, widgets/list_keys, since the grid's cursor moves in two directions, and tooltips, since the few buttons without words are for turning and playing.

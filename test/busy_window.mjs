@@ -25,6 +25,12 @@ async function winFrame(window) {
 const ways = {
   "chooses a frame": { last: chooseFrame(3), own: ["Yours"], after: { best: "" } },
   "ties a cutting": { last: `press("Hint")`, own: ["Yours"], after: { ties: ["Rose at 30°", "free"] } },
+  "ties one on plain http": {
+    first: window => window.run(`void Object.defineProperty(window, "isSecureContext", { value: false })`),
+    last: `press("Hint")`,
+    own: ["Yours"],
+    after: { ties: ["Rose at 30°", "free"] },
+  },
   "earns stars": {
     first: window => window.press("Hint", "Hint"),
     last: `press("Let five years pass")`,
@@ -62,7 +68,7 @@ const ways = {
 };
 
 for (const [way, { first, last, own, after }] of Object.entries(ways)) {
-  test(`a window that has fallen behind ${way}, and both windows' work is kept`, async t => {
+  test(`no work is lost when a window that has fallen behind ${way}`, async t => {
     const [busy, other] = await twoWindows(t, ["Yours", "Named", "Spare"].map(ledge));
     for (const window of [busy, other]) await window.reduceMotion();
     await other.visit();
@@ -82,7 +88,7 @@ for (const [way, { first, last, own, after }] of Object.entries(ways)) {
       await other.run(chooseFrame(2));
       await winFrame(other);
       await other.becomes(`localStorage["coral-frame"].includes('"most_stars":3')`, true);
-    }, last);
+    }, { last });
 
     const both = { stars: [0, 3], frames: ["Added", "Newer", ...own].sort() };
     await busy.shows({ ...after, ...both });
@@ -91,6 +97,21 @@ for (const [way, { first, last, own, after }] of Object.entries(ways)) {
     await other.shows(both);
   });
 }
+
+test("a window that gets busy as it saves doesn't stop another from being played", async t => {
+  const [busy, other] = await twoWindows(t, []);
+  await other.reduceMotion();
+  for (const window of [busy, other]) await window.visit();
+  await busy.whileBusy(async () => {
+    await other.run(chooseFrame(2));
+    await winFrame(other);
+    await other.shows({ stars: [0, 3] });
+  }, { first: `press("Hint")` });
+
+  await busy.shows({ stars: [0, 3] });
+  await other.run(chooseFrame(1));
+  await other.shows({ stars: [0, 3], ties: ["Rose at 30°", "free", "free"] });
+});
 
 test("two windows that keep frames at the very same time, again and again, lose none", async t => {
   const windows = await twoWindows(t, []);

@@ -13,6 +13,7 @@ import ./placement { Placement, Tied }
 import ./progress
 import ./shelf { max_frames }
 import ./trial { Trial }
+import ./turns { Turn }
 import ./workshop
 import ./years
 
@@ -88,8 +89,8 @@ pub fn open_made(kept: Kept) {
   open_level(kept.as_filed().level() else panic("only a sound frame is kept"))
 }
 
-pub fn keep_and_open(blueprint: Blueprint) {
-  match progress.keep(blueprint) {
+pub fn keep_and_open(turn: Turn, blueprint: Blueprint) {
+  match progress.keep(turn, blueprint) {
     :added(kept) | :already_kept(kept) => open_made(kept)
     :full => refuse("My frames already holds {max_frames}. Delete one to make room for another.")
     :unsound => refuse("That link couldn't be read, since the workshop wouldn't keep its frame.")

@@ -10,6 +10,7 @@ import ./progress
 import ./rename
 import ./report { StarRow }
 import ./shelf { max_frames }
+import ./turns { Turn, in_turn }
 
 pub var is_listing = false
 
@@ -20,18 +21,20 @@ var page_address = "{window.origin}{window.location.pathname}"
 // The frame is all in the fragment, which a browser doesn't send to the server.
 fn link_to(kept: Kept) -> Text { "{@page_address}#{kept.blueprint().code()}" }
 
-task open_link {
+task watch_for_link {
   restart on router.fragment()
 
   code = router.fragment()
-  if code.is_empty() { return }
+  if not code.is_empty() { await in_turn(turn => open_link(turn, code)) }
+}
 
+fn open_link(turn: Turn, code: Str) {
   // The link is taken out of the address, so that a reload doesn't open it again.
   router.replace(Href.on_this_site(router.url.cut('#').0) else "/")
   @is_listing = false
   rename.close()
   match Blueprint.from_code(code) {
-    some(blueprint) => game.keep_and_open(blueprint)
+    some(blueprint) => game.keep_and_open(turn, blueprint)
     none => game.refuse("That link couldn't be read. It may have been cut short.")
   }
 }
@@ -134,6 +137,8 @@ action delete(kept: Kept) {
   )
 
   if not is_sure { return }
-  progress.delete(kept)
-  game.catch_up()
+  await in_turn(turn => {
+    progress.delete(turn, kept)
+    game.catch_up()
+  })
 }

@@ -12,6 +12,7 @@ import ./placement { Placement }
 import ./save { Best, Progress }
 import ./shelf { Keeping, Renaming, Shelf }
 import ./trial { Trial }
+import ./turns { Turn, in_turn, whenever_closing }
 
 // These are saved apart from the progress, where a window that runs an older page can't drop them.
 const draft_key = "coral-frame-draft"
@@ -36,6 +37,43 @@ live saved_draft = storage.slot(
 
 live saved_shelf =
   storage.slot(shelf_key, Shelf(), from_text: Shelf.read, on.outside_change: game.catch_up())
+
+type Change =
+  | chose(key: Text)
+  | replanted(level: Level, before: Placement, after: Placement)
+  | grew(trial: Trial, month: Int)
+
+// These show at once, and are made to the newest save when this window's turn comes.
+var unsaved: List<Change> = []
+live current = with_changes(@saved.value, @unsaved)
+
+fn with_changes(take progress: Progress, changes: [Change]) -> Progress {
+  for change in changes {
+    match change {
+      :chose(key) => progress.last_level = key
+      :replanted(level, before, after) => progress.replant(level, before, after)
+      :grew(trial, month) => progress.keep_result(trial, month)
+    }
+  }
+
+  progress
+}
+
+action save_soon(change: Change) {
+  overlap if running
+
+  @unsaved.push(change)
+  await in_turn(turn => save_changes(turn))
+}
+
+task save_on_closing { await whenever_closing(turn => save_changes(turn)) }
+
+fn save_changes(turn: Turn) {
+  if @unsaved.is_empty() { return }
+  changes = replace(edit @unsaved, [])
+  @saved.change(it => { it = with_changes(it, changes) })
+  if changes.any(it => it is not :grew(_, _)) { mend(turn) }
+}
 
 // A window that's already open keeps what it has if a whole save is spoiled, and loses nothing.
 live progress_notice: Text? = if @saved.is_unreadable and @saved.found is none {
@@ -97,29 +135,25 @@ fn damage_in_words(reset: [Text]) -> Text {
 
 // This is none if the player was in the workshop.
 pub fn last_level() -> Level? {
-  if @saved.value.last_level == in_workshop { return none }
-  key = @saved.value.last_level
+  key = @current.last_level
+  if key == in_workshop { return none }
   levels.first_where(level => level.key == key)
     else (my_frame(key)?.as_filed().level() else levels[0])
 }
 
-pub fn most_stars(key: Str) -> Stars { @saved.value.most_stars(key) }
+pub fn most_stars(key: Str) -> Stars { @current.most_stars(key) }
 
-pub fn best(level: Level) -> Best? { @saved.value.best(level) }
+pub fn best(level: Level) -> Best? { @current.best(level) }
 
-pub fn saved_placement(level: Level) -> Placement { @saved.value.placement(level) }
+pub fn saved_placement(level: Level) -> Placement { @current.placement(level) }
 
-pub fn save_level(level: Level?) {
-  @saved.change(it => it.last_level = level?.key else in_workshop)
-  mend()
-}
+pub fn save_level(level: Level?) { save_soon(:chose(level?.key else in_workshop)) }
 
 pub fn save_change(level: Level, before: Placement, after: Placement) {
-  @saved.change(it => it.replant(level, before, after))
-  mend()
+  save_soon(:replanted(level, before, after))
 }
 
-pub fn save_result(trial: Trial, month: Int) { @saved.change(it => it.keep_result(trial, month)) }
+pub fn save_result(trial: Trial, month: Int) { save_soon(:grew(trial, month)) }
 
 pub live draft_name = @saved_draft.value.name
 pub live draft = @saved_draft.value.draft() else panic("a saved draft is checked as it's read")
@@ -137,7 +171,7 @@ pub live my_frames = @saved_shelf.value.frames
 
 pub fn my_frame(key: Str) -> Kept? { @saved_shelf.value.find(key) }
 
-pub fn keep(blueprint: Blueprint) -> Keeping {
+pub fn keep(_turn: Turn, blueprint: Blueprint) -> Keeping {
   keeping = @saved_shelf.change(it => it.keep(blueprint))
 
   // Progress outlives a frame that's lost to damage, but a newly kept one starts with none.
@@ -145,18 +179,18 @@ pub fn keep(blueprint: Blueprint) -> Keeping {
   keeping
 }
 
-pub fn rename(kept: Kept, name: Str) -> Renaming {
+pub fn rename(_turn: Turn, kept: Kept, name: Str) -> Renaming {
   @saved_shelf.change(it => it.rename(kept, name))
 }
 
-pub fn delete(kept: Kept) {
+pub fn delete(_turn: Turn, kept: Kept) {
   @saved.change(it => it.forget(kept.as_filed()))
   @saved_shelf.change(it => it.delete(kept))
 }
 
 // Writes over damage that the player has been told of, so that its notice doesn't keep coming back.
 // A slot wouldn't do that by itself until its value changed.
-fn mend() {
+fn mend(_turn: Turn) {
   // A frozen window can miss another's save, such as the deletion of the frame that it's playing.
   @saved_shelf.read_again()
   @saved_draft.read_again()

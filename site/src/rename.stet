@@ -6,6 +6,7 @@ import ./blueprint { max_name_length }
 import ./kept { Kept }
 import ./progress
 import ./shelf { Renaming }
+import ./turns { in_turn }
 
 // This outlasts the frame's buttons, so that the dialog can say if another window has deleted it.
 pub var chosen: Kept? = none
@@ -18,8 +19,11 @@ pub view RenameDialog(kept: Kept) {
   var name = Text(kept.name())
   var refusal: Text? = none
 
-  fn accept() {
-    @refusal = refusal_in_words(progress.rename(kept, @name))
+  action accept() {
+    skip if running
+
+    typed = copy @name
+    await in_turn(turn => @refusal = refusal_in_words(progress.rename(turn, kept, typed)))
     if @refusal is none { close() } else { Window.focus("new-name") }
   }
 

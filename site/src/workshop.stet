@@ -9,6 +9,7 @@ import ./layout { Spot }
 import ./placement { Placement }
 import ./progress
 import ./stroke { Stroke, Tool }
+import ./turns { in_turn }
 import ./years
 
 pub var draft = progress.draft
@@ -50,8 +51,11 @@ pub fn start_from(model: Frame) {
   change(it => { it = Draft.of(model) else panic("every frame fits the grid") })
 }
 
-pub fn keep() {
-  game.keep_and_open(Blueprint.to_keep(progress.draft_name, @draft))
+pub action keep() {
+  skip if running
+
+  blueprint = Blueprint.to_keep(progress.draft_name, @draft)
+  await in_turn(turn => game.keep_and_open(turn, blueprint))
 }
 
 pub fn take_tool(chosen: Tool) {

@@ -140,14 +140,17 @@ class Window {
     return send("Emulation.setEmulatedMedia", { features }, this.session);
   }
 
-  // Keeps this window busy until `meanwhile` is over, and runs `script` before it hears any news.
-  async whileBusy(meanwhile, script) {
+  // Runs `first`, keeps this window busy until `meanwhile` is over, and runs `last` before it hears
+  // any news. An earlier save is left to finish, so that only `first` can be holding a turn.
+  async whileBusy(meanwhile, { first = "", last = "" }) {
+    await this.becomes("Object.values(await navigator.locks.query()).flat()", []);
     const held = once(server, "hold");
     const finished = this.run(`
+      ${first};
       const request = new XMLHttpRequest();
       request.open("GET", "/hold", false);
       request.send();
-      ${script}
+      ${last}
     `);
     const [response] = await held;
     await meanwhile().finally(() => response.end());
