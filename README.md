@@ -76,7 +76,7 @@ The rest is about what's saved, and what happens if it's damaged or old.
 - A window that's already open when the whole save is spoiled keeps what it has, and writes that back at its next save.
 - The draft and My frames are saved too. Damage to one kept frame, or to the draft, costs only that one, with a notice. A saved frame that the workshop wouldn't keep counts as damaged, and if it's kept again it starts afresh. These notices come back on a reload until a frame is next chosen or planted.
 - There are three keys: `coral-frame` has all the progress, `coral-frame-made` has My frames, and `coral-frame-draft` has the draft. A window that's running the page from before the workshop loses none of them. Progress whose frame's key has been misspelled, in valid JSON, is taken for an unknown frame's, with no notice.
-- Every kept frame is grown again as the page opens. With 50 of the largest, that took one to two seconds in Chromium, and it's repeated when another window keeps, renames or deletes one.
+- Every kept frame is grown again as the page opens. With 50 of the largest, that took one to two seconds in Chromium. After that, a window only grows a frame that another has just kept or renamed.
 - A renamed frame stays filed under its first name, with the new one beside it, so renaming is one write and moves no progress. A second frame that's kept under that first name is filed under a number. A window that's still running the page from before renaming shows the filed names, and puts them back if it keeps or deletes a frame, but loses no progress.
 - If an edited save makes two kept frames the same, or gives them one key, the older is left out, whichever was edited.
 - A browser that's killed may lose the last minute.
@@ -115,7 +115,7 @@ The proofs are about the game's rules, and stop short of the page: its controls,
 - **Drafts** (draft.stet). A draft has at most 16 tie points. Drawing, erasing, or adding or removing a tie point changes only that square, so every other cutting stays where it is. Planting changes no mesh or tie point. Which letter goes with which square is only tested.
 - **Made frames** (blueprint.stet, frame.stet). Any frame that opens from a link or a save can be won: the diver's planting ties its whole basket, covers exactly its record, and earns three stars. It also meets the four conditions for Keep this frame. That's because they're checked, by growing it, every time. That a good draft passes the check, and is kept with the goals that the workshop showed, is only tested.
 - **Links** (blueprint.stet, kept.stet, shelf.stet). The code in a link reads back as the same frame, under the name that it had when the link was made. Putting the code in a link and taking it out again, its length, and refusing one that's cut short are only tested.
-- **My frames** (shelf.stet, save.stet). The list has at most 50 frames, none twice, and no two that share their progress. Every frame that's read from a save meets the conditions for keeping it. A new frame is added, at the top, just when it meets them and there's room, and otherwise the list doesn't change. Deleting a frame removes no other, and erasing one frame's progress changes no other's. That the page erases the right frame's progress is only tested.
+- **My frames** (shelf.stet, save.stet). The list has at most 50 frames, none twice, and no two that share their progress. Every frame that's read from a save meets the conditions for keeping it, or was already in that window's list. A new frame is added, at the top, just when it meets them and there's room, and otherwise the list doesn't change. Deleting a frame removes no other, and erasing one frame's progress changes no other's. That the page erases the right frame's progress is only tested.
 - **Renaming** (shelf.stet, kept.stet). A frame is renamed just when it's still in the list, the trimmed name has 1 to 30 characters, and no other frame would then be the same. A refusal, or the present name, changes nothing. Otherwise that frame has the trimmed name, and no other changes. The frame keeps its place in the list, its mesh, its tie points, the diver's planting and the key that its progress is saved under, and it's still fit to be kept. That the page then shows the same goals, hints, planting, stars and best is only tested.
 - **Marks** (paint/). Joining tissue is chosen just for relatives that have touched. A fusion's ring is only for two different cuttings of one parent, and a bar only for strangers. Wherever two cuttings meet, a mark of the right kind is chosen within 14 mm. Painting them, and the ripples that spread while the years play, is only tested.
 

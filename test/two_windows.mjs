@@ -41,6 +41,24 @@ for (const [seconds, count] of [[0.1, 0], [0.5, 20], [1, 48]]) {
   });
 }
 
+test("a window doesn't grow all its frames again when another keeps one", async t => {
+  const frames = fullFrames(49);
+  const [one, other] = await twoWindows(t, frames);
+  await Promise.all([one, other].map(window => window.visit()));
+
+  // Opening the page does grow them all, so that's a measure that suits any machine.
+  await other.run(`
+    window.opening = performance.now();
+    window.longest = 0;
+    new PerformanceObserver(steps => longest = Math.max(longest, ...steps.getEntries().map(it => it.duration)))
+      .observe({ type: "longtask" });
+  `);
+  await one.run(`location.hash = "${link()}"`);
+  await other.shows({ frames: names(frames, "Ledge") });
+  await sleep(200);
+  await other.becomes("longest < opening / 2", true);
+});
+
 test("a hint just after a deletion stays tied, though another window was on that frame", async t => {
   const frames = fullFrames(49);
   const [one, other] = await twoWindows(t, [ledge(), ...frames]);

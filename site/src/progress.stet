@@ -35,8 +35,21 @@ live saved_draft = storage.slot(
   on.outside_change: game.catch_up(),
 )
 
-live saved_shelf =
-  storage.slot(shelf_key, Shelf(), from_text: Shelf.read, on.outside_change: game.catch_up())
+// Growing these again after another window's save would keep this one busy for seconds.
+var known_frames: List<Kept> = []
+
+live saved_shelf = storage.slot(
+  shelf_key,
+  Shelf(),
+  from_text: Shelf.read(_, known: @known_frames),
+  on.outside_change: game.catch_up(),
+)
+
+task note_known_frames {
+  restart on @my_frames
+
+  @known_frames = @my_frames
+}
 
 type Change =
   | chose(key: Text)

@@ -37,10 +37,11 @@ Outline is Json
 
 pub fn Shelf.new() -> Shelf { Shelf {} }
 
-// Only a frame that can't be read, or couldn't have been kept, is left out.
-pub fn Shelf.read(text: Str) -> Shelf? {
+// Only a frame that can't be read, or couldn't have been kept, is left out. Finding that out
+// means growing it, so those that are already in `known` aren't checked again.
+pub fn Shelf.read(text: Str, known: [Kept] = []) -> Shelf? {
   claim if result is some(shelf) {
-    every kept in shelf.frames { kept.is_sound() }
+    every kept in shelf.frames { known.has(kept) or kept.is_sound() }
   }
 
   outline = json.try_decode<Outline>(text)
@@ -53,7 +54,7 @@ pub fn Shelf.read(text: Str) -> Shelf? {
     found = part else continue
     if shelf.frames.has(found) { continue }
     is_new = shelf.frames.all(it => are_distinct(it, found))
-    if is_new and shelf.frames.size < max_frames and found.is_sound() {
+    if is_new and shelf.frames.size < max_frames and (known.has(found) or found.is_sound()) {
       shelf.frames.push(found)
     } else {
       lost.push(found.name())

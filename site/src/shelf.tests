@@ -189,5 +189,12 @@ test "a saved frame whose planting no longer joins is lost, by name" {
   expect Shelf.read(text) == Shelf { frames: [Kept(named("Kept"))], lost: ["Ledge"] }
 }
 
+test "knowing some of the frames doesn't change what's read, even if one has been spoiled since" {
+  known = [Kept(named("Gone")), Kept(ledge(30, 330)), renamed]
+  changed = each(Kept(ledge(330, 30)), Kept(ledge(30, 330)).named(""), Kept(ledge(30, 285)))
+  text = json.fill(`{"frames": ?}`, [changed, renamed])
+  expect Shelf.read(text, known: known) == Shelf.read(text)
+}
+
 expect Shelf.read("not a save") is none and Shelf.read(`{"frames": 5}`) is none
 expect Shelf.read(json.encode(Shelf())) == Shelf()
