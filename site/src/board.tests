@@ -1,5 +1,9 @@
 import test_tabs { BrowserTab, TestColor, css, open_tab, wait }
-import ./player { canvas, drag, is_rose_at, pixels, point, press_tie, ties }
+import ./maker { drawing, middle, open_ledge_draft, win_by_hints }
+import ./player {
+  canvas, choose_frame, drag, is_rose_at, middle_of, pixels, point, press_tie, scroll_to_end,
+  skip_five_years, slide, tie_button, ties,
+}
 
 with test_tabs
 
@@ -168,4 +172,40 @@ test "after any button, the picture is the one that a fresh painting would give"
 
     expect (button, cross_section(tab, 20, 48)) == (button, shown)
   }
+}
+
+// Where a square of the workshop's grid is in the window.
+fn square_in_window(tab: BrowserTab, square: (Int, Int)) -> (F64, F64) {
+  (box, (x, y)) = (tab.bounding_box(canvas), middle(tab, square))
+  (box.x + x, box.y + y)
+}
+
+test "on a phone that's scrolled down, a stroke on a grown reef changes only its own squares" {
+  set_time_limit(120s)
+  tab = open_ledge_draft()
+  tab.resize(390, 800)
+  tab.click("Erase")
+  skip_five_years(tab)
+  scroll_to_end(tab)
+  slide(tab, square_in_window(tab, (7, 7)), 1.0, 0.0)
+  expect drawing(tab) == ["######", "######", "######", "#o.#o#"]
+
+  for button in ["Undo", "Draw"] { tab.click(button) }
+  skip_five_years(tab)
+  scroll_to_end(tab)
+  (first, last) = (square_in_window(tab, (5, 8)), square_in_window(tab, (10, 8)))
+  slide(tab, first, last.0 - first.0, 0.0)
+  expect drawing(tab) == ["######", "######", "######", "#o##o#", "######"]
+}
+
+test "on a tablet that's scrolled down, a press on a grown reef's letter only chooses it" {
+  set_time_limit(120s)
+  tab = open_tab("/")
+  tab.set_frame_rate(2)
+  tab.resize(820, 1180)
+  choose_frame(tab, 3)
+  win_by_hints(tab)
+  scroll_to_end(tab)
+  slide(tab, middle_of(tab, tie_button("B")), 1.0, 0.0)
+  expect ties(tab)[1] == "Violet at 255°" and tab.is_visible("Violet at B, 255°")
 }

@@ -4,6 +4,7 @@ import json
 import test_tabs { BrowserTab, css, open_blank_tab, open_tab }
 import ./blueprint { Blueprint }
 import ./player { canvas, skip_five_years, ties }
+import ./samples { ledge }
 
 pub fn open_workshop() -> BrowserTab {
   tab = open_tab("/")
@@ -140,4 +141,21 @@ pub fn open_with(frames: [Blueprint]) -> BrowserTab {
   tab.visit("/")
   tab.set_frame_rate(2)
   tab
+}
+
+// Opens the workshop on Ledge, with Rose at A 30°, B 330°. Its bottom row is from (5, 7) to (10, 7).
+pub fn open_ledge_draft() -> BrowserTab {
+  draft = ledge(30, 330).draft() else panic("it fits the grid")
+  tab = open_blank_tab()
+  tab.store(:local, "coral-frame-draft", json.encode(Blueprint.as_drawn("Ledge", draft)))
+  tab.visit("/")
+  tab.set_frame_rate(2)
+  tab.click("Make a frame")
+  tab
+}
+
+// The rows of the saved draft, without the grid's empty edges.
+pub fn drawing(tab: BrowserTab) -> List<Text> {
+  saved = Blueprint.read_as_drawn(tab.stored(:local, "coral-frame-draft") else "")
+  saved?.draft()?.cropped_drawing() else panic("the draft was saved")
 }

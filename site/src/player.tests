@@ -1,9 +1,9 @@
 // What a player does and sees, for the page tests.
 import test_tabs { BrowserTab, css }
 
-pub fn press_tie(tab: BrowserTab, letter: Str) {
-  tab.press_in(css(".tie[aria-label^='Tie point {letter}']"), "enter")
-}
+pub fn tie_button(letter: Str) -> Text { css(".tie[aria-label^='Tie point {letter}']") }
+
+pub fn press_tie(tab: BrowserTab, letter: Str) { tab.press_in(tie_button(letter), "enter") }
 
 // What's at each tie point, such as "free" or "Rose at 30°".
 pub fn ties(tab: BrowserTab) -> List<Text> {
@@ -62,3 +62,25 @@ pub fn best(tab: BrowserTab) -> List<Text> { tab.texts(css(".best p")) }
 pub fn choose_frame(tab: BrowserTab, number: Int) {
   tab.click(css("[role=tab]:nth-of-type({number})"))
 }
+
+// The middle of an element, in pixels from the window's corner.
+pub fn middle_of(tab: BrowserTab, target: Str) -> (F64, F64) {
+  box = tab.bounding_box(target)
+  (box.x + box.width / 2.0, box.y + box.height / 2.0)
+}
+
+// Points at a place in the window, as a hand does, wherever the picture has got to.
+pub fn point_in_window(tab: BrowserTab, x: F64, y: F64) {
+  box = tab.bounding_box(canvas)
+  tab.point_at(canvas, x - box.x, y - box.y)
+}
+
+// One press at a place in the window, which is dragged this many pixels.
+pub fn slide(tab: BrowserTab, from: (F64, F64), right: F64, down: F64) {
+  point_in_window(tab, from.0, from.1)
+  tab.pointer_down()
+  point_in_window(tab, from.0 + right, from.1 + down)
+  tab.pointer_up()
+}
+
+pub fn scroll_to_end(tab: BrowserTab) { tab.scroll_by(css(".dock"), 0.0, 5000.0) }
