@@ -1,8 +1,8 @@
 import test_tabs { BrowserTab, TestColor, css, open_tab, wait }
 import ./maker { drawing, middle, open_ledge_draft, win_by_hints }
 import ./player {
-  canvas, choose_frame, drag, is_rose_at, middle_of, pixels, point, press_tie, scroll_to_end,
-  skip_five_years, slide, tie_button, ties,
+  canvas, choose_frame, drag, is_rose_at, middle_of, pixels, point, point_in_window, press_tie,
+  scroll_to_end, skip_five_years, slide, tie_button, ties,
 }
 
 with test_tabs
@@ -208,4 +208,45 @@ test "on a tablet that's scrolled down, a press on a grown reef's letter only ch
   scroll_to_end(tab)
   slide(tab, middle_of(tab, tie_button("B")), 1.0, 0.0)
   expect ties(tab)[1] == "Violet at 255°" and tab.is_visible("Violet at B, 255°")
+}
+
+test "the picture stays still while it's pressed, whatever the window, the scroll and the tool" {
+  set_time_limit(180s)
+  tab = open_ledge_draft()
+
+  // With no tool, it's one of the eight.
+  tool: Str? = each("Erase", "Cuttings", none)
+  if tool is some(name) { tab.click(name) } else { choose_frame(tab, 3) }
+  if tool is none { win_by_hints(tab) }
+  for (width, height, scroll) in [
+    (390, 800, 5000), (844, 390, 120), (950, 1000, 5000), (970, 700, 0),
+  ] {
+    tab.resize(width, height)
+    if tab.count("Replant") == 0 { skip_five_years(tab) }
+    tab.scroll_by(css(".dock"), 0.0, -5000.0)
+    tab.scroll_by(canvas, 0.0, F64(scroll))
+    before = tab.bounding_box(canvas)
+    (x, y) = middle_of(tab, tie_button("B"))
+    point_in_window(tab, x, y)
+    tab.pointer_down()
+    expect (width, tab.bounding_box(canvas)) == (width, before)
+
+    // A button that gets the focus may scroll the page.
+    tab.focus("Clear")
+    expect (width, tab.bounding_box(canvas)) == (width, before)
+    tab.press("escape")
+    tab.pointer_up()
+  }
+}
+
+test "a press that ends a reef leaves the page where it is, so that the next can be aimed" {
+  set_time_limit(120s)
+  tab = open_ledge_draft()
+  tab.resize(390, 800)
+  tab.click("Erase")
+  skip_five_years(tab)
+  scroll_to_end(tab)
+  before = tab.bounding_box(canvas)
+  slide(tab, square_in_window(tab, (7, 7)), 0.0, 0.0)
+  expect tab.bounding_box(canvas) == before
 }
