@@ -18,7 +18,7 @@ import ./workshop
 import ./years
 
 view Page() {
-  <main class="dark" on.keydown={press_key(event)}>
+  <main class="dark" style.--held-scroll={board.held_scroll} on.keydown={press_key(event)}>
     <Sea/>
     <header id="top">
       <h1>"The Coral Frame"</h1>

@@ -1,5 +1,6 @@
 // The canvas that shows the frame, with a button over each tie point.
 import browser
+import page
 import ./frame { tie_letter }
 import ./game
 import ./geometry { Heading, degrees_per_step }
@@ -16,6 +17,23 @@ live width = picture_width(game.frame)
 live height = picture_height(game.frame)
 
 var resizes = 0
+
+// A press can rearrange the page, as when it ends a reef. If the picture moved under the pointer,
+// that would count as a drag, so it's pinned where it was pressed.
+var pressed_box: page.Rect? = none
+live pinned = if game.drag is not none or workshop.has_stroke { @pressed_box } else { none }
+
+// The page stays long enough to be scrolled this far, so that a press doesn't make it jump.
+pub var held_scroll = 0.0
+
+task release_scroll {
+  run while @held_scroll > 0.0
+
+  loop {
+    await Window.wait_for(["scroll"])
+    @held_scroll = min(@held_scroll, window.scroll_y)
+  }
+}
 
 task repaint {
   restart on game.frame,
@@ -64,6 +82,8 @@ fn press(event: PointerEvent) {
   // A finger's drag doesn't move the focus as a mouse's does, so the tabs would keep the arrow
   // keys.
   document.element("div.stage").focus(prevent_scroll: true)
+  @pressed_box = page.rect(".board")
+  @held_scroll = window.scroll_y
   if game.can_plant {
     game.start_drag(event.id, spot_under(event))
   } else {
@@ -79,6 +99,10 @@ pub view Board() {
     class.grown={years.trial is not none}
     style.--width={@width}
     style.--height={@height}
+    class.pinned={@pinned is not none}
+    style.--left={@pinned?.x}
+    style.--top={@pinned?.y}
+    style.--across={@pinned?.width}
   >
     <canvas
       id="frame"

@@ -2,7 +2,7 @@ import test_tabs { BrowserTab, TestColor, css, open_tab, wait }
 import ./maker { drawing, middle, open_ledge_draft, win_by_hints }
 import ./player {
   canvas, choose_frame, drag, is_rose_at, middle_of, pixels, point, point_in_window, press_tie,
-  scroll_to_end, skip_five_years, slide, tie_button, ties,
+  scroll_down, skip_five_years, slide, tie_button, ties,
 }
 
 with test_tabs
@@ -186,13 +186,13 @@ test "on a phone that's scrolled down, a stroke on a grown reef changes only its
   tab.resize(390, 800)
   tab.click("Erase")
   skip_five_years(tab)
-  scroll_to_end(tab)
+  scroll_down(tab)
   slide(tab, square_in_window(tab, (7, 7)), 1.0, 0.0)
   expect drawing(tab) == ["######", "######", "######", "#o.#o#"]
 
   for button in ["Undo", "Draw"] { tab.click(button) }
   skip_five_years(tab)
-  scroll_to_end(tab)
+  scroll_down(tab)
   (first, last) = (square_in_window(tab, (5, 8)), square_in_window(tab, (10, 8)))
   slide(tab, first, last.0 - first.0, 0.0)
   expect drawing(tab) == ["######", "######", "######", "#o##o#", "######"]
@@ -205,7 +205,7 @@ test "on a tablet that's scrolled down, a press on a grown reef's letter only ch
   tab.resize(820, 1180)
   choose_frame(tab, 3)
   win_by_hints(tab)
-  scroll_to_end(tab)
+  scroll_down(tab)
   slide(tab, middle_of(tab, tie_button("B")), 1.0, 0.0)
   expect ties(tab)[1] == "Violet at 255°" and tab.is_visible("Violet at B, 255°")
 }
@@ -218,13 +218,10 @@ test "the picture stays still while it's pressed, whatever the window, the scrol
   tool: Str? = each("Erase", "Cuttings", none)
   if tool is some(name) { tab.click(name) } else { choose_frame(tab, 3) }
   if tool is none { win_by_hints(tab) }
-  for (width, height, scroll) in [
-    (390, 800, 5000), (844, 390, 120), (950, 1000, 5000), (970, 700, 0),
-  ] {
+  for (width, height) in [(390, 800), (844, 390), (950, 1000), (970, 700)] {
     tab.resize(width, height)
     if tab.count("Replant") == 0 { skip_five_years(tab) }
-    tab.scroll_by(css(".dock"), 0.0, -5000.0)
-    tab.scroll_by(canvas, 0.0, F64(scroll))
+    scroll_down(tab)
     before = tab.bounding_box(canvas)
     (x, y) = middle_of(tab, tie_button("B"))
     point_in_window(tab, x, y)
@@ -245,8 +242,14 @@ test "a press that ends a reef leaves the page where it is, so that the next can
   tab.resize(390, 800)
   tab.click("Erase")
   skip_five_years(tab)
-  scroll_to_end(tab)
+  scroll_down(tab)
   before = tab.bounding_box(canvas)
   slide(tab, square_in_window(tab, (7, 7)), 0.0, 0.0)
   expect tab.bounding_box(canvas) == before
+
+  // The spare room goes once it's out of view.
+  tab.scroll_by(css(".dock"), 0.0, -5000.0)
+  tab.scroll_by(css(".dock"), 0.0, 5000.0)
+  slate = tab.bounding_box(css(".slate"))
+  expect slate.y + slate.height > 780.0
 }

@@ -83,4 +83,8 @@ pub fn slide(tab: BrowserTab, from: (F64, F64), right: F64, down: F64) {
   tab.pointer_up()
 }
 
-pub fn scroll_to_end(tab: BrowserTab) { tab.scroll_by(css(".dock"), 0.0, 5000.0) }
+// A step that points at the picture first scrolls all of it into view, so this goes no further.
+pub fn scroll_down(tab: BrowserTab) {
+  tab.scroll_by(css(".dock"), 0.0, 5000.0)
+  tab.hover(canvas)
+}

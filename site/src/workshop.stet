@@ -21,6 +21,7 @@ pub var cursor = Square { column: grid_columns / 2, row: grid_rows / 2 }
 
 // Like a drag of a cutting, a stroke changes nothing until it's let go.
 var stroke: Stroke? = none
+pub live has_stroke = @stroke is not none
 live shown = @stroke.map(it => it.outcome(@draft)) else @draft
 
 pub live frame = @shown.frame()
