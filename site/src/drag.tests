@@ -1,5 +1,9 @@
 import test_tabs { BrowserTab, css, open_tab }
-import ./player { canvas, drag, pixels, point, press_tie, ties }
+import ./maker { choose_mine, open_with }
+import ./player {
+  canvas, drag, middle_of, pixels, plant_face_to_face, point, press_tie, slide, tie_button, ties,
+}
+import ./samples { diagonal }
 
 with test_tabs
 
@@ -126,4 +130,41 @@ test "the key to untie puts back a cutting that's still being aimed" {
   tab.pointer_up()
   expect ties(tab) == ["Rose at 45°", "free", "free"]
   expect_steps_untouched(tab)
+}
+
+test "a press off the middle of a letter takes its tie point, and not the handle under it" {
+  set_time_limit(120s)
+  tab = open_with([diagonal])
+  choose_mine(tab, 1)
+  slide(tab, middle_of(tab, tie_button("B")), 100.0, -100.0)
+  expect ties(tab) == ["free", "Rose at 45°"]
+  (x, y) = middle_of(tab, tie_button("A"))
+  slide(tab, (x + 5.0, y - 5.0), 0.0, 0.0)
+  expect ties(tab) == ["Rose at 180°", "Rose at 45°"]
+  slide(tab, (x + 5.0, y - 5.0), 300.0, 0.0)
+  expect ties(tab) == ["free", "Rose at 45°"]
+
+  press_tie(tab, "B")
+  tab.click("Turn right")
+  tab.press("right")
+  expect ties(tab) == ["free", "Rose at 75°"]
+}
+
+test "where two handles overlap, a press takes the chosen cutting's" {
+  tab = open_tab("/")
+  plant_face_to_face(tab)
+
+  // A's handle is at 118 millimeters, and B's at 122.
+  for (letter, handle, off, knot, turned) in [
+    ("B", 122, -6.0, 180, ["Rose at 90°", "Rose at 0°", "free"]),
+    ("A", 118, 6.0, 60, ["Rose at 0°", "Rose at 270°", "free"]),
+  ] {
+    press_tie(tab, letter)
+    tab.point_at(canvas, pixels(tab, handle) + off, pixels(tab, 220))
+    tab.pointer_down()
+    point(tab, knot, 120)
+    tab.pointer_up()
+    expect ties(tab) == turned.map(it => Text(it))
+    tab.click("Undo")
+  }
 }

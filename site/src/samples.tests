@@ -17,6 +17,13 @@ pub fn ledge(a: Int, b: Int) -> Blueprint {
   }
 }
 
+// At the diver's angles, each cutting's handle lies under the other's letter.
+pub const diagonal = Blueprint {
+  name: "Diagonal",
+  drawing: ["#####", "##o##", "#o###", "#####"],
+  planting: [tied(:rose, 225), tied(:rose, 45)],
+}
+
 // The whole grid, with a row of four cuttings for each parent.
 pub const full_grid = Blueprint {
   name: `<b>"Récif" {1} & #2 100%`,
