@@ -1,9 +1,10 @@
 import test_tabs { BrowserTab, css, open_tab }
-import ./maker { choose_mine, open_with }
+import ./blueprint { Blueprint }
+import ./maker { choose_mine, middle, open_draft, open_with }
 import ./player {
   canvas, drag, middle_of, pixels, plant_face_to_face, point, press_tie, slide, tie_button, ties,
 }
-import ./samples { diagonal }
+import ./samples { diagonal, tied }
 
 with test_tabs
 
@@ -166,5 +167,46 @@ test "where two handles overlap, a press takes the chosen cutting's" {
     tab.pointer_up()
     expect ties(tab) == turned.map(it => Text(it))
     tab.click("Undo")
+  }
+}
+
+test "a press anywhere on a letter, as the window shows it, takes that tie point" {
+  set_time_limit(180s)
+
+  // E is in the middle, and its eight neighbors all point at it.
+  planting = [135, 180, 225, 90, 0, 270, 45, 0, 315].map(degrees => some(tied(:rose, degrees)))
+  tab = open_draft(Blueprint { name: "", drawing: ["ooo", "ooo", "ooo"], planting })
+  tab.click("Cuttings")
+  (width, height) = each((390, 800), (1280, 800), (2000, 1400))
+  tab.resize(width, height)
+  for eighth, letter in ["H", "G", "D", "A", "B", "C", "F", "I"] {
+    press_tie(tab, letter)
+    (x, y) = middle_of(tab, tie_button("E"))
+    reach = 0.48 * tab.bounding_box(tie_button("E")).width
+    angle = F64(45 * eighth).to_radians()
+    slide(tab, (x + reach * angle.sin(), y - reach * angle.cos()), 0.0, 0.0)
+    expect (letter, tab.texts(css(".selection output"))) == (letter, ["Rose at E, 0°"])
+  }
+}
+
+test "a press on handles that overlap takes the one whose color shows there" {
+  set_time_limit(180s)
+  planting: List<Tied?> = [tied(:rose, 90), tied(:gold, 270), tied(:mint, 180)]
+  tab = open_draft(Blueprint { name: "", drawing: ["o##o##o"], planting })
+
+  // The two handles meet halfway between these squares. Each press is on both.
+  (left, right) = (middle(tab, (6, 6)), middle(tab, (7, 6)))
+  for (chosen, on_top) in [("A", "Rose"), ("B", "Gold"), ("C", "Gold")] {
+    for share in [0.4, 0.6] {
+      press_tie(tab, chosen)
+      (x, y) = (left.0 + share * (right.0 - left.0), left.1 + 3.0)
+      color = tab.color_at(canvas, x, y)
+      shown = if color.b > color.g { "Rose" } else { "Gold" }
+      tab.point_at(canvas, x, y)
+      tab.pointer_down()
+      tab.pointer_up()
+      taken = tab.texts(css(".selection output"))[0]
+      expect (chosen, shown, taken.cut(' ').0) == (chosen, on_top, on_top)
+    }
   }
 }

@@ -143,11 +143,14 @@ pub fn open_with(frames: [Blueprint]) -> BrowserTab {
   tab
 }
 
-// Opens the workshop on Ledge, with Rose at A 30°, B 330°. Its bottom row is from (5, 7) to (10, 7).
-pub fn open_ledge_draft() -> BrowserTab {
-  draft = ledge(30, 330).draft() else panic("it fits the grid")
+// Ledge has Rose at A 30°, B 330°, and its bottom row is from (5, 7) to (10, 7).
+pub fn open_ledge_draft() -> BrowserTab { open_draft(ledge(30, 330)) }
+
+// Opens the workshop with this in the middle of the grid.
+pub fn open_draft(blueprint: Blueprint) -> BrowserTab {
+  draft = blueprint.draft() else panic("it fits the grid")
   tab = open_blank_tab()
-  tab.store(:local, "coral-frame-draft", json.encode(Blueprint.as_drawn("Ledge", draft)))
+  tab.store(:local, "coral-frame-draft", json.encode(Blueprint.as_drawn(blueprint.name, draft)))
   tab.visit("/")
   tab.set_frame_rate(2)
   tab.click("Make a frame")
