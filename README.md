@@ -12,6 +12,8 @@ It's written in Stet. Stet's pages are experimental, and this one has only been 
 
 The basket gives each parent's pace, in millimeters a month, and how it forks. Pick one, press a tie point, and drag to aim. That's one step to undo, and Escape abandons it whole. Later, drag a cutting's round handle to turn it, or its letter to move it. The thin sketch shows how it would grow alone. **Let five years pass** grows the reef, and the timeline goes back to any month. **Hint** ties one cutting as the diver did. **How to play** lists the keys. On a phone of 390 by 800, the whole frame is in view with Undo, Redo, Clear and Hint.
 
+A press anywhere on a letter takes that tie point. Elsewhere, a press on handles that overlap takes the one on top, which is the chosen cutting's, or else the later letter's. A near miss takes the nearest letter or handle. A cutting whose handle is under a letter can be turned by the buttons and keys.
+
 The picture stays still while it's pressed, at any size and scroll position. If a press makes the page shorter, the spare room stays at its foot until you scroll up.
 
 The first star is for tying every cutting and growing one colony per parent. The second is for also covering 85% as many squares as the diver did, and the third for covering as many.

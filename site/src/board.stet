@@ -1,6 +1,7 @@
 // The canvas that shows the frame, with a button over each tie point.
 import browser
 import page
+import ./drag { bottom_to_top }
 import ./frame { tie_letter }
 import ./game
 import ./geometry { Heading, degrees_per_step }
@@ -63,7 +64,7 @@ task repaint {
 fn paint_plan(pen: CanvasRenderingContext2D) {
   frame = game.frame
   paint_frame(pen, frame, none)
-  for tie in 0..frame.ties.size {
+  for tie in bottom_to_top(game.shown, game.selected) {
     cutting = game.shown.cutting(frame, tie) else continue
     paint_cutting(pen, frame, cutting, game.selected == tie)
   }
@@ -78,6 +79,11 @@ fn spot_under(event: PointerEvent) -> Spot {
   Spot { x: event.x * scale - margin, y: event.y * scale - margin }
 }
 
+// A letter shrinks with the picture only so far, so it's measured. This is in millimeters.
+fn letter_radius(event: PointerEvent) -> F64 {
+  (page.rect(".tie")?.width else 0.0) / 2.0 * @width / event.width
+}
+
 fn press(event: PointerEvent) {
   // A finger's drag doesn't move the focus as a mouse's does, so the tabs would keep the arrow
   // keys.
@@ -85,7 +91,7 @@ fn press(event: PointerEvent) {
   @pressed_box = page.rect(".board")
   @held_scroll = window.scroll_y
   if game.can_plant {
-    game.start_drag(event.id, spot_under(event))
+    game.start_drag(event.id, spot_under(event), letter_radius(event))
   } else {
     workshop.start_stroke(event.id, spot_under(event))
   }
@@ -115,7 +121,7 @@ pub view Board() {
       on.pointermove={
         game.move_drag(event.id, spot_under(event))
         workshop.move_stroke(event.id, spot_under(event))
-        @can_grab = game.grip_under(spot_under(event)) is not none
+        @can_grab = game.grip_under(spot_under(event), letter_radius(event)) is not none
       }
       on.pointerup={
         game.finish_drag(event.id)

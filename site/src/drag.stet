@@ -6,7 +6,10 @@ import ./placement { Placement, Tied }
 
 const handle_distance = 58.0
 
-// A press this near to a tie point or a handle counts as being on it.
+// This includes its rim.
+pub const handle_radius = 9.6
+
+// A press that misses still takes the nearest letter or handle, if its middle is this near.
 const grab_distance = 32.0
 
 // A cutting is carried by its knot, and turned by its handle.
@@ -21,16 +24,36 @@ pub fn handle_of(cutting: Cutting) -> Spot {
   spot_of(cutting.at).moved(angle_of(cutting.heading), handle_distance)
 }
 
-pub fn grip_at(frame: Frame, placement: Placement, spot: Spot) -> Grip? {
+// The tie points that have cuttings, from the one that's painted first to the one on top.
+pub fn bottom_to_top(placement: Placement, chosen: Int?) -> List<Int> {
+  placement.taken_ties().sorted_by(tie => chosen == tie)
+}
+
+// A press takes what shows there. The letters lie over the handles, and each over those before it.
+pub fn grip_at(
+  frame: Frame,
+  placement: Placement,
+  chosen: Int?,
+  spot: Spot,
+  letter_radius: F64,
+) -> Grip? {
   var grips = List<(Grip, F64)>()
-  for tie, point in frame.ties {
-    grips.push((Grip { tie, part: :knot }, spot.distance_to(spot_of(point))))
+  for tie in bottom_to_top(placement, chosen) {
     cutting = placement.cutting(frame, tie) else continue
     grips.push((Grip { tie, part: :handle }, spot.distance_to(handle_of(cutting))))
   }
 
-  (grip, distance) = try grips.min_by(entry => entry.1)
-  if distance <= grab_distance { grip } else { none }
+  for tie, point in frame.ties {
+    grips.push((Grip { tie, part: :knot }, spot.distance_to(spot_of(point))))
+  }
+
+  on_top = grips.last_where(((grip, distance)) => {
+    distance <= if grip.part == :knot { letter_radius } else { handle_radius }
+  })
+
+  if on_top is some((grip, _)) { return grip }
+  (nearest, distance) = try grips.min_by(entry => entry.1)
+  if distance <= grab_distance { nearest } else { none }
 }
 
 pub fn Drag.with_new_cutting(self, take placement: Placement) -> Placement {

@@ -16,6 +16,20 @@ test "a knot that's let go between two neighboring tie points goes to the nearer
   expect carrying.outcome(Frame("o#oo"), placement).taken_ties() == [tie]
 }
 
+test "a near miss takes the nearest letter or handle, even if another is chosen" {
+  // A is at (20, 20), with its handle at (78, 20), and B is at (140, 20), with its handle at (82,
+  // 20).
+  placement = Placement.of([tied(:rose, 90), tied(:rose, 270)])
+  (x, y, grip): (F64, F64, Grip?) = each(
+    (70.0, 35.0, some(Grip { tie: 0, part: :handle })),
+    (90.0, 35.0, some(Grip { tie: 1, part: :handle })),
+    (48.0, 20.0, some(Grip { tie: 0, part: :knot })),
+    (20.0, 53.0, none),
+  )
+
+  expect grip_at(Frame("o##o"), placement, each(0, 1), Spot { x, y }, 10.5) == grip
+}
+
 test "a drag that ties a cutting is one step to undo or redo" {
   tab = open_tab("/")
   drag(tab, (60, 220), (120, 220))

@@ -206,15 +206,15 @@ pub fn redo_change() {
 }
 
 // A grown reef shows no handles, so there only the tie points can be pressed.
-pub fn grip_under(spot: Spot) -> Grip? {
+pub fn grip_under(spot: Spot, letter_radius: F64) -> Grip? {
   with_handles = if years.trial is none { @shown } else { empty_placement() }
-  grip_at(@frame, with_handles, spot)
+  grip_at(@frame, with_handles, @selected, spot, letter_radius)
 }
 
 // A press on a free tie point ties a cutting there, and the rest of that drag aims it.
-pub fn start_drag(pointer: Int, spot: Spot) {
+pub fn start_drag(pointer: Int, spot: Spot, letter_radius: F64) {
   if @drag is some(drag) and drag.pointer != pointer { return }
-  grip = grip_under(spot) else return
+  grip = grip_under(spot, letter_radius) else return
   interrupt()
   @chosen_tie = grip.tie
   @drag = if @placement.slots[grip.tie] is none {

@@ -2,7 +2,7 @@
 import browser
 import math { tau }
 import ../coral { Cutting, Polyp }
-import ../drag { handle_of }
+import ../drag { handle_of, handle_radius }
 import ../frame { Frame }
 import ../layout { Spot, angle_of, spot_of }
 import ../reef { grow }
@@ -11,6 +11,8 @@ import ./brush { disc, line, ring, shades }
 
 // A cutting is drawn with this many months of growth, so that its direction shows.
 const stub_months = 6
+
+const rim_width = 1.2
 
 pub fn paint_cutting(
   pen: CanvasRenderingContext2D,
@@ -38,9 +40,9 @@ pub fn paint_cutting(
 fn paint_handle(pen: CanvasRenderingContext2D, cutting: Cutting) {
   (center, angle) = (handle_of(cutting), angle_of(cutting.heading))
   pen.fill_style = shades(cutting.parent).dark
-  disc(pen, center, 9.0)
+  disc(pen, center, handle_radius - rim_width / 2.0)
   pen.stroke_style = shades(cutting.parent).light
-  ring(pen, center, 9.0, 1.2)
+  ring(pen, center, handle_radius - rim_width / 2.0, rim_width)
   for side in [-1.0, 1.0] {
     point = center.moved(angle + side * tau / 4.0, 6.0)
     line(pen, point, center.moved(angle + side * tau / 7.0, 4.2), 1.2)
