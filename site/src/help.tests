@@ -1,5 +1,7 @@
 import test_tabs { css, open_tab }
+import ./maker { choose_mine, open_with }
 import ./player { canvas, choose_frame, findings, pixels, point, press_tie, skip_five_years, ties }
+import ./samples { ledge }
 
 with test_tabs
 
@@ -83,4 +85,16 @@ test "following every hint on the last frame grows the diver's reef" {
   expect tab.texts(css(".findings small")) == ["C+E+N", "L+M", "A+I", "D+H"]
   expect findings(tab).last() == "160 of 189 squares covered"
   expect tab.is_visible("That was the last frame. Thank you for diving.")
+}
+
+test "keys in the link's field leave the planting alone, and work again outside it" {
+  set_time_limit(120s)
+  tab = open_with([ledge(30, 330)])
+  choose_mine(tab, 1)
+  for button in ["Hint", "Hint", "Copy link"] { tab.click(button) }
+  expect tab.is_focused("Link to this frame")
+  for key in ["right", "right", "backspace", "ctrl+z", "g"] { tab.press(key) }
+  expect ties(tab) == ["Rose at 30°", "Rose at 330°"] and tab.is_visible("Let five years pass")
+  tab.press_in("Copy link", "right")
+  expect ties(tab) == ["Rose at 30°", "Rose at 345°"]
 }
