@@ -98,3 +98,31 @@ test "keys in the link's field leave the planting alone, and work again outside 
   tab.press_in("Copy link", "right")
   expect ties(tab) == ["Rose at 30°", "Rose at 345°"]
 }
+
+test "no shortcut changes the planting or the reef from any field" {
+  set_time_limit(180s)
+  tab = open_with([ledge(30, 330)])
+  choose_mine(tab, 1)
+  buttons: List<Str> = each(
+    ["Copy link"],
+    ["Rename"],
+    ["My frames", css(".mine button", text: "Copy link")],
+    ["Make a frame"],
+  )
+
+  // A cutting is chosen, with a step to undo and one to redo, so that every key has work to do.
+  if buttons[0] == "Make a frame" { tab.click("Start from this frame") }
+  press_tie(tab, "A")
+  for button in ["Turn left", "Undo"] { tab.click(button) }
+  if each(false, true) { skip_five_years(tab) }
+  for button in buttons { tab.click(button) }
+
+  before = (ties(tab), findings(tab))
+  for command in commands {
+    tab.press_in(css("input:not([type=range])"), command.keys.replace("mod", "ctrl"))
+    expect (command.keys, (ties(tab), findings(tab))) == (command.keys, before)
+  }
+
+  // Escape comes last, and still closes a dialog.
+  expect tab.count(css("dialog")) == 0
+}
