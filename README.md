@@ -10,7 +10,7 @@ It's written in Stet. Stet's pages are experimental, and this one has only been 
 
 ## Playing
 
-The basket gives each parent's pace, in millimeters a month, and how it forks. Pick one, press a tie point, and drag to aim. That's one step to undo, and Escape abandons it whole. Later, drag a cutting's round handle to turn it, or its letter to move it. The thin sketch shows how it would grow alone. **Let five years pass** grows the reef, and the timeline goes back to any month. **Hint** ties one cutting as the diver did. **How to play** lists the keys. On a phone of 390 by 800, the whole frame is in view with Undo, Redo, Clear and Hint.
+The basket gives each parent's pace, in millimeters a month, and how it forks. Pick one, press a tie point, and drag to aim. That's one step to undo, and Escape abandons it whole. Later, drag a cutting's round handle to turn it, or its letter to move it. The thin sketch shows how it would grow alone. **Let five years pass** grows the reef, and the timeline goes back to any month. **Hint** ties one cutting as the diver did. **How to play** lists the keys, which leave the planting and the reef alone while a name or a link has the focus. On a phone of 390 by 800, the whole frame is in view with Undo, Redo, Clear and Hint.
 
 A press anywhere on a letter takes that tie point. Elsewhere, a press on handles that overlap takes the one on top, which is the chosen cutting's, or else the later letter's. A near miss takes the nearest letter or handle. A cutting whose handle is under a letter can be turned by the buttons and keys.
 

@@ -1,4 +1,5 @@
 // The keyboard's shortcuts, and the sheet that explains the game.
+import browser
 import widgets/dialog
 import widgets/shortcuts { Command }
 import ./game
@@ -22,7 +23,10 @@ live available = commands.filter(it => years.trial is none or it.id is :grow | :
 var listener = shortcuts.Listener()
 
 pub fn press_key(event: KeyEvent) {
-  chosen = @listener.press(event, @available) else return
+  // The listener leaves a text field its keys, but a read-only one doesn't count as that by itself.
+  is_read_only = browser.event_of(event.handle)?.target?.as<HTMLInputElement>()?.read_only == true
+  key = KeyEvent { ..event, in_text_field: event.in_text_field or is_read_only }
+  chosen = @listener.press(key, @available) else return
   match chosen {
     :turn_left => game.turn_selected(-1)
     :turn_right => game.turn_selected(1)
