@@ -1,6 +1,7 @@
-import test_tabs { css, open_tab }
+import test_tabs { BrowserTab, css, open_tab }
 import ./maker {
-  draw_ledge, fill, mesh, middle, open_workshop, plant_ledge, point_at_square, sweep, tie_at,
+  draw_ledge, fill, mesh, middle, open_ledge_draft, open_workshop, plant_ledge, point_at_square,
+  sweep, tie_at,
 }
 import ./player {
   canvas, choose_frame, findings, plant_like_the_diver, press_tie, skip_five_years, ties,
@@ -50,6 +51,44 @@ test "Escape abandons a stroke with any tool, and keeps the step to redo" {
 
   tab.click("Redo")
   expect ties(tab) == ["free", "free"]
+}
+
+fn hold(tab: BrowserTab, tool: Str, path: [(Int, Int)]) {
+  tab.click(tool)
+  point_at_square(tab, path[0])
+  tab.pointer_down()
+  for square in path[1..] { point_at_square(tab, square) }
+}
+
+test "Clear abandons a stroke that's adding or erasing a tie point, and unties both cuttings" {
+  set_time_limit(120s)
+  tab = open_ledge_draft()
+  if each(true, false) {
+    hold(tab, "Tie points", [(10, 7)])
+    tab.press_in("Clear", "enter")
+    tab.pointer_up()
+  } else {
+    tab.click("Erase")
+    (x, y) = middle(tab, (6, 7))
+    tab.finger_down(canvas, x, y)
+    tab.click("Clear")
+    tab.finger_up()
+  }
+
+  expect mesh(tab) == "A frame of 24 squares" and ties(tab) == ["free", "free"]
+  tab.click("Undo")
+  expect ties(tab) == ["Rose at 30°", "Rose at 330°"] and tab.is_disabled("Undo")
+}
+
+test "a tie point that only a stroke has made abandons it, and changes nothing else" {
+  set_time_limit(120s)
+  tab = open_ledge_draft()
+  (square, letter) = each(((10, 7), "C"), ((5, 7), "A"))
+  hold(tab, "Tie points", [square])
+  press_tie(tab, letter)
+  tab.pointer_up()
+  expect mesh(tab) == "A frame of 24 squares" and ties(tab) == ["Rose at 30°", "Rose at 330°"]
+  expect tab.is_disabled("Undo") and tab.attribute("Tie points", "aria-pressed") == "true"
 }
 
 test "a tie point needs mesh, and a seventeenth is refused" {
