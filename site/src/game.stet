@@ -58,6 +58,11 @@ pub live hint = @level?.next_hint(@placement)
 // The planting on show is always the saved one, whichever window or button last changed it.
 tested claim @level_placement == @level.map(it => progress.saved_placement(it))
 
+// Whatever a button reads is the draft that it will act on, even while a stroke is under way.
+tested claim if @level is none {
+  @frame == workshop.draft.frame() and @placement.slots == workshop.draft.slots()
+}
+
 // The reef on show is always the one that this level's placement grows.
 tested claim if years.trial is some(trial) {
   match @level {

@@ -4,7 +4,8 @@ import ./maker {
   sweep, tie_at,
 }
 import ./player {
-  canvas, choose_frame, findings, plant_like_the_diver, press_tie, skip_five_years, ties,
+  canvas, choose_frame, findings, plant_like_the_diver, press_tie, skip_five_years, tie_button,
+  ties,
 }
 
 with test_tabs
@@ -53,8 +54,8 @@ test "Escape abandons a stroke with any tool, and keeps the step to redo" {
   expect ties(tab) == ["free", "free"]
 }
 
-fn hold(tab: BrowserTab, tool: Str, path: [(Int, Int)]) {
-  tab.click(tool)
+fn hold(tab: BrowserTab, title: Str, path: [(Int, Int)]) {
+  tab.click(title)
   point_at_square(tab, path[0])
   tab.pointer_down()
   for square in path[1..] { point_at_square(tab, square) }
@@ -89,6 +90,41 @@ test "a tie point that only a stroke has made abandons it, and changes nothing e
   tab.pointer_up()
   expect mesh(tab) == "A frame of 24 squares" and ties(tab) == ["Rose at 30°", "Rose at 330°"]
   expect tab.is_disabled("Undo") and tab.attribute("Tie points", "aria-pressed") == "true"
+}
+
+// Presses a button in the middle of a stroke, and gives the mesh and the planting that are left.
+fn during(tab: BrowserTab, title: Str, path: [(Int, Int)], button: Str) -> (Text, Text) {
+  hold(tab, title, path)
+  tab.press_in(button, "enter")
+  tab.pointer_up()
+  (mesh(tab), ties(tab).join(", "))
+}
+
+test "every button abandons any stroke, and then does its job" {
+  set_time_limit(180s)
+  tab = open_ledge_draft()
+
+  // While the stroke lasts, B has this letter, or is gone.
+  held: (Str, List<(Int, Int)>, Str?) = each(
+    ("Draw", [(5, 8), (10, 8)], "B"),
+    ("Tie points", [(5, 7)], "C"),
+    ("Tie points", [(6, 7)], "A"),
+    ("Erase", [(6, 7), (9, 7)], none),
+  )
+
+  (title, path, letter) = held
+  (whole, planted) = ("A frame of 24 squares", "Rose at 30°, Rose at 330°")
+  expect during(tab, title, path, "Let five years pass") == (whole, planted)
+    and tab.is_visible("Replant")
+  expect during(tab, title, path, "Clear") == (whole, "free, free")
+  expect during(tab, title, path, "Undo") == (whole, planted)
+  expect during(tab, title, path, "Redo") == (whole, "free, free")
+  if letter is some(shown) {
+    expect during(tab, title, path, tie_button(shown)) == (whole, "free, Rose at 315°")
+    expect tab.is_visible("Rose at B, 315°") and tab.is_focused(tie_button("B"))
+  }
+
+  expect during(tab, title, path, "Erase all") == ("A frame of 0 squares", "")
 }
 
 test "a tie point needs mesh, and a seventeenth is refused" {
