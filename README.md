@@ -22,7 +22,7 @@ A planting counts once its five years are over and it has earned a star. Your be
 
 ## Making a frame
 
-**Make a frame** opens your draft in the workshop, on a grid 17 squares across and 13 down. **Draw** and **Erase** change the mesh by a press or a drag. **Tie points** adds or removes one, in a mesh square, up to 16, and they're lettered in reading order. **Cuttings** ties any parent, with no basket and no stars. A cutting stays on its square when the letters change, and goes with its tie point or its square. **Start from this frame**, on any frame, replaces the draft with that frame's mesh and tie points. Each press, drag or replacement is one step to undo, and Escape abandons a drag. **Clear** unties the cuttings, and **Erase all** empties the grid. With a keyboard, choose a tool, Tab to the grid, and use the arrow keys and Enter.
+**Make a frame** opens your draft in the workshop, on a grid 17 squares across and 13 down. **Draw** and **Erase** change the mesh by a press or a drag. **Tie points** adds or removes one, in a mesh square, up to 16, and they're lettered in reading order. **Cuttings** ties any parent, with no basket and no stars. A cutting stays on its square when the letters change, and goes with its tie point or its square. **Start from this frame**, on any frame, replaces the draft with that frame's mesh and tie points. Each press, drag or replacement is one step to undo, and Escape abandons a drag. So does any button that changes the draft, which then does its job. A tie point that only the drag had made does nothing more. **Clear** unties the cuttings, and **Erase all** empties the grid. With a keyboard, choose a tool, Tab to the grid, and use the arrow keys and Enter.
 
 **Keep this frame** is enabled once the present mesh and planting have grown for five years, and all of these are true. Until then the workshop says what's missing.
 
@@ -133,7 +133,7 @@ The proofs take the table of sines, each parent's pace, interval and spread, and
 - Which tie point's letter stands for each cutting in a colony.
 - That a save reads back, and that damage to one frame's part costs no other frame. save.tests and shelf.tests put drawn values and slips of the hand into drawn saves.
 - That no window loses another's work. The scripts in test/ drive real windows, and try every way of saving from one that has fallen behind.
-- That the planting and the draft on show are the saved ones, and that the reef on show belongs to them. These are checked after every event in the page tests.
+- That the planting and the draft on show are the saved ones, that the reef on show belongs to them, and that the buttons read the draft without any unfinished stroke. These are checked after every event in the page tests.
 - The rest of the page: dragging, touch, keys, the timeline, undo, the workshop's tools, the dialog for renaming, saving, the notices, two windows at once, a phone's layout, the words and figures that it shows, and sample pixels of the frame. The fish and the diver have only been looked at.
 
 One rule is checked as the page runs: a placement is only grown on a level with the same basket and as many tie points.

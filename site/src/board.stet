@@ -4,7 +4,7 @@ import page
 import ./drag { bottom_to_top }
 import ./frame { tie_letter }
 import ./game
-import ./geometry { Heading, degrees_per_step }
+import ./geometry { Heading, Point, degrees_per_step }
 import ./layout { Spot, margin, picture_height, picture_width, spot_of, square_size }
 import ./paint/branches { paint_coral }
 import ./paint/brush { fresh_pen }
@@ -22,7 +22,7 @@ var resizes = 0
 // A press can rearrange the page, as when it ends a reef. If the picture moved under the pointer,
 // that would count as a drag, so it's pinned where it was pressed.
 var pressed_box: page.Rect? = none
-live pinned = if game.drag is not none or workshop.has_stroke { @pressed_box } else { none }
+live pinned = if game.drag is not none or workshop.stroked is not none { @pressed_box } else { none }
 
 // The page stays long enough to be scrolled this far, so that a press doesn't make it jump.
 pub var held_scroll = 0.0
@@ -37,7 +37,7 @@ task release_scroll {
 }
 
 task repaint {
-  restart on game.frame,
+  restart on game.shown_frame,
     game.level is none,
     game.shown,
     game.drag,
@@ -51,9 +51,9 @@ task repaint {
   canvas = document.element("canvas#frame")
   pen = fresh_pen(canvas, @width) else return
   pen.translate(margin, margin)
-  if game.level is none { paint_grid(pen, game.frame) }
+  if game.level is none { paint_grid(pen, game.shown_frame) }
   if years.trial?.reef is some(reef) and years.survey is some(survey) {
-    paint_frame(pen, game.frame, survey.covered)
+    paint_frame(pen, game.shown_frame, survey.covered)
     paint_coral(pen, reef.polyps, reef.contacts, years.time)
     paint_marks(pen, reef.contacts, years.time, years.is_playing)
   } else {
@@ -62,7 +62,7 @@ task repaint {
 }
 
 fn paint_plan(pen: CanvasRenderingContext2D) {
-  frame = game.frame
+  frame = game.shown_frame
   paint_frame(pen, frame, none)
   for tie in bottom_to_top(game.shown, game.selected) {
     cutting = game.shown.cutting(frame, tie) else continue
@@ -113,7 +113,7 @@ pub view Board() {
     <canvas
       id="frame"
       role="img"
-      aria-label="A frame of {game.frame.squares.size} squares"
+      aria-label="A frame of {game.shown_frame.squares.size} squares"
       class.can-draw={not game.can_plant}
       class.can-grab={@can_grab and game.can_plant}
       class.grabbing={game.drag is not none}
@@ -131,8 +131,8 @@ pub view Board() {
       on.mount={ResizeObserver(_ => @resizes += 1).observe(element)}
     ></canvas>
     if not game.can_plant { <Cursor/> }
-    for tie in 0..game.placement.slots.size {
-      <TiePoint tie={tie}/>
+    for tie, point in game.shown_frame.ties key point {
+      <TiePoint tie={tie} point={point}/>
     }
   </div>
 }
@@ -140,8 +140,8 @@ pub view Board() {
 fn points_down(heading: Heading) -> Bool { 90 < heading * degrees_per_step < 270 }
 
 // The pointer passes through these buttons to the canvas. They serve keyboards and screen readers.
-view TiePoint(tie: Int) {
-  spot = spot_of(game.frame.ties[tie])
+view TiePoint(tie: Int, point: Point) {
+  spot = spot_of(point)
   slot = game.shown.slots[tie]
   state = slot.map(it => "{it.parent.title} at {it.heading * degrees_per_step}°") else "free"
 
@@ -152,7 +152,7 @@ view TiePoint(tie: Int) {
     style.left="{100.0 * (spot.x + margin) / @width}%"
     style.top="{100.0 * (spot.y + margin) / @height}%"
     aria-label="Tie point {tie_letter(tie)}: {state}"
-    on.click={game.choose_tie(tie)}
+    on.click={game.choose_tie(point)}
   >
     {tie_letter(tie)}
     if slot is some(cutting) {
@@ -177,9 +177,9 @@ fn steer_cursor(event: KeyEvent) {
 view Cursor() {
   square = workshop.cursor
   spot = spot_of(square.center())
-  contents: Text = match game.frame.ties.find(square.center()) {
+  contents: Text = match game.shown_frame.ties.find(square.center()) {
     some(tie) => "tie point {tie_letter(tie)}"
-    none => if game.frame.squares.has(square) { "mesh" } else { "water" }
+    none => if game.shown_frame.squares.has(square) { "mesh" } else { "water" }
   }
 
   <div

@@ -17,8 +17,7 @@ test "a knot that's let go between two neighboring tie points goes to the nearer
 }
 
 test "a near miss takes the nearest letter or handle, even if another is chosen" {
-  // A is at (20, 20), with its handle at (78, 20), and B is at (140, 20), with its handle at (82,
-  // 20).
+  // Along y = 20, the letters are at x = 20 and 140, and their handles at 78 and 82.
   placement = Placement.of([tied(:rose, 90), tied(:rose, 270)])
   (x, y, grip): (F64, F64, Grip?) = each(
     (70.0, 35.0, some(Grip { tie: 0, part: :handle })),

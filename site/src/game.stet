@@ -4,7 +4,7 @@ import widgets/toasts
 import ./blueprint { Blueprint }
 import ./coral { Parent }
 import ./drag { Drag, Grip, grip_at }
-import ./geometry { turned }
+import ./geometry { Point, turned }
 import ./kept { Kept }
 import ./layout { Spot, inward_heading }
 import ./level { Level }
@@ -35,10 +35,14 @@ pub live can_undo = if @level is none { workshop.history.can_undo() } else { @hi
 pub live can_redo = if @level is none { workshop.history.can_redo() } else { @history.can_redo() }
 
 // A drag changes nothing until it's let go, so it's one step to undo, and leaves no trace if it's
-// interrupted. Meanwhile `held` adds any cutting that its press ties, and `shown` its move too.
+// interrupted. Meanwhile `held` adds any cutting that its press ties, and `dragged` its move too.
 pub var drag: Drag? = none
 pub live held = @drag.map(it => it.with_new_cutting(@placement)) else @placement
-pub live shown = @drag.map(it => it.outcome(@frame, @held)) else @placement
+live dragged = @drag.map(it => it.outcome(@frame, @held)) else @placement
+
+// These are only for the picture. A stroke can change its letters, and a button would abandon that.
+pub live shown_frame = workshop.stroked?.frame() else @frame
+pub live shown = workshop.stroked.map(it => Placement.unlimited(it.slots())) else @dragged
 
 var chosen_tie: Int? = none
 var chosen_parent = Parent.rose
@@ -148,8 +152,11 @@ pub fn grow_or_replant() {
 pub fn pick_up(parent: Parent) { @chosen_parent = parent }
 
 // Selects a tie point, and ties the cutting in hand there if it's free.
-pub fn choose_tie(tie: Int) {
+pub fn choose_tie(point: Point) {
   interrupt()
+
+  // It's gone, if only the abandoned stroke had made it.
+  tie = @frame.ties.find(point) else return
   if @level is none { workshop.take_tool(:cuttings) }
   @chosen_tie = tie
   cutting = next_cutting(tie) else return
@@ -212,7 +219,7 @@ pub fn redo_change() {
 
 // A grown reef shows no handles, so there only the tie points can be pressed.
 pub fn grip_under(spot: Spot, letter_radius: F64) -> Grip? {
-  with_handles = if years.trial is none { @shown } else { empty_placement() }
+  with_handles = if years.trial is none { @dragged } else { empty_placement() }
   grip_at(@frame, with_handles, @selected, spot, letter_radius)
 }
 
@@ -235,7 +242,7 @@ pub fn move_drag(pointer: Int, spot: Spot) {
 
 pub fn finish_drag(pointer: Int) {
   if @drag?.pointer != pointer { return }
-  outcome = copy @shown
+  outcome = copy @dragged
   moved_to = outcome.taken_ties()
     .first_where(tie => @chosen_tie != tie and outcome.slots[tie] != @placement.slots[tie])
   if moved_to is some(tie) { @chosen_tie = tie }

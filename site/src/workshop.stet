@@ -21,15 +21,14 @@ pub var cursor = Square { column: grid_columns / 2, row: grid_rows / 2 }
 
 // Like a drag of a cutting, a stroke changes nothing until it's let go.
 var stroke: Stroke? = none
-pub live has_stroke = @stroke is not none
-live shown = @stroke.map(it => it.outcome(@draft)) else @draft
+pub live stroked = @stroke.map(it => it.outcome(@draft))
 
-pub live frame = @shown.frame()
-pub live placement = Placement.unlimited(@shown.slots())
+pub live frame = @draft.frame()
+pub live placement = Placement.unlimited(@draft.slots())
 
 // Any change to the draft ends its reef, so a survey is always of the present mesh and planting.
 live grown = if game.level is none and years.is_over { years.survey } else { none }
-live flaws_of_reef = reef_flaws(@draft.frame(), @draft.slots(), @grown)
+live flaws_of_reef = reef_flaws(@frame, @draft.slots(), @grown)
 
 pub live flaws = name_flaw(progress.draft_name).map(it => [it] + @flaws_of_reef) else @flaws_of_reef
 
@@ -78,7 +77,7 @@ pub fn move_stroke(pointer: Int, spot: Spot) {
 
 pub fn finish_stroke(pointer: Int) {
   if @stroke?.pointer != pointer { return }
-  outcome = copy @shown
+  outcome = copy @stroked else return
   change(it => { it = outcome })
 }
 
