@@ -68,11 +68,11 @@ The browser keeps each frame's planting, its most stars and its best. Two window
 
 Windows take turns to save progress and My frames, and each hears what the others have saved before it adds its own change. So both windows' work is kept, however busy either has been, and a deleted frame stays deleted. If both change the same planting, name or draft at once, either may win. A planting or a result shows at once, and is saved about a twentieth of a second later. Keeping, renaming and deleting wait for the turn, so a window that hangs during its own holds them up until it recovers or is closed.
 
-A browser can't say when a window has heard everything, which leaves these gaps. None grows with the number of frames kept.
+A browser can't say when a window has heard everything, which leaves these gaps. They're the same with 50 frames kept as with none.
 
 - In its turn, a window listens for a few milliseconds. It could write over the save before, if the browser took longer than that to pass it on.
 - A site on plain http, other than on your own computer, gets no lock to take turns by. There, one of two saves that are within about 30 milliseconds may be lost.
-- A window that's closed or reloaded before its turn saves without waiting. It could write over what another saved during its last step, which is about a tenth of a second at most.
+- A window that's closed or reloaded before its turn saves without waiting, except that it leaves a link unopened. It could write over what another saved in about the last tenth of a second.
 
 The rest is about what's saved, and what happens if it's damaged or old.
 

@@ -129,10 +129,20 @@ test("two windows that keep frames at the very same time, again and again, lose 
   for (const window of windows) await window.shows({ frames: frames.sort() });
 });
 
-test("a window that's reloaded straight after a change has saved it", async t => {
-  const [window] = await twoWindows(t, []);
-  await window.visit();
-  await window.run(`window.isOld = true; location.reload(); press("Hint")`);
-  await window.becomes("window.isOld", undefined);
-  await window.shows({ ties: ["Rose at 30°", "free", "free"] });
-});
+for (const way of ["ties a cutting", "keeps its draft", "renames a frame", "deletes a frame"]) {
+  test(`no work is lost when a window ${way}, and is reloaded before its turn`, async t => {
+    const { first, last, own, after } = ways[way];
+    const [busy, other] = await twoWindows(t, [ledge("Yours")]);
+    await other.reduceMotion();
+    await busy.visit();
+    await other.visit(link({ name: "Yours" }));
+    await other.shows({ title: "Yours" });
+    await first?.(other);
+
+    // This takes a turn, and never ends it.
+    await busy.run(`await new Promise(got => navigator.locks.request("coral-frame", () => new Promise(() => got())))`);
+    await other.run(last);
+    await other.reload();
+    await other.shows({ frames: own.toSorted(), ...(after.ties ? after : {}) });
+  });
+}

@@ -22,7 +22,12 @@ var resizes = 0
 // A press can rearrange the page, as when it ends a reef. If the picture moved under the pointer,
 // that would count as a drag, so it's pinned where it was pressed.
 var pressed_box: page.Rect? = none
-live pinned = if game.drag is not none or workshop.stroked is not none { @pressed_box } else { none }
+
+live pinned = if game.drag is not none or workshop.stroked is not none {
+  @pressed_box
+} else {
+  none
+}
 
 // The page stays long enough to be scrolled this far, so that a press doesn't make it jump.
 pub var held_scroll = 0.0

@@ -10,7 +10,7 @@ import ./progress
 import ./rename
 import ./report { StarRow }
 import ./shelf { max_frames }
-import ./turns { Turn, in_turn }
+import ./turns { Turn, in_turn, in_turn_or_on_closing }
 
 pub var is_listing = false
 
@@ -24,6 +24,7 @@ fn link_to(kept: Kept) -> Text { "{@page_address}#{kept.blueprint().code()}" }
 task watch_for_link {
   restart on router.fragment()
 
+  // A window that's closed while it loads may be seconds behind, so it leaves the link unopened.
   code = router.fragment()
   if not code.is_empty() { await in_turn(turn => open_link(turn, code)) }
 }
@@ -137,7 +138,7 @@ action delete(kept: Kept) {
   )
 
   if not is_sure { return }
-  await in_turn(turn => {
+  await in_turn_or_on_closing(turn => {
     progress.delete(turn, kept)
     game.catch_up()
   })

@@ -12,7 +12,7 @@ import ./placement { Placement }
 import ./save { Best, Progress }
 import ./shelf { Keeping, Renaming, Shelf }
 import ./trial { Trial }
-import ./turns { Turn, in_turn, whenever_closing }
+import ./turns { Turn, in_turn_or_on_closing }
 
 // These are saved apart from the progress, where a window that runs an older page can't drop them.
 const draft_key = "coral-frame-draft"
@@ -76,10 +76,8 @@ action save_soon(change: Change) {
   overlap if running
 
   @unsaved.push(change)
-  await in_turn(turn => save_changes(turn))
+  await in_turn_or_on_closing(turn => save_changes(turn))
 }
-
-task save_on_closing { await whenever_closing(turn => save_changes(turn)) }
 
 fn save_changes(turn: Turn) {
   if @unsaved.is_empty() { return }

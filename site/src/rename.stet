@@ -6,7 +6,7 @@ import ./blueprint { max_name_length }
 import ./kept { Kept }
 import ./progress
 import ./shelf { Renaming }
-import ./turns { in_turn }
+import ./turns { in_turn_or_on_closing }
 
 // This outlasts the frame's buttons, so that the dialog can say if another window has deleted it.
 pub var chosen: Kept? = none
@@ -23,7 +23,9 @@ pub view RenameDialog(kept: Kept) {
     skip if running
 
     typed = copy @name
-    await in_turn(turn => @refusal = refusal_in_words(progress.rename(turn, kept, typed)))
+    await in_turn_or_on_closing(
+      turn => @refusal = refusal_in_words(progress.rename(turn, kept, typed))
+    )
     if @refusal is none { close() } else { Window.focus("new-name") }
   }
 

@@ -26,10 +26,18 @@ fn without_a_lock(save: fn(Turn)) {
   save(Turn {})
 }
 
-// A window that's closing can't wait for its turn.
-pub fn whenever_closing(save: fn(Turn)) {
-  loop {
-    await Window.wait_for(["pagehide"])
-    save(Turn {})
-  }
+// The same, for something that the player has already done, and would lose if the window went.
+pub fn in_turn_or_on_closing(save: fn(Turn)) {
+  is_closing = await race(
+    () => {
+      await in_turn(save)
+      false
+    },
+    () => {
+      await Window.wait_for(["pagehide"])
+      true
+    },
+  )
+
+  if is_closing { save(Turn {}) }
 }

@@ -9,7 +9,7 @@ import ./layout { Spot }
 import ./placement { Placement }
 import ./progress
 import ./stroke { Stroke, Tool }
-import ./turns { in_turn }
+import ./turns { in_turn_or_on_closing }
 import ./years
 
 pub var draft = progress.draft
@@ -55,7 +55,7 @@ pub action keep() {
   skip if running
 
   blueprint = Blueprint.to_keep(progress.draft_name, @draft)
-  await in_turn(turn => game.keep_and_open(turn, blueprint))
+  await in_turn_or_on_closing(turn => game.keep_and_open(turn, blueprint))
 }
 
 pub fn take_tool(chosen: Tool) {
