@@ -119,7 +119,7 @@ The proofs are about the game's rules, and stop short of the page: its controls,
 - **Drafts** (draft.stet). A draft has at most 16 tie points. Drawing, erasing, or adding or removing a tie point changes only that square, so every other cutting stays where it is. Planting changes no mesh or tie point. Which letter goes with which square is only tested.
 - **Made frames** (blueprint.stet, frame.stet). Any frame that opens from a link or a save can be won: the diver's planting ties its whole basket, covers exactly its record, and earns three stars. It also meets the four conditions for Keep this frame. That's because they're checked, by growing it, every time. That a good draft passes the check, and is kept with the goals that the workshop showed, is only tested.
 - **Links** (blueprint.stet, kept.stet, shelf.stet). The code in a link reads back as the same frame, under the name that it had when the link was made. Putting the code in a link and taking it out again, its length, and refusing one that's cut short are only tested.
-- **My frames** (shelf.stet, save.stet). The list has at most 50 frames, none twice, and no two that share their progress. Every frame that's read from a save meets the conditions for keeping it, or was already in that window's list. A new frame is added, at the top, just when it meets them and there's room, and otherwise the list doesn't change. Deleting a frame removes no other, and erasing one frame's progress changes no other's. That the page erases the right frame's progress is only tested.
+- **My frames** (shelf.stet, save.stet). The list has at most 50 frames, none twice, and no two that share their progress. Every frame that's read from a save meets the conditions for keeping it, or was already in that window's list, in which case it isn't checked again. A new frame is added, at the top, just when it meets them and there's room, and otherwise the list doesn't change. Deleting a frame removes no other, and erasing one frame's progress changes no other's. That the page erases the right frame's progress is only tested.
 - **Renaming** (shelf.stet, kept.stet). A frame is renamed just when it's still in the list, the trimmed name has 1 to 30 characters, and no other frame would then be the same. A refusal, or the present name, changes nothing. Otherwise that frame has the trimmed name, and no other changes. The frame keeps its place in the list, its mesh, its tie points, the diver's planting and the key that its progress is saved under, and it's still fit to be kept. That the page then shows the same goals, hints, planting, stars and best is only tested.
 - **Marks** (paint/). Joining tissue is chosen just for relatives that have touched. A fusion's ring is only for two different cuttings of one parent, and a bar only for strangers. Wherever two cuttings meet, a mark of the right kind is chosen within 14 mm. Painting them, and the ripples that spread while the years play, is only tested.
 
@@ -132,9 +132,9 @@ The proofs take the table of sines, each parent's pace, interval and spread, and
 - That no made frame has the key of one of the eight, and that each of the eight's tested placements ties its whole basket, joins every parent, and covers at least 70% of its frame. It's the best that a search found, and you may beat it.
 - Which tie point's letter stands for each cutting in a colony.
 - That a save reads back, and that damage to one frame's part costs no other frame. save.tests and shelf.tests put drawn values and slips of the hand into drawn saves.
-- That no window loses another's work. The scripts in test/ drive real windows, and try every way of saving from one that has fallen behind.
+- That no window loses another's progress or frames. The scripts in test/ drive real windows, and try every way of saving those from one that has fallen behind.
 - That the planting and the draft on show are the saved ones, that the reef on show belongs to them, and that the buttons read the draft without any unfinished stroke. These are checked after every event in the page tests.
-- The rest of the page: dragging, touch, keys, the timeline, undo, the workshop's tools, the dialog for renaming, saving, the notices, two windows at once, a phone's layout, the words and figures that it shows, and sample pixels of the frame. The fish and the diver have only been looked at.
+- The rest of the page: dragging, touch, what a press takes, the picture's staying still, keys, the timeline, undo, the workshop's tools, the dialog for renaming, saving, the notices, two windows at once, a phone's layout, the words and figures that it shows, and sample pixels of the frame. The fish and the diver have only been looked at.
 
 One rule is checked as the page runs: a placement is only grown on a level with the same basket and as many tie points.
 
