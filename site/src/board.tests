@@ -253,3 +253,21 @@ test "a press that ends a reef leaves the page where it is, so that the next can
   slate = tab.bounding_box(css(".slate"))
   expect slate.y + slate.height > 780.0
 }
+
+test "a picture that's partly scrolled out of view stays still, and takes the press where it is" {
+  set_time_limit(120s)
+  tab = open_ledge_draft()
+  tab.resize(390, 800)
+  tab.click("Erase")
+  skip_five_years(tab)
+  tab.scroll_by(canvas, 0.0, tab.bounding_box(canvas).y)
+  tab.hover(canvas)
+  tab.scroll_by(canvas, 0.0, 20.0)
+  before = tab.bounding_box(canvas)
+  expect (before.y + 20.0).abs() < 1.0
+  tab.pointer_down()
+  expect tab.bounding_box(canvas) == before
+  tab.pointer_up()
+  expect tab.bounding_box(canvas) == before
+  expect drawing(tab) == ["######", "######", "######", "#o#.o#"]
+}

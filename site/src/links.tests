@@ -189,3 +189,16 @@ test "a window that slept while another kept a frame loses neither that nor its 
   for blueprint in [ledge(90, 270), ledge(30, 330)] { tab.visit("/#{blueprint.code()}") }
   expect my_frames(tab) == ["Ledge 0", "Ledge 3"] and best(tab) == ["Your best: 14 squares"]
 }
+
+test "the link of a frame that's already in a full list opens it, with its place and its stars" {
+  set_time_limit(120s)
+  newer = List.filled_by(49, i => Blueprint { ..ledge(90, 270), name: "Ledge {i}" })
+  tab = open_with(newer + [ledge(30, 330)])
+  choose_mine(tab, 50)
+  win_by_hints(tab)
+  choose_frame(tab, 1)
+  tab.visit("/#{ledge(30, 330).code()}")
+  expect title(tab) == "Ledge" and best(tab) == ["Your best: 14 squares"]
+  expect not tab.is_visible("Dismiss")
+  expect my_frames(tab) == newer.map(it => "{it.name} 0") + ["Ledge 3"]
+}

@@ -199,3 +199,16 @@ test "a window that finds damage as it saves says so before it writes over it" {
   expect tab.is_visible("A frame in My frames couldn't be read, so it's been left out: Ledge.")
   expect tab.count("Dismiss") == 1
 }
+
+test "one notice names every frame that's left out, and comes back until something is planted" {
+  set_time_limit(120s)
+  unjoined = ["Sill", "Step"].map(name => Blueprint { ..ledge(330, 30), name })
+  tab = open_with([unjoined[0], ledge(30, 330), unjoined[1]])
+  notice = "These frames in My frames couldn't be read, so they've been left out: Sill, Step."
+  expect tab.is_visible(notice) and tab.count("Dismiss") == 1 and my_frames(tab) == ["Ledge 0"]
+  tab.reload()
+  expect tab.is_visible(notice) and tab.count("Dismiss") == 1
+  tab.click("Hint")
+  tab.reload()
+  expect tab.count("Dismiss") == 0 and ties(tab) == ["Rose at 30°", "free", "free"]
+}

@@ -2,8 +2,8 @@ import json
 import test_tabs { BrowserTab, css, in_row, open_tab }
 import ./blueprint { Blueprint }
 import ./maker {
-  choose_mine, goals, keep, keep_ledge, my_frames, open_with, open_workshop, plant_ledge, rename_to,
-  saves, title, win_by_hints,
+  choose_mine, goals, keep, keep_ledge, mesh, my_frames, open_with, open_workshop, plant_ledge,
+  rename_to, saves, title, win_by_hints,
 }
 import ./player { best, choose_frame, findings, press_tie, skip_five_years, ties }
 import ./samples { ledge }
@@ -229,4 +229,41 @@ test "a name from a link, that a field can't hold, is unchanged if it's accepted
   tab.click("Rename")
   tab.press("enter")
   expect tab.count(css(".rename")) == 0 and saves(tab) == before
+}
+
+test "a frame that's renamed \"workshop\" isn't taken for the workshop, nor the workshop for it" {
+  set_time_limit(120s)
+  tab = open_ledge()
+  win_by_hints(tab)
+  rename_to(tab, "workshop")
+  tab.reload()
+  expect title(tab) == "workshop" and ties(tab) == ["Rose at 30°", "Rose at 330°"]
+  expect best(tab) == ["Your best: 14 squares"]
+  tab.click("Make a frame")
+  tab.reload()
+  expect title(tab) == "Workshop" and mesh(tab) == "A frame of 0 squares"
+  expect my_frames(tab) == ["workshop 3"]
+}
+
+test "a rename in another window leaves this one's reef, its stars and its steps to undo" {
+  set_time_limit(120s)
+  (one, other) = (open_ledge(), open_tab("/"))
+  win_by_hints(one)
+  rename_to(other, "Shelf")
+  expect title(one) == "Shelf" and one.count(css(".verdict .earned")) == 3
+  expect findings(one) == ["Rose: 1 colony", "14 of 24 squares covered"]
+  one.click("Undo")
+  for tab in [one, other] {
+    expect ties(tab) == ["Rose at 30°", "free"] and best(tab) == ["Your best: 14 squares"]
+  }
+}
+
+test "a link that's opened while a name is typed closes the dialog, and renames nothing" {
+  set_time_limit(120s)
+  tab = open_ledge()
+  tab.click("Rename")
+  tab.type("New name", "Shelf")
+  tab.visit("/#{ledge(30, 285).code()}")
+  expect tab.count(css("dialog")) == 0 and goals(tab) == [17, 20]
+  expect my_frames(tab) == ["Ledge 0", "Ledge 0"]
 }

@@ -281,3 +281,32 @@ test "damage to the draft costs only the draft, with a notice until the next sav
   tab.reload()
   expect tab.count(css("header .earned")) == 3 and not tab.is_visible("Dismiss")
 }
+
+test "in the draft, a letter is dragged onto another to swap them, or into open water to untie it" {
+  set_time_limit(120s)
+  tab = open_ledge_draft()
+  tab.click("Cuttings")
+  sweep(tab, [(6, 7), (9, 7)])
+  expect ties(tab) == ["Rose at 330°", "Rose at 30°"] and tab.is_visible("Rose at B, 30°")
+  sweep(tab, [(9, 7), (9, 11)])
+  expect ties(tab) == ["Rose at 330°", "free"] and mesh(tab) == "A frame of 24 squares"
+  for _ in 0..2 { tab.click("Undo") }
+  expect ties(tab) == ["Rose at 30°", "Rose at 330°"] and tab.is_disabled("Undo")
+}
+
+test "neither Start from this frame nor Undo touches the draft's name, and a reload ends the steps" {
+  set_time_limit(120s)
+  tab = open_ledge_draft()
+  choose_frame(tab, 1)
+  tab.click("Start from this frame")
+  expect mesh(tab) == "A frame of 52 squares" and ties(tab) == ["free", "free", "free"]
+  expect tab.value("Name") == "Ledge"
+  tab.type("Name", "Sill")
+  tab.click("Undo")
+  for can_redo in [true, false] {
+    expect mesh(tab) == "A frame of 24 squares" and ties(tab) == ["Rose at 30°", "Rose at 330°"]
+    expect tab.value("Name") == "Sill"
+    expect tab.is_disabled("Undo") and tab.is_enabled("Redo") == can_redo
+    tab.reload()
+  }
+}
