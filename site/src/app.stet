@@ -24,7 +24,7 @@ view Page() {
       <h1>"The Coral Frame"</h1>
       <Help/>
       <nav aria-label="Your own frames">
-        <button aria-current={if game.level is none { "page" }} on.click={game.open_workshop()}>
+        <button aria-current={if game.is_in_workshop { "page" }} on.click={game.open_workshop()}>
           "Make a frame"
         </button>
         <button on.click={mine.open_list()}>"My frames"</button>
@@ -32,11 +32,11 @@ view Page() {
       <LevelTabs/>
     </header>
     <tabs.Panel id="levels" class="stage">
-      if game.level is none { <Tools/> }
+      if game.is_in_workshop { <Tools/> }
       <div class="water"><Board/></div>
       <Dock/>
     </tabs.Panel>
-    if game.level is some(level) { <Slate level={level}/> } else { <WorkshopSlate/> }
+    if game.place is :playing(level, _) { <Slate level={level}/> } else { <WorkshopSlate/> }
     if mine.is_listing { <MyFrames/> }
     if rename.chosen is some(kept) { <RenameDialog kept={kept}/> }
     <dialog.ConfirmDialog/>

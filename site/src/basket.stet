@@ -8,7 +8,7 @@ import ./geometry { degrees_per_step }
 pub view Basket() {
   <section class="basket" aria-label="Basket">
     <h2>
-      if game.level is none { "Parents" } else { "Basket" }
+      if game.is_in_workshop { "Parents" } else { "Basket" }
     </h2>
     for parent in game.parents {
       <button
@@ -26,7 +26,7 @@ pub view Basket() {
             "Forks by {2 * parent.spread * degrees_per_step}° every {parent.fork_months} months"
           </small>
         </span>
-        if game.level is not none { <span class="spare">"{game.held.spare(parent)} left"</span> }
+        if not game.is_in_workshop { <span class="spare">"{game.held.spare(parent)} left"</span> }
       </button>
     }
   </section>
@@ -74,10 +74,18 @@ pub view Selection() {
 // The children are the buttons that follow Undo, Redo and Clear.
 pub view Edits(children: view()) {
   <div class="edits">
-    <button class="ghost small" disabled={not game.can_undo} on.click={game.undo_change()}>
+    <button
+      class="ghost small"
+      disabled={not game.can_retrace(:undo)}
+      on.click={game.retrace(:undo)}
+    >
       <Icon name={icons.undo_2}/>"Undo"
     </button>
-    <button class="ghost small" disabled={not game.can_redo} on.click={game.redo_change()}>
+    <button
+      class="ghost small"
+      disabled={not game.can_retrace(:redo)}
+      on.click={game.retrace(:redo)}
+    >
       <Icon name={icons.redo_2}/>"Redo"
     </button>
     <button

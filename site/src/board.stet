@@ -43,7 +43,7 @@ task release_scroll {
 
 task repaint {
   restart on game.shown_frame,
-    game.level is none,
+    game.is_in_workshop,
     game.shown,
     game.drag,
     game.selected,
@@ -56,7 +56,7 @@ task repaint {
   canvas = document.element("canvas#frame")
   pen = fresh_pen(canvas, @width) else return
   pen.translate(margin, margin)
-  if game.level is none { paint_grid(pen, game.shown_frame) }
+  if game.is_in_workshop { paint_grid(pen, game.shown_frame) }
   if years.trial?.reef is some(reef) and years.survey is some(survey) {
     paint_frame(pen, game.shown_frame, survey.covered)
     paint_coral(pen, reef.polyps, reef.contacts, years.time)

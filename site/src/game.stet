@@ -1,5 +1,4 @@
-// The frame on show, and the player's changes to its planting.
-import extra/undo
+// Where the player is, the frame that's on show there, and the changes to its planting.
 import widgets/toasts
 import ./blueprint { Blueprint }
 import ./coral { Parent }
@@ -14,25 +13,34 @@ import ./progress
 import ./shelf { max_frames }
 import ./trial { Trial }
 import ./turns { Turn }
+import ./undoable { Direction, Undoable }
 import ./workshop
 import ./years
 
-// This is none in the workshop, where the frame and its planting are the draft's.
-pub var level = progress.last_level()
-pub live level_index = levels.find_where(it => it.key == @level?.key)
-pub live made = if @level is some(level) { progress.my_frame(level.key) } else { none }
-pub live frame = @level?.frame else workshop.frame
-pub live parents = @level?.parents() else Parent.all.list()
+// A level is one of the eight, or one of My frames. The workshop holds its own draft, since those
+// steps to undo last while a level is played.
+pub type Place = workshop | playing(level: Level, planting: Undoable<Placement>)
+
+// This is saved in place of a level's key, and no level has it.
+const workshop_key = "workshop"
+
+pub var place = last_place()
+pub live is_in_workshop = @place is :workshop
+
+live place_key = if @place is :playing(level, _) { level.key } else { workshop_key }
+pub live level_index = levels.find_where(it => it.key == @place_key)
+pub live made = progress.my_frame(@place_key)
+
+pub live frame = if @place is :playing(level, _) { level.frame } else { workshop.frame }
+pub live parents = if @place is :playing(level, _) { level.parents() } else { Parent.all.list() }
+
+pub live placement = match @place {
+  :workshop => workshop.placement
+  :playing(_, planting) => planting.value
+}
 
 // The workshop's other tools change the mesh, and leave the cuttings alone.
-pub live can_plant = @level is not none or workshop.tool == :cuttings
-
-var level_placement = @level.map(it => progress.saved_placement(it))
-var history = undo.History<Placement>.new()
-
-pub live placement = @level_placement else workshop.placement
-pub live can_undo = if @level is none { workshop.history.can_undo() } else { @history.can_undo() }
-pub live can_redo = if @level is none { workshop.history.can_redo() } else { @history.can_redo() }
+pub live can_plant = not @is_in_workshop or workshop.tool == :cuttings
 
 // A drag changes nothing until it's let go, so it's one step to undo, and leaves no trace if it's
 // interrupted. Meanwhile `held` adds any cutting that its press ties, and `dragged` its move too.
@@ -56,29 +64,29 @@ pub live in_hand = ([@chosen_parent] + @parents).first_where(parent => @held.spa
 // This is none until the five years are over.
 pub live stars = years.verdict?.stars()
 
-pub live best = if @level is some(level) { progress.best(level) } else { none }
-pub live hint = @level?.next_hint(@placement)
+pub live best = if @place is :playing(level, _) { progress.best(level) } else { none }
+pub live hint = if @place is :playing(level, _) { level.next_hint(@placement) } else { none }
 
 // The planting on show is always the saved one, whichever window or button last changed it.
-tested claim @level_placement == @level.map(it => progress.saved_placement(it))
+tested claim if @place is :playing(level, _) { @placement == progress.saved_placement(level) }
 
 // Whatever a button reads is the draft that it will act on, even while a stroke is under way.
-tested claim if @level is none {
+tested claim if @is_in_workshop {
   @frame == workshop.draft.frame() and @placement.slots == workshop.draft.slots()
 }
 
 // The reef on show is always the one that this level's placement grows.
 tested claim if years.trial is some(trial) {
-  match @level {
-    some(level) => trial.level.key == level.key and trial.placement == @placement
-    none => trial.level.frame == @frame and trial.placement.slots == @placement.slots
+  match @place {
+    :playing(level, _) => trial.level.key == level.key and trial.placement == @placement
+    :workshop => trial.level.frame == @frame and trial.placement.slots == @placement.slots
   }
 }
 
 task keep_result {
   restart on years.verdict
 
-  if @level is not none and years.trial is some(trial) and years.is_over {
+  if not @is_in_workshop and years.trial is some(trial) and years.is_over {
     progress.save_result(trial, years.month)
   }
 }
@@ -90,8 +98,19 @@ task forget_choice {
   @chosen_tie = none
 }
 
-pub fn open_level(chosen: Level) {
-  if chosen.key != @level?.key { show(chosen) }
+fn playing(level: Level) -> Place { :playing(level, Undoable(progress.saved_placement(level))) }
+
+fn last_place() -> Place {
+  key = progress.last_place_key()
+  if key == workshop_key { return :workshop }
+  playing(
+    levels.first_where(level => level.key == key)
+      else (progress.my_frame(key)?.as_filed().level() else levels[0])
+  )
+}
+
+pub fn open_level(level: Level) {
+  if level.key != @place_key { go_to(playing(level)) }
 }
 
 pub fn open_made(kept: Kept) {
@@ -109,40 +128,36 @@ pub fn keep_and_open(turn: Turn, blueprint: Blueprint) {
 pub fn refuse(reason: Str) { toasts.show(reason, kind: :warning, duration: 0s) }
 
 pub fn open_workshop() {
-  if @level is not none { show(none) }
+  if not @is_in_workshop { go_to(:workshop) }
 }
 
-fn show(take chosen: Level?) {
+fn go_to(take chosen: Place) {
   interrupt()
-  @level_placement = chosen.map(it => progress.saved_placement(it))
-  @level = chosen
-  @history.clear()
+  @place = chosen
   @chosen_tie = none
 
   // On a phone, the buttons that lead to the workshop or a made frame are far below the picture.
   if @level_index is none { Window.scroll_into_view("top") }
-  progress.save_level(@level)
+  progress.save_place(@place_key)
 }
 
 // Shows what another window has drawn, deleted or planted. The steps to undo would wipe that out.
 pub fn catch_up() {
   workshop.catch_up()
-  played = @level else return
+  :playing(level, planting) = @place else return
   is_deleted = @level_index is none and @made is none
   if is_deleted { return open_level(levels[0]) }
 
-  saved = progress.saved_placement(played)
-  if saved == @placement { return }
+  if progress.saved_placement(level) == planting.value { return }
   interrupt()
-  @level_placement = saved
-  @history.clear()
+  @place = playing(level)
 }
 
 pub fn grow_or_replant() {
   was_planting = years.trial is none
   interrupt()
   if not was_planting or @placement.taken_ties().is_empty() { return }
-  if @level is some(level) { return years.watch(Trial(level, @placement)) }
+  if @place is :playing(level, _) { return years.watch(Trial(level, @placement)) }
 
   // In the workshop, the player is the diver.
   tested = Placement.of(@placement.slots)
@@ -157,7 +172,7 @@ pub fn choose_tie(point: Point) {
 
   // It's gone, if only the abandoned stroke had made it.
   tie = @frame.ties.find(point) else return
-  if @level is none { workshop.take_tool(:cuttings) }
+  if @is_in_workshop { workshop.take_tool(:cuttings) }
   @chosen_tie = tie
   cutting = next_cutting(tie) else return
   change(it => { it.tie(tie, cutting) })
@@ -182,9 +197,9 @@ pub fn untie_selected() {
 
 pub fn take_hint() {
   tie = @hint else return
-  played = @level else return
+  :playing(level, _) = @place else return
   @chosen_tie = tie
-  change(it => played.follow_hint(edit it, tie))
+  change(it => level.follow_hint(edit it, tie))
 }
 
 fn empty_placement() -> Placement { Placement(@placement.basket, @placement.slots.size) }
@@ -199,22 +214,17 @@ pub fn bring_back_best() {
   change(it => { it = planting })
 }
 
-pub fn undo_change() {
-  if not @can_undo { return }
-  interrupt()
-  if @level is none { return workshop.undo_change() }
-  var next = copy @placement
-  @history.undo(edit next)
-  save(next)
+pub fn can_retrace(direction: Direction) -> Bool {
+  match @place {
+    :workshop => workshop.work.can_retrace(direction)
+    :playing(_, planting) => planting.can_retrace(direction)
+  }
 }
 
-pub fn redo_change() {
-  if not @can_redo { return }
-  interrupt()
-  if @level is none { return workshop.redo_change() }
-  var next = copy @placement
-  @history.redo(edit next)
-  save(next)
+pub fn retrace(direction: Direction) {
+  if not can_retrace(direction) { return }
+  if @is_in_workshop { return workshop.take_step(it => it.retrace(direction)) }
+  take_step(it => it.retrace(direction))
 }
 
 // A grown reef shows no handles, so there only the tie points can be pressed.
@@ -261,21 +271,19 @@ pub fn put_down() {
 }
 
 fn change(make_change: fn(edit Placement)) {
-  interrupt()
+  if not @is_in_workshop { return take_step(it => it.change(make_change)) }
   var next = copy @placement
-  if @level is none {
-    make_change(edit next)
-    workshop.change(it => it.replant(next.slots))
-  } else {
-    @history.change(edit next, make_change)
-    save(next)
-  }
+  make_change(edit next)
+  workshop.change(it => it.replant(next.slots))
 }
 
-fn save(after: Placement) {
+fn take_step(step: fn(edit Undoable<Placement>)) {
+  interrupt()
   before = copy @placement
-  @level_placement = after
-  if after != before and @level is some(level) { progress.save_change(level, before, after) }
+  if edit @place is :playing(_, planting) { step(edit planting) }
+  if @place is :playing(level, _) and @placement != before {
+    progress.save_change(level, before, @placement)
+  }
 }
 
 // Ends whatever relies on the frame and its planting staying as they are.

@@ -32,8 +32,8 @@ pub fn press_key(event: KeyEvent) {
     :turn_right => game.turn_selected(1)
     :untie => game.untie_selected()
     :grow => game.grow_or_replant()
-    :undo => game.undo_change()
-    :redo => game.redo_change()
+    :undo => game.retrace(:undo)
+    :redo => game.retrace(:redo)
     :let_go => game.cancel_drag()
   }
 }

@@ -7,7 +7,6 @@ import ./draft { Draft }
 import ./game
 import ./kept { Kept }
 import ./level { Level, Stars, made_prefix }
-import ./levels { levels }
 import ./placement { Placement }
 import ./save { Best, Progress }
 import ./shelf { Keeping, Renaming, Shelf }
@@ -17,9 +16,6 @@ import ./turns { Turn, in_turn_or_on_closing }
 // These are saved apart from the progress, where a window that runs an older page can't drop them.
 const draft_key = "coral-frame-draft"
 const shelf_key = "coral-frame-made"
-
-// This is saved in place of a level's key, and no level has it.
-const in_workshop = "workshop"
 
 live saved = storage.slot(
   "coral-frame",
@@ -144,13 +140,7 @@ fn damage_in_words(reset: [Text]) -> Text {
   }
 }
 
-// This is none if the player was in the workshop.
-pub fn last_level() -> Level? {
-  key = @current.last_level
-  if key == in_workshop { return none }
-  levels.first_where(level => level.key == key)
-    else (my_frame(key)?.as_filed().level() else levels[0])
-}
+pub fn last_place_key() -> Text { @current.last_level }
 
 pub fn most_stars(key: Str) -> Stars { @current.most_stars(key) }
 
@@ -158,7 +148,7 @@ pub fn best(level: Level) -> Best? { @current.best(level) }
 
 pub fn saved_placement(level: Level) -> Placement { @current.placement(level) }
 
-pub fn save_level(level: Level?) { save_soon(:chose(level?.key else in_workshop)) }
+pub fn save_place(key: Str) { save_soon(:chose(key)) }
 
 pub fn save_change(level: Level, before: Placement, after: Placement) {
   save_soon(:replanted(level, before, after))

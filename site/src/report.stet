@@ -90,7 +90,7 @@ pub view Findings(survey: Survey) {
 
   <section class="findings">
     <h2>"Survey"</h2>
-    for parent in game.parents if game.level is not none or survey.colony_count(parent) > 0 {
+    for parent in game.parents if not game.is_in_workshop or survey.colony_count(parent) > 0 {
       <p data-parent={parent.name}>
         <Sprig parent={parent}/>
         <strong>

@@ -14,7 +14,7 @@ live cover = years.survey.map(it => F64(it.covered.size) / F64(game.frame.square
 live fish_due = 3.0 + (36.0 * @cover).round()
 
 live basket = game.parents.flat_map(parent => {
-  List.filled(if game.level is none { 1 } else { game.held.spare(parent) }, parent)
+  List.filled(if game.is_in_workshop { 1 } else { game.held.spare(parent) }, parent)
 })
 
 var scene: Scene? = none

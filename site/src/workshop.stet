@@ -1,5 +1,4 @@
 // The draft in the workshop, and the player's changes to its mesh and tie points.
-import extra/undo
 import widgets/toasts
 import ./blueprint { Blueprint, name_flaw, reef_flaws }
 import ./draft { Draft, grid_columns, grid_rows, max_ties }
@@ -10,10 +9,11 @@ import ./placement { Placement }
 import ./progress
 import ./stroke { Stroke, Tool }
 import ./turns { in_turn_or_on_closing }
+import ./undoable { Undoable }
 import ./years
 
-pub var draft = progress.draft
-pub var history = undo.History<Draft>.new()
+pub var work = Undoable(progress.draft)
+pub live draft = @work.value
 pub var tool = Tool.draw
 
 // The square that the keyboard acts on.
@@ -27,7 +27,7 @@ pub live frame = @draft.frame()
 pub live placement = Placement.unlimited(@draft.slots())
 
 // Any change to the draft ends its reef, so a survey is always of the present mesh and planting.
-live grown = if game.level is none and years.is_over { years.survey } else { none }
+live grown = if game.is_in_workshop and years.is_over { years.survey } else { none }
 live flaws_of_reef = reef_flaws(@frame, @draft.slots(), @grown)
 
 pub live flaws = name_flaw(progress.draft_name).map(it => [it] + @flaws_of_reef) else @flaws_of_reef
@@ -41,9 +41,8 @@ tested claim @draft == progress.draft
 // Shows what another window has drawn. The steps to undo would wipe that out.
 pub fn catch_up() {
   if @draft == progress.draft { return }
-  if game.level is none { game.interrupt() }
-  @draft = progress.draft
-  @history.clear()
+  if game.is_in_workshop { game.interrupt() }
+  @work = Undoable(progress.draft)
 }
 
 pub fn start_from(model: Frame) {
@@ -109,25 +108,11 @@ pub fn erase_all() {
   change(it => { it = Draft() })
 }
 
-pub fn change(make_change: fn(edit Draft)) {
+pub fn change(make_change: fn(edit Draft)) { take_step(it => it.change(make_change)) }
+
+pub fn take_step(step: fn(edit Undoable<Draft>)) {
   game.interrupt()
   before = copy @draft
-  @history.change(edit @draft, make_change)
-  save(before)
-}
-
-pub fn undo_change() {
-  before = copy @draft
-  @history.undo(edit @draft)
-  save(before)
-}
-
-pub fn redo_change() {
-  before = copy @draft
-  @history.redo(edit @draft)
-  save(before)
-}
-
-fn save(before: Draft) {
+  step(edit @work)
   if @draft != before { progress.save_draft(before, @draft) }
 }
