@@ -69,10 +69,10 @@ view Keeping() {
       />
     </label>
     <div class="readiness" aria-live="polite">
-      if workshop.preview is some(level) {
+      if workshop.record is some(record) {
         <h2>"Its goals"</h2>
         <ol>
-          for goal in goals_in_words(level) { <li>{goal}</li> }
+          for goal in goals_in_words(record) { <li>{goal}</li> }
         </ol>
       }
       if not workshop.flaws.is_empty() {

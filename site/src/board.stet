@@ -47,7 +47,7 @@ task repaint {
     game.shown,
     game.drag,
     game.selected,
-    years.trial is none,
+    years.has_reef,
     years.time,
     years.is_playing,
     @resizes
@@ -57,7 +57,7 @@ task repaint {
   pen = fresh_pen(canvas, @width) else return
   pen.translate(margin, margin)
   if game.is_in_workshop { paint_grid(pen, game.shown_frame) }
-  if years.trial?.reef is some(reef) and years.survey is some(survey) {
+  if years.reef is some(reef) and years.survey is some(survey) {
     paint_frame(pen, game.shown_frame, survey.covered)
     paint_coral(pen, reef.polyps, reef.contacts, years.time)
     paint_marks(pen, reef.contacts, years.time, years.is_playing)
@@ -107,7 +107,7 @@ pub view Board() {
 
   <div
     class="board"
-    class.grown={years.trial is not none}
+    class.grown={years.has_reef}
     style.--width={@width}
     style.--height={@height}
     class.pinned={@pinned is not none}

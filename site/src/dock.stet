@@ -8,7 +8,7 @@ import ./years
 
 pub view Dock() {
   <div class="dock">
-    if years.trial is not none {
+    if years.has_reef {
       <Timeline/>
     } else if game.can_plant {
       <Selection/>
@@ -17,11 +17,11 @@ pub view Dock() {
     }
     // One button does both jobs, so that it keeps the focus.
     <button
-      class.primary={years.trial is none and game.placement.is_complete()}
+      class.primary={not years.has_reef and game.placement.is_complete()}
       disabled={game.placement.taken_ties().is_empty()}
       on.click={game.grow_or_replant()}
     >
-      if years.trial is none { "Let five years pass" } else { "Replant" }
+      if years.has_reef { "Replant" } else { "Let five years pass" }
     </button>
   </div>
 }

@@ -1,6 +1,7 @@
 // A frame that's being drawn on the workshop's grid.
 import ./frame { Frame, Square }
-import ./placement { Tied }
+import ./placement { Placement, Tied }
+import ./reef { Reef, grow }
 
 pub const grid_columns = 17
 pub const grid_rows = 13
@@ -128,3 +129,15 @@ pub fn Draft.cropped_drawing(self) -> List<Text> {
 }
 
 pub fn Draft.frame(self) -> Frame { Frame(@drawing().join("\n")) }
+
+// A draft that's been left to grow. It gets no verdict, since its maker is the diver.
+pub type GrownDraft { pub readonly draft: Draft, pub readonly reef: Reef }
+  claim identical(
+    @reef,
+    grow(@draft.frame(), Placement.of(@draft.slots()).cuttings(@draft.frame())),
+  )
+
+pub fn GrownDraft.new(draft: Draft) -> GrownDraft {
+  frame = draft.frame()
+  GrownDraft { draft, reef: grow(frame, Placement.of(draft.slots()).cuttings(frame)) }
+}

@@ -1,7 +1,6 @@
 // Where the player is, the frame that's on show there, and the changes to its planting.
-import widgets/toasts
-import ./blueprint { Blueprint }
 import ./coral { Parent }
+import ./draft { GrownDraft }
 import ./drag { Drag, Grip, grip_at }
 import ./geometry { Point, turned }
 import ./kept { Kept }
@@ -10,9 +9,7 @@ import ./level { Level }
 import ./levels { levels }
 import ./placement { Placement, Tied }
 import ./progress
-import ./shelf { max_frames }
 import ./trial { Trial }
-import ./turns { Turn }
 import ./undoable { Direction, Undoable }
 import ./workshop
 import ./years
@@ -75,20 +72,17 @@ tested claim if @is_in_workshop {
   @frame == workshop.draft.frame() and @placement.slots == workshop.draft.slots()
 }
 
-// The reef on show is always the one that this level's placement grows.
-tested claim if years.trial is some(trial) {
-  match @place {
-    :playing(level, _) => trial.level.key == level.key and trial.placement == @placement
-    :workshop => trial.level.frame == @frame and trial.placement.slots == @placement.slots
-  }
+// The reef on show is always the one that the planting on show grows.
+tested claim match years.growth {
+  some(:trial(trial)) => trial.level.key == @place_key and trial.placement == @placement
+  some(:draft(grown)) => @is_in_workshop and grown.draft == workshop.draft
+  none => true
 }
 
 task keep_result {
   restart on years.verdict
 
-  if not @is_in_workshop and years.trial is some(trial) and years.is_over {
-    progress.save_result(trial, years.month)
-  }
+  if years.trial is some(trial) and years.is_over { progress.save_result(trial, years.month) }
 }
 
 // Once the letters have changed, the chosen one may stand for another cutting.
@@ -117,16 +111,6 @@ pub fn open_made(kept: Kept) {
   open_level(kept.as_filed().level() else panic("only a sound frame is kept"))
 }
 
-pub fn keep_and_open(turn: Turn, blueprint: Blueprint) {
-  match progress.keep(turn, blueprint) {
-    :added(kept) | :already_kept(kept) => open_made(kept)
-    :full => refuse("My frames already holds {max_frames}. Delete one to make room for another.")
-    :unsound => refuse("That link couldn't be read, since the workshop wouldn't keep its frame.")
-  }
-}
-
-pub fn refuse(reason: Str) { toasts.show(reason, kind: :warning, duration: 0s) }
-
 pub fn open_workshop() {
   if not @is_in_workshop { go_to(:workshop) }
 }
@@ -154,14 +138,13 @@ pub fn catch_up() {
 }
 
 pub fn grow_or_replant() {
-  was_planting = years.trial is none
+  had_reef = years.has_reef
   interrupt()
-  if not was_planting or @placement.taken_ties().is_empty() { return }
-  if @place is :playing(level, _) { return years.watch(Trial(level, @placement)) }
-
-  // In the workshop, the player is the diver.
-  tested = Placement.of(@placement.slots)
-  years.watch(Trial(Level.made("", "", @frame, tested), tested))
+  if had_reef or @placement.taken_ties().is_empty() { return }
+  match @place {
+    :workshop => years.watch(:draft(GrownDraft(workshop.draft)))
+    :playing(level, planting) => years.watch(:trial(Trial(level, planting.value)))
+  }
 }
 
 pub fn pick_up(parent: Parent) { @chosen_parent = parent }
@@ -229,7 +212,7 @@ pub fn retrace(direction: Direction) {
 
 // A grown reef shows no handles, so there only the tie points can be pressed.
 pub fn grip_under(spot: Spot, letter_radius: F64) -> Grip? {
-  with_handles = if years.trial is none { @dragged } else { empty_placement() }
+  with_handles = if years.has_reef { empty_placement() } else { @dragged }
   grip_at(@frame, with_handles, @selected, spot, letter_radius)
 }
 

@@ -18,7 +18,7 @@ const commands = [
 ]
 
 // While the reef grows, the arrow keys are left to the timeline.
-live available = commands.filter(it => years.trial is none or it.id is :grow | :undo | :redo)
+live available = commands.filter(it => not years.has_reef or it.id is :grow | :undo | :redo)
 
 var listener = shortcuts.Listener()
 

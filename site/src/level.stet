@@ -58,8 +58,10 @@ pub fn survey_after_five_years(frame: Frame, placement: Placement) -> Survey {
 pub fn Level.goal(self) -> Int {
   claim every cover: Int { (cover >= result) == (100 * cover >= 85 * @record) }
 
-  (@record * goal_percent).ceil_div(100)
+  goal_for(@record)
 }
+
+pub fn goal_for(record: Size) -> Int { (record * goal_percent).ceil_div(100) }
 
 pub fn Level.parents(self) -> List<Parent> {
   claim every parent: Parent { result.has(parent) == @tested.basket.has(parent) }

@@ -2,6 +2,7 @@
 import browser
 import router
 import widgets/dialog
+import widgets/toasts
 import ./blueprint { Blueprint }
 import ./frame { square_at }
 import ./game
@@ -35,10 +36,20 @@ fn open_link(turn: Turn, code: Str) {
   @is_listing = false
   rename.close()
   match Blueprint.from_code(code) {
-    some(blueprint) => game.keep_and_open(turn, blueprint)
-    none => game.refuse("That link couldn't be read. It may have been cut short.")
+    some(blueprint) => keep_and_open(turn, blueprint)
+    none => refuse("That link couldn't be read. It may have been cut short.")
   }
 }
+
+pub fn keep_and_open(turn: Turn, blueprint: Blueprint) {
+  match progress.keep(turn, blueprint) {
+    :added(kept) | :already_kept(kept) => game.open_made(kept)
+    :full => refuse("My frames already holds {max_frames}. Delete one to make room for another.")
+    :unsound => refuse("That link couldn't be read, since the workshop wouldn't keep its frame.")
+  }
+}
+
+fn refuse(reason: Str) { toasts.show(reason, kind: :warning, duration: 0s) }
 
 pub view MyFrames() {
   <dialog.Dialog class="mine" aria-label="My frames" on.close={@is_listing = false}>

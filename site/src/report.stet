@@ -4,7 +4,7 @@ import ./basket { Sprig }
 import ./coral { Parent }
 import ./frame { tie_letter }
 import ./game
-import ./level { Level }
+import ./level { Level, goal_for }
 import ./levels { levels }
 import ./survey { Survey }
 import ./trial { Verdict }
@@ -17,11 +17,11 @@ pub view StarRow(earned: Int, out_of: Int = 3) {
   </span>
 }
 
-pub fn goals_in_words(level: Level) -> List<Text> {
+pub fn goals_in_words(record: Size) -> List<Text> {
   [
     "Tie every cutting, and grow one colony per parent",
-    "Also cover {level.goal()} squares",
-    "Match the diver's {level.record} squares",
+    "Also cover {goal_for(record)} squares",
+    "Match the diver's {record} squares",
   ]
 }
 
@@ -30,7 +30,7 @@ pub view Goals(level: Level) {
 
   <section class="goals">
     <h2>"Goals"</h2>
-    for i, goal in goals_in_words(level) key i {
+    for i, goal in goals_in_words(level.record) key i {
       <p>
         <StarRow earned={if i < earned { 1 } else { 0 }} out_of={1}/>{goal}
       </p>

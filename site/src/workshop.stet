@@ -5,6 +5,7 @@ import ./draft { Draft, grid_columns, grid_rows, max_ties }
 import ./frame { Frame, Square }
 import ./game
 import ./layout { Spot }
+import ./mine
 import ./placement { Placement }
 import ./progress
 import ./stroke { Stroke, Tool }
@@ -32,8 +33,8 @@ live flaws_of_reef = reef_flaws(@frame, @draft.slots(), @grown)
 
 pub live flaws = name_flaw(progress.draft_name).map(it => [it] + @flaws_of_reef) else @flaws_of_reef
 
-// The level that the draft would make, once its planting is fit to be the diver's.
-pub live preview = if @flaws_of_reef.is_empty() { years.trial?.level } else { none }
+// The record that the draft would set, once its planting is fit to be the diver's.
+pub live record = if @flaws_of_reef.is_empty() { @grown?.covered.size } else { none }
 
 // The draft on show is always the saved one, whichever window last changed it.
 tested claim @draft == progress.draft
@@ -54,7 +55,7 @@ pub action keep() {
   skip if running
 
   blueprint = Blueprint.to_keep(progress.draft_name, @draft)
-  await in_turn_or_on_closing(turn => game.keep_and_open(turn, blueprint))
+  await in_turn_or_on_closing(turn => mine.keep_and_open(turn, blueprint))
 }
 
 pub fn take_tool(chosen: Tool) {

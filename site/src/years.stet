@@ -1,18 +1,31 @@
 // The five years, as the player watches them pass.
 import ./coral { last_month }
+import ./draft { GrownDraft }
+import ./reef { Reef }
 import ./survey { Survey }
 import ./trial { Trial }
 
 const months_a_second = 12.0
 
+pub type Growth = trial(Trial) | draft(GrownDraft)
+
 // This is none while the player is planting.
-pub var trial: Trial? = none
+pub var growth: Growth? = none
+pub live has_reef = @growth is not none
+pub live trial: Trial? = if @growth is some(:trial(trial)) { trial } else { none }
+
+pub live reef: Reef? = match @growth {
+  some(:trial(trial)) => trial.reef
+  some(:draft(grown)) => grown.reef
+  none => none
+}
+
 pub var is_playing = false
 
 // The reef has already been grown, so time only decides how much of it shows.
 pub var time = 0.0
 pub live month = @time.floor().to_int_clamped(0, last_month)
-pub live survey = @trial.map(it => Survey(it.reef, @month))
+pub live survey = @reef.map(it => Survey(it, @month))
 pub live verdict = @trial?.verdict(@month)
 pub live is_over = @month == last_month
 
@@ -32,8 +45,8 @@ task pass_time {
   @is_playing = false
 }
 
-pub fn watch(take grown: Trial) {
-  @trial = grown
+pub fn watch(take growth: Growth) {
+  @growth = growth
   @time = 0.0
   if Window.matches_media("(prefers-reduced-motion: reduce)") {
     go_to(last_month)
@@ -53,6 +66,6 @@ pub fn go_to(chosen_month: Int) {
 }
 
 pub fn rewind() {
-  @trial = none
+  @growth = none
   go_to(0)
 }
