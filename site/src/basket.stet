@@ -4,6 +4,7 @@ import ./coral { Parent }
 import ./frame { tie_letter }
 import ./game
 import ./geometry { degrees_per_step }
+import ./hand
 
 pub view Basket() {
   <section class="basket" aria-label="Basket">
@@ -14,9 +15,9 @@ pub view Basket() {
       <button
         class="plain"
         data-parent={parent.name}
-        aria-pressed={game.in_hand == parent}
-        disabled={game.held.spare(parent) == 0}
-        on.click={game.pick_up(parent)}
+        aria-pressed={hand.next_parent == parent}
+        disabled={hand.spare(parent) == 0}
+        on.click={hand.pick_up(parent)}
       >
         <Sprig parent={parent}/>
         <span>
@@ -26,7 +27,7 @@ pub view Basket() {
             "Forks by {2 * parent.spread * degrees_per_step}° every {parent.fork_months} months"
           </small>
         </span>
-        if not game.is_in_workshop { <span class="spare">"{game.held.spare(parent)} left"</span> }
+        if not game.is_in_workshop { <span class="spare">"{hand.spare(parent)} left"</span> }
       </button>
     }
   </section>
@@ -50,20 +51,20 @@ pub view Sprig(parent: Parent) {
 
 pub view Selection() {
   <div class="selection" tabindex="-1">
-    if game.selected is some(tie) and game.held.slots[tie] is some(cutting) {
-      <button class="icon" aria-label="Turn left" on.click={game.turn_selected(-1)}>
+    if hand.selected is some(tie) and hand.selected_cutting is some(cutting) {
+      <button class="icon" aria-label="Turn left" on.click={hand.turn_selected(-1)}>
         <Icon name={icons.rotate_ccw}/>
       </button>
       <output>
         "{cutting.parent.title} at {tie_letter(tie)}, {cutting.heading * degrees_per_step}°"
       </output>
-      <button class="icon" aria-label="Turn right" on.click={game.turn_selected(1)}>
+      <button class="icon" aria-label="Turn right" on.click={hand.turn_selected(1)}>
         <Icon name={icons.rotate_cw}/>
       </button>
-      <button class="ghost" on.click={game.untie_selected()}>"Untie"</button>
+      <button class="ghost" on.click={hand.untie_selected()}>"Untie"</button>
     } else if game.frame.ties.is_empty() {
       <p>"Cuttings need tie points, so add some first."</p>
-    } else if game.in_hand is some(parent) {
+    } else if hand.next_parent is some(parent) {
       <p>"Press a tie point to tie a {parent.title} cutting, and drag to aim it."</p>
     } else {
       <p>"Choose a cutting to turn it."</p>

@@ -5,6 +5,8 @@ import ./drag { bottom_to_top }
 import ./frame { tie_letter }
 import ./game
 import ./geometry { Heading, Point, degrees_per_step }
+import ./gesture
+import ./hand
 import ./layout { Spot, margin, picture_height, picture_width, spot_of, square_size }
 import ./paint/branches { paint_coral }
 import ./paint/brush { fresh_pen }
@@ -23,11 +25,7 @@ var resizes = 0
 // that would count as a drag, so it's pinned where it was pressed.
 var pressed_box: page.Rect? = none
 
-live pinned = if game.drag is not none or workshop.stroked is not none {
-  @pressed_box
-} else {
-  none
-}
+live pinned = if gesture.is_under_way { @pressed_box } else { none }
 
 // The page stays long enough to be scrolled this far, so that a press doesn't make it jump.
 pub var held_scroll = 0.0
@@ -42,11 +40,11 @@ task release_scroll {
 }
 
 task repaint {
-  restart on game.shown_frame,
+  restart on gesture.preview_frame,
     game.is_in_workshop,
-    game.shown,
-    game.drag,
-    game.selected,
+    gesture.preview_placement,
+    gesture.drag,
+    hand.selected,
     years.has_reef,
     years.time,
     years.is_playing,
@@ -56,9 +54,9 @@ task repaint {
   canvas = document.element("canvas#frame")
   pen = fresh_pen(canvas, @width) else return
   pen.translate(margin, margin)
-  if game.is_in_workshop { paint_grid(pen, game.shown_frame) }
+  if game.is_in_workshop { paint_grid(pen, gesture.preview_frame) }
   if years.reef is some(reef) and years.survey is some(survey) {
-    paint_frame(pen, game.shown_frame, survey.covered)
+    paint_frame(pen, gesture.preview_frame, survey.covered)
     paint_coral(pen, reef.polyps, reef.contacts, years.time)
     paint_marks(pen, reef.contacts, years.time, years.is_playing)
   } else {
@@ -67,14 +65,14 @@ task repaint {
 }
 
 fn paint_plan(pen: CanvasRenderingContext2D) {
-  frame = game.shown_frame
+  frame = gesture.preview_frame
   paint_frame(pen, frame, none)
-  for tie in bottom_to_top(game.shown, game.selected) {
-    cutting = game.shown.cutting(frame, tie) else continue
-    paint_cutting(pen, frame, cutting, game.selected == tie)
+  for tie in bottom_to_top(gesture.preview_placement, hand.selected) {
+    cutting = gesture.preview_placement.cutting(frame, tie) else continue
+    paint_cutting(pen, frame, cutting, hand.selected == tie)
   }
 
-  drag = game.drag else return
+  drag = gesture.drag else return
   carried = game.placement.cutting(frame, drag.grip.tie) else return
   if drag.grip.part == :knot and drag.reached is some(spot) { paint_carried(pen, carried, spot) }
 }
@@ -95,11 +93,7 @@ fn press(event: PointerEvent) {
   document.element("div.stage").focus(prevent_scroll: true)
   @pressed_box = page.rect(".board")
   @held_scroll = window.scroll_y
-  if game.can_plant {
-    game.start_drag(event.id, spot_under(event), letter_radius(event))
-  } else {
-    workshop.start_stroke(event.id, spot_under(event))
-  }
+  gesture.start(event.id, spot_under(event), letter_radius(event))
 }
 
 pub view Board() {
@@ -118,25 +112,21 @@ pub view Board() {
     <canvas
       id="frame"
       role="img"
-      aria-label="A frame of {game.shown_frame.squares.size} squares"
+      aria-label="A frame of {gesture.preview_frame.squares.size} squares"
       class.can-draw={not game.can_plant}
       class.can-grab={@can_grab and game.can_plant}
-      class.grabbing={game.drag is not none}
+      class.grabbing={gesture.drag is not none}
       on.pointerdown={if event.button == 0 { press(event) }}
       on.pointermove={
-        game.move_drag(event.id, spot_under(event))
-        workshop.move_stroke(event.id, spot_under(event))
-        @can_grab = game.grip_under(spot_under(event), letter_radius(event)) is not none
+        gesture.move(event.id, spot_under(event))
+        @can_grab = gesture.grip_under(spot_under(event), letter_radius(event)) is not none
       }
-      on.pointerup={
-        game.finish_drag(event.id)
-        workshop.finish_stroke(event.id)
-      }
-      on.pointercancel={game.cancel_drag()}
+      on.pointerup={gesture.finish(event.id)}
+      on.pointercancel={gesture.abandon()}
       on.mount={ResizeObserver(_ => @resizes += 1).observe(element)}
     ></canvas>
     if not game.can_plant { <Cursor/> }
-    for tie, point in game.shown_frame.ties key point {
+    for tie, point in gesture.preview_frame.ties key point {
       <TiePoint tie={tie} point={point}/>
     }
   </div>
@@ -147,17 +137,17 @@ fn points_down(heading: Heading) -> Bool { 90 < heading * degrees_per_step < 270
 // The pointer passes through these buttons to the canvas. They serve keyboards and screen readers.
 view TiePoint(tie: Int, point: Point) {
   spot = spot_of(point)
-  slot = game.shown.slots[tie]
+  slot = gesture.preview_placement.slots[tie]
   state = slot.map(it => "{it.parent.title} at {it.heading * degrees_per_step}°") else "free"
 
   <button
     class="tie plain"
-    class.inviting={slot is none and game.can_plant and game.in_hand is not none}
+    class.inviting={slot is none and game.can_plant and hand.next_parent is not none}
     data-parent={slot?.parent.name}
     style.left="{100.0 * (spot.x + margin) / @width}%"
     style.top="{100.0 * (spot.y + margin) / @height}%"
     aria-label="Tie point {tie_letter(tie)}: {state}"
-    on.click={game.choose_tie(point)}
+    on.click={hand.choose_tie(point)}
   >
     {tie_letter(tie)}
     if slot is some(cutting) {
@@ -182,9 +172,9 @@ fn steer_cursor(event: KeyEvent) {
 view Cursor() {
   square = workshop.cursor
   spot = spot_of(square.center())
-  contents: Text = match game.shown_frame.ties.find(square.center()) {
+  contents: Text = match gesture.preview_frame.ties.find(square.center()) {
     some(tie) => "tie point {tie_letter(tie)}"
-    none => if game.shown_frame.squares.has(square) { "mesh" } else { "water" }
+    none => if gesture.preview_frame.squares.has(square) { "mesh" } else { "water" }
   }
 
   <div

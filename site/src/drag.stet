@@ -18,7 +18,7 @@ pub data Grip { tie: Int, part: Part }
 
 // `new_cutting` is what the press took from the basket, and `reached` is none until the pointer has
 // moved.
-pub data Drag { pointer: Int, grip: Grip, new_cutting: Tied? = none, reached: Spot? = none }
+pub data Drag { grip: Grip, new_cutting: Tied? = none, reached: Spot? = none }
 
 pub fn handle_of(cutting: Cutting) -> Spot {
   spot_of(cutting.at).moved(angle_of(cutting.heading), handle_distance)
@@ -63,6 +63,7 @@ pub fn Drag.with_new_cutting(self, take placement: Placement) -> Placement {
 
 // The placement that there would be if the pointer were let go now.
 pub fn Drag.outcome(self, frame: Frame, take placement: Placement) -> Placement {
+  placement = @with_new_cutting(placement)
   spot = @reached else return placement
   knot = spot_of(frame.ties[@grip.tie])
   if spot.distance_to(knot) <= grab_distance { return placement }

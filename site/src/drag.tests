@@ -12,7 +12,7 @@ test "a knot that's let go between two neighboring tie points goes to the nearer
   var placement = Placement([:rose], 3)
   placement.tie(0, Tied { parent: :rose, heading: 0 })
   (x, tie) = each((115.0, 1), (129.0, 2))
-  carrying = Drag { pointer: 1, grip: Grip { tie: 0, part: :knot }, reached: Spot { x, y: 20.0 } }
+  carrying = Drag { grip: Grip { tie: 0, part: :knot }, reached: Spot { x, y: 20.0 } }
   expect carrying.outcome(Frame("o#oo"), placement).taken_ties() == [tie]
 }
 

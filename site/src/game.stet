@@ -1,13 +1,12 @@
 // Where the player is, the frame that's on show there, and the changes to its planting.
 import ./coral { Parent }
 import ./draft { GrownDraft }
-import ./drag { Drag, Grip, grip_at }
-import ./geometry { Point, turned }
+import ./gesture
+import ./hand
 import ./kept { Kept }
-import ./layout { Spot, inward_heading }
 import ./level { Level }
 import ./levels { levels }
-import ./placement { Placement, Tied }
+import ./placement { Placement }
 import ./progress
 import ./trial { Trial }
 import ./undoable { Direction, Undoable }
@@ -39,25 +38,6 @@ pub live placement = match @place {
 // The workshop's other tools change the mesh, and leave the cuttings alone.
 pub live can_plant = not @is_in_workshop or workshop.tool == :cuttings
 
-// A drag changes nothing until it's let go, so it's one step to undo, and leaves no trace if it's
-// interrupted. Meanwhile `held` adds any cutting that its press ties, and `dragged` its move too.
-pub var drag: Drag? = none
-pub live held = @drag.map(it => it.with_new_cutting(@placement)) else @placement
-live dragged = @drag.map(it => it.outcome(@frame, @held)) else @placement
-
-// These are only for the picture. A stroke can change its letters, and a button would abandon that.
-pub live shown_frame = workshop.stroked?.frame() else @frame
-pub live shown = workshop.stroked.map(it => Placement.unlimited(it.slots())) else @dragged
-
-var chosen_tie: Int? = none
-var chosen_parent = Parent.rose
-
-// The tie point whose cutting the buttons and keys act on.
-pub live selected = @held.taken_ties().first_where(tie => @chosen_tie == tie)
-
-// The parent of the next cutting to be tied. When one runs out, the next takes over.
-pub live in_hand = ([@chosen_parent] + @parents).first_where(parent => @held.spare(parent) > 0)
-
 // This is none until the five years are over.
 pub live stars = years.verdict?.stars()
 
@@ -83,13 +63,6 @@ task keep_result {
   restart on years.verdict
 
   if years.trial is some(trial) and years.is_over { progress.save_result(trial, years.month) }
-}
-
-// Once the letters have changed, the chosen one may stand for another cutting.
-task forget_choice {
-  restart on @frame.ties
-
-  @chosen_tie = none
 }
 
 fn playing(level: Level) -> Place { :playing(level, Undoable(progress.saved_placement(level))) }
@@ -118,7 +91,7 @@ pub fn open_workshop() {
 fn go_to(take chosen: Place) {
   interrupt()
   @place = chosen
-  @chosen_tie = none
+  hand.deselect()
 
   // On a phone, the buttons that lead to the workshop or a made frame are far below the picture.
   if @level_index is none { Window.scroll_into_view("top") }
@@ -147,45 +120,14 @@ pub fn grow_or_replant() {
   }
 }
 
-pub fn pick_up(parent: Parent) { @chosen_parent = parent }
-
-// Selects a tie point, and ties the cutting in hand there if it's free.
-pub fn choose_tie(point: Point) {
-  interrupt()
-
-  // It's gone, if only the abandoned stroke had made it.
-  tie = @frame.ties.find(point) else return
-  if @is_in_workshop { workshop.take_tool(:cuttings) }
-  @chosen_tie = tie
-  cutting = next_cutting(tie) else return
-  change(it => { it.tie(tie, cutting) })
-}
-
-fn next_cutting(tie: Int) -> Tied? {
-  Tied { parent: try @in_hand, heading: inward_heading(@frame, tie) }
-}
-
-pub fn turn_selected(steps: Int) {
-  tie = @selected else return
-  cutting = @placement.slots[tie] else return
-  change(it => it.aim(tie, turned(cutting.heading, steps)))
-}
-
-pub fn untie_selected() {
-  tie = @selected else return
-  cutting = @held.slots[tie] else return
-  @chosen_parent = cutting.parent
-  change(it => it.untie(tie))
-}
-
 pub fn take_hint() {
   tie = @hint else return
   :playing(level, _) = @place else return
-  @chosen_tie = tie
+  hand.select(tie)
   change(it => level.follow_hint(edit it, tie))
 }
 
-fn empty_placement() -> Placement { Placement(@placement.basket, @placement.slots.size) }
+pub fn empty_placement() -> Placement { Placement(@placement.basket, @placement.slots.size) }
 
 pub fn clear() {
   empty = empty_placement()
@@ -210,50 +152,7 @@ pub fn retrace(direction: Direction) {
   take_step(it => it.retrace(direction))
 }
 
-// A grown reef shows no handles, so there only the tie points can be pressed.
-pub fn grip_under(spot: Spot, letter_radius: F64) -> Grip? {
-  with_handles = if years.has_reef { empty_placement() } else { @dragged }
-  grip_at(@frame, with_handles, @selected, spot, letter_radius)
-}
-
-// A press on a free tie point ties a cutting there, and the rest of that drag aims it.
-pub fn start_drag(pointer: Int, spot: Spot, letter_radius: F64) {
-  if @drag is some(drag) and drag.pointer != pointer { return }
-  grip = grip_under(spot, letter_radius) else return
-  interrupt()
-  @chosen_tie = grip.tie
-  @drag = if @placement.slots[grip.tie] is none {
-    Drag { pointer, grip: Grip { ..grip, part: :handle }, new_cutting: next_cutting(grip.tie) }
-  } else {
-    Drag { pointer, grip }
-  }
-}
-
-pub fn move_drag(pointer: Int, spot: Spot) {
-  if @drag is some(drag) and drag.pointer == pointer { @drag = Drag { ..drag, reached: spot } }
-}
-
-pub fn finish_drag(pointer: Int) {
-  if @drag?.pointer != pointer { return }
-  outcome = copy @dragged
-  moved_to = outcome.taken_ties()
-    .first_where(tie => @chosen_tie != tie and outcome.slots[tie] != @placement.slots[tie])
-  if moved_to is some(tie) { @chosen_tie = tie }
-  change(it => { it = outcome })
-}
-
-pub fn cancel_drag() {
-  @drag = none
-  workshop.cancel_stroke()
-}
-
-// Lets go of whatever is being dragged or turned.
-pub fn put_down() {
-  cancel_drag()
-  @chosen_tie = none
-}
-
-fn change(make_change: fn(edit Placement)) {
+pub fn change(make_change: fn(edit Placement)) {
   if not @is_in_workshop { return take_step(it => it.change(make_change)) }
   var next = copy @placement
   make_change(edit next)
@@ -271,6 +170,6 @@ fn take_step(step: fn(edit Undoable<Placement>)) {
 
 // Ends whatever relies on the frame and its planting staying as they are.
 pub fn interrupt() {
-  cancel_drag()
+  gesture.abandon()
   years.rewind()
 }

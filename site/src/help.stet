@@ -3,6 +3,8 @@ import browser
 import widgets/dialog
 import widgets/shortcuts { Command }
 import ./game
+import ./gesture
+import ./hand
 import ./years
 
 type Action = turn_left | turn_right | untie | grow | undo | redo | let_go
@@ -28,13 +30,13 @@ pub fn press_key(event: KeyEvent) {
   key = KeyEvent { ..event, in_text_field: event.in_text_field or is_read_only }
   chosen = @listener.press(key, @available) else return
   match chosen {
-    :turn_left => game.turn_selected(-1)
-    :turn_right => game.turn_selected(1)
-    :untie => game.untie_selected()
+    :turn_left => hand.turn_selected(-1)
+    :turn_right => hand.turn_selected(1)
+    :untie => hand.untie_selected()
     :grow => game.grow_or_replant()
     :undo => game.retrace(:undo)
     :redo => game.retrace(:redo)
-    :let_go => game.cancel_drag()
+    :let_go => gesture.abandon()
   }
 }
 

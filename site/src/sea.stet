@@ -1,6 +1,7 @@
 // The sea behind the page. Fish gather as the coral covers the frame.
 import browser
 import ./game
+import ./hand
 import ./layout { Spot }
 import ./paint/brush { fresh_pen }
 import ./paint/diver { paint_diver }
@@ -14,7 +15,7 @@ live cover = years.survey.map(it => F64(it.covered.size) / F64(game.frame.square
 live fish_due = 3.0 + (36.0 * @cover).round()
 
 live basket = game.parents.flat_map(parent => {
-  List.filled(if game.is_in_workshop { 1 } else { game.held.spare(parent) }, parent)
+  List.filled(if game.is_in_workshop { 1 } else { hand.spare(parent) }, parent)
 })
 
 var scene: Scene? = none

@@ -22,12 +22,12 @@ pub fn Tool.apply(self, edit draft: Draft, square: Square) {
   }
 }
 
-pub type Stroke { pub readonly pointer: Int, tool: Tool, reached: Spot, squares: Set<Square> }
+pub type Stroke { tool: Tool, reached: Spot, squares: Set<Square> }
 
-pub fn Stroke.new(pointer: Int, tool: Tool, spot: Spot) -> Stroke {
+pub fn Stroke.new(tool: Tool, spot: Spot) -> Stroke {
   var squares = Set<Square>()
   if spot.square() is some(square) { squares.add(square) }
-  Stroke { pointer, tool, reached: spot, squares }
+  Stroke { tool, reached: spot, squares }
 }
 
 // A tie point goes where it was pressed, even if the pointer slips.

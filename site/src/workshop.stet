@@ -4,11 +4,12 @@ import ./blueprint { Blueprint, name_flaw, reef_flaws }
 import ./draft { Draft, grid_columns, grid_rows, max_ties }
 import ./frame { Frame, Square }
 import ./game
-import ./layout { Spot }
+import ./gesture
+import ./hand
 import ./mine
 import ./placement { Placement }
 import ./progress
-import ./stroke { Stroke, Tool }
+import ./stroke { Tool }
 import ./turns { in_turn_or_on_closing }
 import ./undoable { Undoable }
 import ./years
@@ -19,10 +20,6 @@ pub var tool = Tool.draw
 
 // The square that the keyboard acts on.
 pub var cursor = Square { column: grid_columns / 2, row: grid_rows / 2 }
-
-// Like a drag of a cutting, a stroke changes nothing until it's let go.
-var stroke: Stroke? = none
-pub live stroked = @stroke.map(it => it.outcome(@draft))
 
 pub live frame = @draft.frame()
 pub live placement = Placement.unlimited(@draft.slots())
@@ -60,28 +57,10 @@ pub action keep() {
 
 pub fn take_tool(chosen: Tool) {
   if chosen == @tool { return }
-  game.put_down()
+  gesture.abandon()
+  hand.deselect()
   @tool = chosen
 }
-
-pub fn start_stroke(pointer: Int, spot: Spot) {
-  if @stroke is some(stroke) and stroke.pointer != pointer { return }
-  if spot.square() is some(square) and not allows(square) { return }
-  game.interrupt()
-  @stroke = Stroke(pointer, @tool, spot)
-}
-
-pub fn move_stroke(pointer: Int, spot: Spot) {
-  if edit @stroke is some(stroke) and stroke.pointer == pointer { stroke.move_to(spot) }
-}
-
-pub fn finish_stroke(pointer: Int) {
-  if @stroke?.pointer != pointer { return }
-  outcome = copy @stroked else return
-  change(it => { it = outcome })
-}
-
-pub fn cancel_stroke() { @stroke = none }
 
 pub fn move_cursor(across: Int, down: Int) {
   next = Square { column: @cursor.column + across, row: @cursor.row + down }
@@ -93,7 +72,7 @@ pub fn press_cursor() {
 }
 
 // Says why, if a tie point can't go in this square.
-fn allows(square: Square) -> Bool {
+pub fn allows(square: Square) -> Bool {
   if @tool != :tie_points { return true }
   match @draft.at(square) {
     some(:water) => toasts.show("A tie point needs a square of mesh, so draw one first.")
