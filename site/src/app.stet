@@ -10,9 +10,9 @@ import ./help { Help, press_key }
 import ./level { Level }
 import ./levels { levels }
 import ./mine { FrameButtons, MyFrames }
-import ./progress
 import ./rename { RenameDialog }
 import ./report { Findings, Goals, Outcome, StarRow, YourBest }
+import ./saved_progress
 import ./sea { Sea }
 import ./workshop
 import ./years
@@ -55,7 +55,7 @@ view LevelTabs() {
     view label(index) {
       "{index + 1}"
       <span class="sr-only">" {levels[index].name}"</span>
-      <StarRow earned={progress.most_stars(levels[index].key)}/>
+      <StarRow earned={saved_progress.most_stars(levels[index].key)}/>
     }
   </tabs.Tabs>
 }

@@ -3,8 +3,8 @@ import icons { Icon }
 import ./basket { Basket, Edits }
 import ./blueprint { Flaw, max_name_length }
 import ./draft { Draft }
-import ./progress
 import ./report { Findings, goals_in_words }
+import ./saved_draft
 import ./stroke { Tool }
 import ./workshop
 import ./years
@@ -64,8 +64,8 @@ view Keeping() {
       <input
         dir="auto"
         autocomplete="off"
-        value={progress.draft_name}
-        on.input={progress.save_draft_name(value)}
+        value={saved_draft.name}
+        on.input={saved_draft.save_name(value)}
       />
     </label>
     <div class="readiness" aria-live="polite">

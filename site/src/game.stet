@@ -7,7 +7,8 @@ import ./kept { Kept }
 import ./level { Level }
 import ./levels { levels }
 import ./placement { Placement }
-import ./progress
+import ./saved_progress
+import ./saved_shelf
 import ./trial { Trial }
 import ./undoable { Direction, Undoable }
 import ./workshop
@@ -25,7 +26,7 @@ pub live is_in_workshop = @place is :workshop
 
 live place_key = if @place is :playing(level, _) { level.key } else { workshop_key }
 pub live level_index = levels.find_where(it => it.key == @place_key)
-pub live made = progress.my_frame(@place_key)
+pub live made = saved_shelf.find(@place_key)
 
 pub live frame = if @place is :playing(level, _) { level.frame } else { workshop.frame }
 pub live parents = if @place is :playing(level, _) { level.parents() } else { Parent.all.list() }
@@ -41,11 +42,11 @@ pub live can_plant = not @is_in_workshop or workshop.tool == :cuttings
 // This is none until the five years are over.
 pub live stars = years.verdict?.stars()
 
-pub live best = if @place is :playing(level, _) { progress.best(level) } else { none }
+pub live best = if @place is :playing(level, _) { saved_progress.best(level) } else { none }
 pub live hint = if @place is :playing(level, _) { level.next_hint(@placement) } else { none }
 
 // The planting on show is always the saved one, whichever window or button last changed it.
-tested claim if @place is :playing(level, _) { @placement == progress.saved_placement(level) }
+tested claim if @place is :playing(level, _) { @placement == saved_progress.placement(level) }
 
 // Whatever a button reads is the draft that it will act on, even while a stroke is under way.
 tested claim if @is_in_workshop {
@@ -62,17 +63,17 @@ tested claim match years.growth {
 task keep_result {
   restart on years.verdict
 
-  if years.trial is some(trial) and years.is_over { progress.save_result(trial, years.month) }
+  if years.trial is some(trial) and years.is_over { saved_progress.save_result(trial, years.month) }
 }
 
-fn playing(level: Level) -> Place { :playing(level, Undoable(progress.saved_placement(level))) }
+fn playing(level: Level) -> Place { :playing(level, Undoable(saved_progress.placement(level))) }
 
 fn last_place() -> Place {
-  key = progress.last_place_key()
+  key = saved_progress.last_place_key()
   if key == workshop_key { return :workshop }
   playing(
     levels.first_where(level => level.key == key)
-      else (progress.my_frame(key)?.as_filed().level() else levels[0])
+      else (saved_shelf.find(key)?.as_filed().level() else levels[0])
   )
 }
 
@@ -95,7 +96,7 @@ fn go_to(take chosen: Place) {
 
   // On a phone, the buttons that lead to the workshop or a made frame are far below the picture.
   if @level_index is none { Window.scroll_into_view("top") }
-  progress.save_place(@place_key)
+  saved_progress.save_place(@place_key)
 }
 
 // Shows what another window has drawn, deleted or planted. The steps to undo would wipe that out.
@@ -105,7 +106,7 @@ pub fn catch_up() {
   is_deleted = @level_index is none and @made is none
   if is_deleted { return open_level(levels[0]) }
 
-  if progress.saved_placement(level) == planting.value { return }
+  if saved_progress.placement(level) == planting.value { return }
   interrupt()
   @place = playing(level)
 }
@@ -164,7 +165,7 @@ fn take_step(step: fn(edit Undoable<Placement>)) {
   before = copy @placement
   if edit @place is :playing(_, planting) { step(edit planting) }
   if @place is :playing(level, _) and @placement != before {
-    progress.save_change(level, before, @placement)
+    saved_progress.save_planting(level, before, @placement)
   }
 }
 

@@ -7,9 +7,10 @@ import ./blueprint { Blueprint }
 import ./frame { square_at }
 import ./game
 import ./kept { Kept }
-import ./progress
 import ./rename
 import ./report { StarRow }
+import ./saved_progress
+import ./saved_shelf
 import ./shelf { max_frames }
 import ./turns { Turn, in_turn, in_turn_or_on_closing }
 
@@ -42,7 +43,7 @@ fn open_link(turn: Turn, code: Str) {
 }
 
 pub fn keep_and_open(turn: Turn, blueprint: Blueprint) {
-  match progress.keep(turn, blueprint) {
+  match saved_shelf.keep(turn, blueprint) {
     :added(kept) | :already_kept(kept) => game.open_made(kept)
     :full => refuse("My frames already holds {max_frames}. Delete one to make room for another.")
     :unsound => refuse("That link couldn't be read, since the workshop wouldn't keep its frame.")
@@ -55,14 +56,14 @@ pub view MyFrames() {
   <dialog.Dialog class="mine" aria-label="My frames" on.close={@is_listing = false}>
     <header>
       <h2 tabindex="-1" autofocus>"My frames"</h2>
-      <small>"{progress.my_frames.size} of {max_frames}"</small>
+      <small>"{saved_shelf.frames.size} of {max_frames}"</small>
       <button class="small" on.click={@is_listing = false}>"Close"</button>
     </header>
-    if progress.my_frames.is_empty() {
+    if saved_shelf.frames.is_empty() {
       <p>"There are none yet. Make a frame and keep it, or open a friend's link."</p>
     }
     <ul tabindex="-1">
-      for kept in progress.my_frames key kept.key() {
+      for kept in saved_shelf.frames key kept.key() {
         <li>
           <button
             class="plain"
@@ -73,7 +74,7 @@ pub view MyFrames() {
           >
             <Thumbnail blueprint={kept.blueprint()}/>
             <strong class="name" dir="auto">{kept.name()}</strong>
-            <StarRow earned={progress.most_stars(kept.key())}/>
+            <StarRow earned={saved_progress.most_stars(kept.key())}/>
           </button>
           <div class="extras"><FrameButtons kept={kept}/></div>
         </li>
@@ -150,7 +151,7 @@ action delete(kept: Kept) {
 
   if not is_sure { return }
   await in_turn_or_on_closing(turn => {
-    progress.delete(turn, kept)
+    saved_shelf.delete(turn, kept)
     game.catch_up()
   })
 }

@@ -4,7 +4,7 @@ import widgets/dialog
 import ./bench { remedy_for }
 import ./blueprint { max_name_length }
 import ./kept { Kept }
-import ./progress
+import ./saved_shelf
 import ./shelf { Renaming }
 import ./turns { in_turn_or_on_closing }
 
@@ -24,7 +24,7 @@ pub view RenameDialog(kept: Kept) {
 
     typed = copy @name
     await in_turn_or_on_closing(
-      turn => @refusal = refusal_in_words(progress.rename(turn, kept, typed))
+      turn => @refusal = refusal_in_words(saved_shelf.rename(turn, kept, typed))
     )
     if @refusal is none { close() } else { Window.focus("new-name") }
   }

@@ -8,13 +8,13 @@ import ./gesture
 import ./hand
 import ./mine
 import ./placement { Placement }
-import ./progress
+import ./saved_draft
 import ./stroke { Tool }
 import ./turns { in_turn_or_on_closing }
 import ./undoable { Undoable }
 import ./years
 
-pub var work = Undoable(progress.draft)
+pub var work = Undoable(saved_draft.draft)
 pub live draft = @work.value
 pub var tool = Tool.draw
 
@@ -28,19 +28,19 @@ pub live placement = Placement.unlimited(@draft.slots())
 live grown = if game.is_in_workshop and years.is_over { years.survey } else { none }
 live flaws_of_reef = reef_flaws(@frame, @draft.slots(), @grown)
 
-pub live flaws = name_flaw(progress.draft_name).map(it => [it] + @flaws_of_reef) else @flaws_of_reef
+pub live flaws = name_flaw(saved_draft.name).map(it => [it] + @flaws_of_reef) else @flaws_of_reef
 
 // The record that the draft would set, once its planting is fit to be the diver's.
 pub live record = if @flaws_of_reef.is_empty() { @grown?.covered.size } else { none }
 
 // The draft on show is always the saved one, whichever window last changed it.
-tested claim @draft == progress.draft
+tested claim @draft == saved_draft.draft
 
 // Shows what another window has drawn. The steps to undo would wipe that out.
 pub fn catch_up() {
-  if @draft == progress.draft { return }
+  if @draft == saved_draft.draft { return }
   if game.is_in_workshop { game.interrupt() }
-  @work = Undoable(progress.draft)
+  @work = Undoable(saved_draft.draft)
 }
 
 pub fn start_from(model: Frame) {
@@ -51,7 +51,7 @@ pub fn start_from(model: Frame) {
 pub action keep() {
   skip if running
 
-  blueprint = Blueprint.to_keep(progress.draft_name, @draft)
+  blueprint = Blueprint.to_keep(saved_draft.name, @draft)
   await in_turn_or_on_closing(turn => mine.keep_and_open(turn, blueprint))
 }
 
@@ -94,5 +94,5 @@ pub fn take_step(step: fn(edit Undoable<Draft>)) {
   game.interrupt()
   before = copy @draft
   step(edit @work)
-  if @draft != before { progress.save_draft(before, @draft) }
+  if @draft != before { saved_draft.save(before, @draft) }
 }
