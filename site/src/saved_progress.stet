@@ -5,7 +5,7 @@ import ./game
 import ./kept { Kept }
 import ./level { Level, Stars }
 import ./placement { Placement }
-import ./save { Best, Progress }
+import ./progress as save { Best, Progress }
 import ./trial { Trial }
 import ./turns { Turn, in_turn_or_on_closing }
 
