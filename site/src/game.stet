@@ -3,7 +3,6 @@ import ./coral { Parent }
 import ./draft { GrownDraft }
 import ./gesture
 import ./hand
-import ./kept { Kept }
 import ./level { Level }
 import ./levels { levels }
 import ./placement { Placement }
@@ -72,17 +71,12 @@ fn last_place() -> Place {
   key = saved_progress.last_place_key()
   if key == workshop_key { return :workshop }
   playing(
-    levels.first_where(level => level.key == key)
-      else (saved_shelf.find(key)?.as_filed().level() else levels[0])
+    levels.first_where(it => it.key == key) else (saved_shelf.find(key)?.level() else levels[0])
   )
 }
 
 pub fn open_level(level: Level) {
   if level.key != @place_key { go_to(playing(level)) }
-}
-
-pub fn open_made(kept: Kept) {
-  open_level(kept.as_filed().level() else panic("only a sound frame is kept"))
 }
 
 pub fn open_workshop() {

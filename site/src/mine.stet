@@ -44,7 +44,7 @@ fn open_link(turn: Turn, code: Str) {
 
 pub fn keep_and_open(turn: Turn, blueprint: Blueprint) {
   match saved_shelf.keep(turn, blueprint) {
-    :added(kept) | :already_kept(kept) => game.open_made(kept)
+    :added(kept) | :already_kept(kept) => game.open_level(kept.level())
     :full => refuse("My frames already holds {max_frames}. Delete one to make room for another.")
     :unsound => refuse("That link couldn't be read, since the workshop wouldn't keep its frame.")
   }
@@ -68,7 +68,7 @@ pub view MyFrames() {
           <button
             class="plain"
             on.click={
-              game.open_made(kept)
+              game.open_level(kept.level())
               @is_listing = false
             }
           >

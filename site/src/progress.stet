@@ -2,6 +2,7 @@
 import json { Json, RawJson }
 import ./blueprint { Blueprint }
 import ./coral { Parent, last_month }
+import ./kept { Kept }
 import ./level { Level, Stars, made_prefix }
 import ./levels { levels }
 import ./placement { Placement, Tied }
@@ -176,13 +177,13 @@ pub fn Progress.keep_result(edit self, trial: Trial, month: Int) {
 }
 
 // Drops a made frame's planting, stars and best.
-pub fn Progress.forget(edit self, blueprint: Blueprint) {
-  claim not @attempts.has(blueprint.key())
+pub fn Progress.forget(edit self, kept: Kept) {
+  claim not @attempts.has(kept.key())
 
   // That costs nothing on any other frame, whether it's one of the eight or a made one.
   claim every key: Text {
-    key == blueprint.key() or @attempts.get(key) == old @attempts.get(key)
+    key == kept.key() or @attempts.get(key) == old @attempts.get(key)
   }
 
-  _ = @attempts.swap_remove(blueprint.key())
+  _ = @attempts.swap_remove(kept.key())
 }

@@ -105,7 +105,7 @@ test "a slip of the hand in one frame's part costs no other frame, even if it br
 
 test "forgetting a made frame leaves every other frame's progress" (works: [Work; 10]) {
   var progress = played(works)
-  progress.forget(namesakes[0])
+  progress.forget(Kept(namesakes[0]))
   for level in all_levels {
     expect progress.attempts.get(level.key)
       == if level.key == namesakes[0].key() { none } else { played(works).attempts.get(level.key) }

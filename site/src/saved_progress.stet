@@ -44,7 +44,7 @@ pub fn save_planting(level: Level, before: Placement, after: Placement) {
 
 pub fn save_result(trial: Trial, month: Int) { save_soon(:grew(trial, month)) }
 
-pub fn forget(_turn: Turn, kept: Kept) { @slot.change(it => it.forget(kept.as_filed())) }
+pub fn forget(_turn: Turn, kept: Kept) { @slot.change(it => it.forget(kept)) }
 
 action save_soon(change: Change) {
   overlap if running

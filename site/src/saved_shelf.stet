@@ -43,12 +43,12 @@ pub fn keep(turn: Turn, blueprint: Blueprint) -> Keeping {
 }
 
 pub fn rename(_turn: Turn, kept: Kept, name: Str) -> Renaming {
-  @slot.change(it => it.rename(kept, name))
+  @slot.change(it => it.rename(kept.key(), name))
 }
 
 pub fn delete(turn: Turn, kept: Kept) {
   saved_progress.forget(turn, kept)
-  @slot.change(it => it.delete(kept))
+  @slot.change(it => it.delete(kept.key()))
 }
 
 pub fn read_again() { @slot.read_again() }

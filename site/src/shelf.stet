@@ -1,8 +1,8 @@
 // My frames: the ones that a player has kept, and how that list may change.
 import json { Json, RawJson }
 import unicode
-import ./blueprint { Blueprint, Flaw, codes_tell_frames_apart, name_flaw }
-import ./kept { Kept }
+import ./blueprint { Blueprint, Flaw, name_flaw }
+import ./kept { Kept, are_distinct }
 
 pub const max_frames = 50
 
@@ -22,14 +22,6 @@ pub type Shelf {
   }
 
 pub Shelf is Json { skip lost }
-
-// They're different frames, and each has its own progress.
-fn are_distinct(one: Kept, other: Kept) -> Bool {
-  claim if result { one.key() != other.key() }
-
-  proof codes_tell_frames_apart(one.as_filed(), other.as_filed())
-  one.blueprint() != other.blueprint() and one.as_filed() != other.as_filed()
-}
 
 // A save whose frames haven't been read yet.
 data Outline { frames: List<RawJson> }
@@ -101,51 +93,39 @@ pub fn Shelf.keep(edit self, blueprint: Blueprint) -> Keeping {
 
   if not blueprint.is_sound() { return :unsound }
   if @frames.size >= max_frames { return :full }
-  kept = Kept(@blueprint_to_file(blueprint)).named(blueprint.name)
+  kept = Kept(blueprint, beside: @frames)
   @frames.insert(0, kept)
   :added(kept)
 }
 
-// A renamed frame is still filed under its old name. If that's kept again, as from an old link,
-// it's filed under a number, so that the two don't share their progress.
-fn Shelf.blueprint_to_file(self, blueprint: Blueprint) -> Blueprint {
-  var filed = copy blueprint, number = 0
-  while @frames.any(it => it.as_filed() == filed) {
-    number += 1
-    filed.name = "{number}"
-  }
-
-  filed
-}
-
 pub type Renaming = renamed | bad_name(Flaw) | already_kept | gone
 
-// `chosen` may be out of date, if another window has renamed or deleted it.
-pub fn Shelf.rename(edit self, chosen: Kept, typed: Str) -> Renaming {
-  spec wanted = Blueprint { ..chosen.as_filed(), name: unicode.trim(typed) }
-  spec is_listed = any kept in old @frames { kept.as_filed() == chosen.as_filed() }
+// The frame may have gone, if another window has deleted it.
+pub fn Shelf.rename(edit self, key: Str, typed: Str) -> Renaming {
+  spec wanted = unicode.trim(typed)
+  spec is_listed = any kept in old @frames { kept.key() == key }
+  spec is_unchanged = any kept in old @frames { kept.key() == key and kept.name() == wanted }
   spec is_taken = any kept in old @frames {
-    kept.as_filed() != chosen.as_filed() and kept.blueprint() == wanted
+    kept.key() == key and any other in old @frames {
+      other.key() != key and other.blueprint() == Blueprint { ..kept.blueprint(), name: wanted }
+    }
   }
 
-  claim (result == :renamed) == (is_listed and 1 <= wanted.name.char_count() <= 30 and not is_taken)
-  claim if result != :renamed or (any kept in old @frames { kept.blueprint() == wanted }) {
-    identical(self, old self)
-  }
+  claim (result == :renamed) == (is_listed and 1 <= wanted.char_count() <= 30 and not is_taken)
+  claim if result != :renamed or is_unchanged { identical(self, old self) }
 
   claim @frames.size == old @frames.size
   claim every i, was in old @frames {
-    if result == :renamed and was.as_filed() == chosen.as_filed() {
-      @frames[i].blueprint() == wanted
+    if result == :renamed and was.key() == key {
+      @frames[i].blueprint() == Blueprint { ..was.blueprint(), name: wanted }
     } else {
       @frames[i] == was
     }
   }
 
-  // No frame loses its place, the blueprint that its level is made from, or the key to its
-  // progress.
+  // No frame loses its place, its level, or the key to its progress.
   claim every i, was in old @frames {
-    @frames[i].as_filed() == was.as_filed() and @frames[i].key() == was.key()
+    @frames[i].key() == was.key() and identical(@frames[i].level(), was.level())
   }
 
   // No new name gets a frame left out when the save is next read.
@@ -153,7 +133,7 @@ pub fn Shelf.rename(edit self, chosen: Kept, typed: Str) -> Renaming {
     if was.is_sound() { @frames[i].is_sound() }
   }
 
-  at = @frames.find_where(it => it.as_filed() == chosen.as_filed()) else return :gone
+  at = @frames.find_where(it => it.key() == key) else return :gone
   if name_flaw(typed) is some(flaw) { return :bad_name(flaw) }
   name = unicode.trim(typed)
   if name == @frames[at].name() { return :renamed }
@@ -164,11 +144,10 @@ pub fn Shelf.rename(edit self, chosen: Kept, typed: Str) -> Renaming {
   :renamed
 }
 
-// The frame goes even if it's been renamed meanwhile.
-pub fn Shelf.delete(edit self, kept: Kept) {
+pub fn Shelf.delete(edit self, key: Str) {
   claim every other: Kept {
-    @frames.has(other) == (other.as_filed() != kept.as_filed() and old @frames.has(other))
+    @frames.has(other) == (other.key() != key and old @frames.has(other))
   }
 
-  @frames.retain(it => it.as_filed() != kept.as_filed())
+  @frames.retain(it => it.key() != key)
 }

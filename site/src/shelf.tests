@@ -19,7 +19,7 @@ test "the newest comes first, and only the very same frame counts as already kep
   expect shelf.keep(ledge(30, 330)) == :already_kept(Kept(ledge(30, 330)))
     and shelf.keep(ledge(330, 30)) == :unsound
   expect blueprints(shelf) == frames and Set.of(frames.map(it => it.key())).size == 5
-  shelf.delete(Kept(smaller))
+  shelf.delete(smaller.key())
   expect blueprints(shelf) == frames[..2] + frames[3..]
   expect shelf.find(smaller.key()) is none and shelf.find(moved_tie.key()) == Kept(moved_tie)
 }
@@ -32,7 +32,7 @@ test "a full shelf refuses another frame, until one is deleted" {
   expect Shelf.read(json.encode(shelf)) == shelf and blueprints(shelf) == frames
   overfull = json.fill(`{"frames": ?}`, frames + [frames[0], named("More")])
   expect Shelf.read(overfull) == Shelf { frames: shelf.frames, lost: ["More"] }
-  shelf.delete(Kept(frames[7]))
+  shelf.delete(frames[7].key())
   expect shelf.keep(named("More")) is :added(_)
 }
 
@@ -55,7 +55,7 @@ test "a renamed frame is known by its new name, and its old name makes another f
   expect blueprints(shelf) == ["2", "Ledge", "1", "Shelf"].map(name => named(name))
   expect Set.of(shelf.frames.map(it => it.key())).size == 4
   expect Shelf.read(json.encode(shelf)) == shelf
-  shelf.delete(Kept(named("Ledge")))
+  shelf.delete(named("Ledge").key())
   expect blueprints(shelf) == ["2", "Ledge", "1"].map(name => named(name))
 }
 
@@ -75,11 +75,11 @@ test "a saved frame with a bad new name, or another's name or progress, is lost 
 test "a name is trimmed, and is refused only if it's bad or would make two frames the same" {
   var shelf = shelf_of([named("Sill"), named("Ledge"), ledge(30, 330)])
   before = copy shelf
-  (sill, other) = (before.frames[0], before.frames[2])
+  (sill, other) = (before.frames[0].key(), before.frames[2].key())
   expect shelf.rename(sill, " \u{a0} ") == :bad_name(:no_name)
   expect shelf.rename(sill, "🐠".repeat(31)) == :bad_name(:long_name)
   expect shelf.rename(sill, " Ledge") == :already_kept
-  expect shelf.rename(Kept(named("Step")), "Stair") == :gone
+  expect shelf.rename(named("Step").key(), "Stair") == :gone
   expect shelf.rename(sill, "Sill ") == :renamed and shelf == before
   expect shelf.rename(other, "Sill") == :renamed
   expect shelf.rename(sill, "\u{3000}{"🐠".repeat(30)}  ") == :renamed
@@ -113,12 +113,12 @@ test "after any steps, the list matches a plain one, and each frame has the key 
       }
       :rename(row, name) => if not plain.is_empty() {
         at = Int(row) % plain.size
-        _ = shelf.rename(copy shelf.frames[at], drawn_name(name))
+        _ = shelf.rename(plain[at].1, drawn_name(name))
         wanted = Blueprint { ..plain[at].0, name: drawn_name(name) }
         if plain.all(it => it.0 != wanted) { plain[at].0 = wanted }
       }
       :delete(row) => if not plain.is_empty() {
-        shelf.delete(copy shelf.frames[Int(row) % plain.size])
+        shelf.delete(plain[Int(row) % plain.size].1)
         _ = plain.remove(Int(row) % plain.size)
       }
     }
