@@ -54,7 +54,7 @@ view LevelTabs() {
   >
     view label(index) {
       "{index + 1}"
-      <span class="sr-only">" {levels[index].name}"</span>
+      <span class="sr-only">" {levels[index].key}"</span>
       <StarRow earned={saved_progress.most_stars(levels[index].key)}/>
     }
   </tabs.Tabs>
@@ -63,7 +63,7 @@ view LevelTabs() {
 view Slate(level: Level) {
   <aside class="slate">
     <hgroup>
-      <h2 class="name" dir="auto">{game.made?.name() else level.name}</h2>
+      <h2 class="name" dir="auto">{game.level_name}</h2>
       if game.stars is none { <p>{level.advice}</p> }
     </hgroup>
     <div role="status">

@@ -124,7 +124,6 @@ pub fn Blueprint.level(self) -> Level? {
   claim (result is not none) == @is_sound()
   claim if result is some(level) {
     level.key == @key()
-      and level.name == @name
       and identical(level.frame, @frame())
       and level.tested.slots == @planting
       and level.tested.is_complete()
@@ -138,7 +137,7 @@ pub fn Blueprint.level(self) -> Level? {
   }
 
   if not @is_sound() { return none }
-  level = Level.made(@key(), @name, @frame(), Placement.of(@planting))
+  level = Level.made(@key(), @frame(), Placement.of(@planting))
   spec again = Trial(level, level.tested)
   prove every parent: Parent { group_count(again.reef, 60, parent) <= 1 }
   prove every parent: Parent {

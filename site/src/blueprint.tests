@@ -76,7 +76,8 @@ test "a draft is kept just when it has no flaw, and then its hints win at the go
     kept = Blueprint.to_keep(" Patch ", draft).level()
     expect (kept is not none) == reef_flaws(draft.frame(), draft.slots(), grown).is_empty()
     level = kept else continue
-    expect level.name == "Patch" and level.record == grown.covered.size
+    expect level.key == Blueprint { ..Blueprint.to_keep("", draft), name: "Patch" }.key()
+    expect level.record == grown.covered.size
 
     // The hints start from some other planting.
     var placement = level.empty_placement()

@@ -25,7 +25,10 @@ pub live is_in_workshop = @place is :workshop
 
 live place_key = if @place is :playing(level, _) { level.key } else { workshop_key }
 pub live level_index = levels.find_where(it => it.key == @place_key)
-pub live made = saved_shelf.find(@place_key)
+pub live made = if @level_index is none { saved_shelf.find(@place_key) } else { none }
+
+// Each of the eight has its name for its key.
+pub live level_name: Text = if @made is some(kept) { kept.name() } else { @place_key }
 
 pub live frame = if @place is :playing(level, _) { level.frame } else { workshop.frame }
 pub live parents = if @place is :playing(level, _) { level.parents() } else { Parent.all.list() }
@@ -46,6 +49,9 @@ pub live hint = if @place is :playing(level, _) { level.next_hint(@placement) } 
 
 // The planting on show is always the saved one, whichever window or button last changed it.
 tested claim if @place is :playing(level, _) { @placement == saved_progress.placement(level) }
+
+// No window stays on a frame that has been deleted.
+tested claim @is_in_workshop or @level_index is not none or @made is not none
 
 // Whatever a button reads is the draft that it will act on, even while a stroke is under way.
 tested claim if @is_in_workshop {

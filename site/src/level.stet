@@ -16,9 +16,10 @@ pub const made_prefix = "made:"
 
 pub type Stars = Int where 0 <= it <= 3
 
+// A level holds nothing that can change, so one of My frames has its name in the list, and not
+// here.
 pub type Level {
-  pub readonly key: Text,   // Its progress is saved under this.
-  pub readonly name: Text,  // One of My frames may be shown under a newer name.
+  pub readonly key: Text,  // Its progress is saved under this.
   pub readonly advice: Text,
   pub readonly frame: Frame,
   pub readonly tested: Placement,
@@ -37,18 +38,18 @@ pub fn Level.new(name: Str, advice: Str, drawing: Str, tested: [(u8, Parent, Hea
   for (letter, parent, heading) in tested { placement.tie(letter - 'A', Tied { parent, heading }) }
 
   record = survey_after_five_years(frame, placement).covered.size
-  Level { key: name, name, advice, frame, tested: placement, record }
+  Level { key: name, advice, frame, tested: placement, record }
 }
 
 // A level whose diver is a player.
-pub fn Level.made(key: Str, name: Str, frame: Frame, tested: Placement) -> Level {
-  claim result.key == key and result.name == name
+pub fn Level.made(key: Str, frame: Frame, tested: Placement) -> Level {
+  claim result.key == key
   claim identical(result.frame, frame) and result.tested == tested
   claim result.record == Survey(grow(frame, tested.cuttings(frame)), 60).covered.size
 
   advice = "This frame comes from the workshop. Its maker's own planting sets the goals."
   record = survey_after_five_years(frame, tested).covered.size
-  Level { key, name, advice, frame, tested, record }
+  Level { key, advice, frame, tested, record }
 }
 
 pub fn survey_after_five_years(frame: Frame, placement: Placement) -> Survey {

@@ -13,8 +13,13 @@ test "each tested placement makes one colony per parent, and leaves little of th
 }
 
 // Progress is saved under a level's key, which for these has always been its name.
-expect Set.of(levels.map(level => level.name)).size == levels.size
-expect levels.all(level => level.key == level.name and not level.key.starts_with(made_prefix))
+expect levels.map(level => level.key) == [
+  "First Tie", "Strangers", "The Long Reach", "The Arch", "Three Families", "The Atoll",
+  "Butterfly", "The Whole Reef",
+]
+
+expect Set.of(levels.map(level => level.key)).size == levels.size
+expect levels.all(level => not level.key.starts_with(made_prefix))
 
 test "hints lead from any planting to the diver's, in one for each cutting" (
   moves: List<(u8, Tied)>,

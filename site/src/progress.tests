@@ -178,7 +178,7 @@ test "nothing is kept before the five years are over" {
 test "an edited best that earns no star is no best, and any that counts replaces it" {
   slots = each(roses(15, 75).slots, roses(30, 60).slots[..1], [])
   var progress = Progress()
-  progress.attempts[first.name] = Attempt { most_stars: 3, best: slots }
+  progress.attempts[first.key] = Attempt { most_stars: 3, best: slots }
   expect progress.best(first) is none
   progress.keep_result(Trial(first, roses(90, 270)), 60)
   expect progress.best(first)?.cover == 4 and progress.most_stars(first.key) == 3
@@ -208,12 +208,12 @@ test "after any tries, each frame has its most stars and the first of its larges
     stars = trial.verdict(60)?.stars() else 0
     cover = Survey(trial.reef, 60).covered.size
     if stars > 0 and not attempt.is_cut_short {
-      counted.push((level.name, Best { placement, cover }, stars))
+      counted.push((level.key, Best { placement, cover }, stars))
     }
   }
 
   for level in levels[..2] {
-    own = counted.filter(it => it.0 == level.name)
+    own = counted.filter(it => it.0 == level.key)
     expect progress.best(level) == own.sorted_by(it => -it.1.cover).first()?.1
     expect progress.most_stars(level.key) == (own.map(it => it.2).max() else 0)
   }
