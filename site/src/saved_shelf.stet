@@ -12,13 +12,13 @@ import ./turns { Turn }
 // This is apart from the progress, where a window that runs an older page can't drop it.
 const storage_key = "coral-frame-made"
 
-// Growing these again after another window's save would keep this one busy for seconds.
-var known_frames: List<Kept> = []
+// Growing these frames again after another window's save would keep this one busy for seconds.
+var known = Shelf()
 
 live slot = storage.slot(
   storage_key,
   Shelf(),
-  from_text: Shelf.read(_, known: @known_frames),
+  from_text: Shelf.read(_, known: @known),
   on.outside_change: game.catch_up(),
 )
 
@@ -29,7 +29,7 @@ pub live lost_names = @slot.value.lost
 task note_known_frames {
   restart on @frames
 
-  @known_frames = @frames
+  @known = @slot.value
 }
 
 pub fn find(key: Str) -> Kept? { @slot.value.find(key) }

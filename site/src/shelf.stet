@@ -16,12 +16,20 @@ pub type Shelf {
   pub readonly lost: List<Text>? = none,
 }
   claim @frames.size <= 50
-  // allow(slow-guard): there are at most 50.
   claim every later in 0..@frames.size {
     every earlier in 0..later { are_distinct(@frames[earlier], @frames[later]) }
   }
+  claim every kept in @frames { kept.is_sound() }
 
-pub Shelf is Json { skip lost }
+pub data SavedShelf { frames: List<Kept> }
+pub SavedShelf is Json
+
+// However a shelf is decoded, it goes through `read`, which keeps its claims true.
+pub Shelf is StandIn {
+  fn stand_in(self) -> SavedShelf { SavedShelf { frames: @frames } }
+
+  fn from_stand_in(take saved: SavedShelf) -> Shelf? { Shelf.read(json.encode(saved)) }
+}
 
 // A save whose frames haven't been read yet.
 data Outline { frames: List<RawJson> }
@@ -30,10 +38,10 @@ Outline is Json
 pub fn Shelf.new() -> Shelf { Shelf {} }
 
 // Only a frame that can't be read, or couldn't have been kept, is left out. Finding that out
-// means growing it, so those that are already in `known` aren't checked again.
-pub fn Shelf.read(text: Str, known: [Kept] = []) -> Shelf? {
+// means growing it, so those that are already on the `known` shelf aren't checked again.
+pub fn Shelf.read(text: Str, known: Shelf = Shelf()) -> Shelf? {
   claim if result is some(shelf) {
-    every kept in shelf.frames { known.has(kept) or kept.is_sound() }
+    every kept in shelf.frames { kept.is_sound() }
   }
 
   outline = json.try_decode<Outline>(text)
@@ -46,7 +54,7 @@ pub fn Shelf.read(text: Str, known: [Kept] = []) -> Shelf? {
     found = part else continue
     if shelf.frames.has(found) { continue }
     is_new = shelf.frames.all(it => are_distinct(it, found))
-    if is_new and shelf.frames.size < max_frames and (known.has(found) or found.is_sound()) {
+    if is_new and shelf.frames.size < max_frames and (known.frames.has(found) or found.is_sound()) {
       shelf.frames.push(found)
     } else {
       lost.push(found.name())
@@ -71,7 +79,13 @@ fn search_for_frames(text: Str) -> List<Kept?> {
   })
 }
 
-pub fn Shelf.find(self, key: Str) -> Kept? { @frames.first_where(it => it.key() == key) }
+pub fn Shelf.find(self, key: Str) -> Kept? {
+  claim every kept: Kept {
+    (result == kept) == (@frames.has(kept) and kept.key() == key)
+  }
+
+  @frames.first_where(it => it.key() == key)
+}
 
 pub type Keeping = added(Kept) | already_kept(Kept) | full | unsound
 
@@ -103,16 +117,14 @@ pub type Renaming = renamed | bad_name(Flaw) | already_kept | gone
 // The frame may have gone, if another window has deleted it.
 pub fn Shelf.rename(edit self, key: Str, typed: Str) -> Renaming {
   spec wanted = unicode.trim(typed)
-  spec is_listed = any kept in old @frames { kept.key() == key }
-  spec is_unchanged = any kept in old @frames { kept.key() == key and kept.name() == wanted }
-  spec is_taken = any kept in old @frames {
-    kept.key() == key and any other in old @frames {
-      other.key() != key and other.blueprint() == Blueprint { ..kept.blueprint(), name: wanted }
-    }
+  spec chosen = old @find(key)
+  spec is_taken = chosen is some(kept) and any other in old @frames {
+    other != kept and other.blueprint() == Blueprint { ..kept.blueprint(), name: wanted }
   }
 
-  claim (result == :renamed) == (is_listed and 1 <= wanted.char_count() <= 30 and not is_taken)
-  claim if result != :renamed or is_unchanged { identical(self, old self) }
+  claim (result == :renamed)
+    == (chosen is not none and 1 <= wanted.char_count() <= 30 and not is_taken)
+  claim if result != :renamed or chosen?.name() == wanted { identical(self, old self) }
 
   claim @frames.size == old @frames.size
   claim every i, was in old @frames {

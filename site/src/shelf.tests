@@ -189,8 +189,13 @@ test "a saved frame whose planting no longer joins is lost, by name" {
   expect Shelf.read(text) == Shelf { frames: [Kept(named("Kept"))], lost: ["Ledge"] }
 }
 
+test "a shelf that's decoded without `read` leaves out the same frames" {
+  text = json.fill(`{"frames": ?}`, [named("Kept"), ledge(330, 30)])
+  expect json.try_decode<Shelf>(text) == Shelf.read(text)
+}
+
 test "knowing some of the frames doesn't change what's read, even if one has been spoiled since" {
-  known = [Kept(named("Gone")), Kept(ledge(30, 330)), renamed]
+  known = Shelf { frames: [Kept(named("Gone")), Kept(ledge(30, 330)), renamed] }
   changed = each(Kept(ledge(330, 30)), Kept(ledge(30, 330)).named(""), Kept(ledge(30, 285)))
   text = json.fill(`{"frames": ?}`, [changed, renamed])
   expect Shelf.read(text, known: known) == Shelf.read(text)
