@@ -71,17 +71,6 @@ h1 { margin: 0 auto 0 0.5rem; font-size: 1.75rem; font-weight: 500 }
   user-select: none;
 }
 
-.board.pinned {
-  position: fixed;
-  z-index: 1;
-  left: calc(var(--left) * 1px);
-  top: calc(var(--top) * 1px);
-  width: calc(var(--across) * 1px);
-}
-
-/* In some browsers, a fixed box is placed from its container, and not from the window. */
-.water:has(.pinned) { container-type: normal }
-
 .board canvas { position: absolute; width: 100%; height: 100%; touch-action: none }
 .can-draw { cursor: crosshair }
 .can-grab { cursor: grab }
@@ -275,7 +264,6 @@ dialog h2 { outline: none }
 
 @media (max-width: 60rem) {
   main { grid-template: none / minmax(0, 1fr); align-content: start; height: auto; padding: 0.5rem }
-  main { min-height: calc(100dvh + var(--held-scroll) * 1px) }
   main > header { row-gap: 0.3rem }
   h1 { font-size: 1.4rem }
   [role="tablist"] { order: 1; width: 100% }

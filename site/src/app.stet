@@ -10,6 +10,7 @@ import ./help { Help, press_key }
 import ./level { Level }
 import ./levels { levels }
 import ./mine { FrameButtons, MyFrames }
+import ./pin { SteadyPage }
 import ./rename { RenameDialog }
 import ./report { Findings, Goals, Outcome, StarRow, YourBest }
 import ./saved_progress
@@ -18,7 +19,7 @@ import ./workshop
 import ./years
 
 view Page() {
-  <main class="dark" style.--held-scroll={board.held_scroll} on.keydown={press_key(event)}>
+  <SteadyPage class="dark" on.keydown={press_key(event)}>
     <Sea/>
     <header id="top">
       <h1>"The Coral Frame"</h1>
@@ -33,7 +34,7 @@ view Page() {
     </header>
     <tabs.Panel id="levels" class="stage">
       if game.is_in_workshop { <Tools/> }
-      <div class="water"><Board/></div>
+      <Board/>
       <Dock/>
     </tabs.Panel>
     if game.place is :playing(level, _) { <Slate level={level}/> } else { <WorkshopSlate/> }
@@ -41,7 +42,7 @@ view Page() {
     if rename.chosen is some(kept) { <RenameDialog kept={kept}/> }
     <dialog.ConfirmDialog/>
     <toasts.ToastList/>
-  </main>
+  </SteadyPage>
 }
 
 view LevelTabs() {

@@ -42,6 +42,19 @@ pub fn picture_width(frame: Frame) -> F64 { F64(frame.columns) * square_size + 2
 
 pub fn picture_height(frame: Frame) -> F64 { F64(frame.rows) * square_size + 2.0 * margin }
 
+// The middle of a square and its width, as percentages of the picture's width and height.
+pub data PercentBox { x: F64, y: F64, width: F64 }
+
+// Places the square around a point, for an element that lies over the picture.
+pub fn percent_box(frame: Frame, middle: Point) -> PercentBox {
+  spot = spot_of(middle)
+  PercentBox {
+    x: 100.0 * (spot.x + margin) / picture_width(frame),
+    y: 100.0 * (spot.y + margin) / picture_height(frame),
+    width: 100.0 * square_size / picture_width(frame),
+  }
+}
+
 // The heading that points most nearly from one spot to the other.
 pub fn heading_toward(from: Spot, to: Spot) -> Heading {
   turns = (to.x - from.x).atan2(from.y - to.y) / tau

@@ -1,7 +1,7 @@
 // The draft in the workshop, and the player's changes to its mesh and tie points.
 import widgets/toasts
 import ./blueprint { Blueprint, name_flaw, reef_flaws }
-import ./draft { Draft, grid_columns, grid_rows, max_ties }
+import ./draft { Draft, max_ties }
 import ./frame { Frame, Square }
 import ./game
 import ./gesture
@@ -17,9 +17,6 @@ import ./years
 pub var work = Undoable(saved_draft.draft)
 pub live draft = @work.value
 pub var tool = Tool.draw
-
-// The square that the keyboard acts on.
-pub var cursor = Square { column: grid_columns / 2, row: grid_rows / 2 }
 
 pub live frame = @draft.frame()
 pub live placement = Placement.unlimited(@draft.slots())
@@ -62,13 +59,8 @@ pub fn take_tool(chosen: Tool) {
   @tool = chosen
 }
 
-pub fn move_cursor(across: Int, down: Int) {
-  next = Square { column: @cursor.column + across, row: @cursor.row + down }
-  if @draft.at(next) is not none { @cursor = next }
-}
-
-pub fn press_cursor() {
-  if allows(@cursor) { change(it => @tool.apply(edit it, @cursor)) }
+pub fn use_tool(square: Square) {
+  if allows(square) { change(it => @tool.apply(edit it, square)) }
 }
 
 // Says why, if a tie point can't go in this square.
