@@ -4,7 +4,7 @@ import ./blueprint { Blueprint }
 import ./maker { goals, keep, mesh, middle, my_frames, open_with, title }
 import ./placement { Tied }
 import ./player { canvas, choose_frame, skip_five_years, ties }
-import ./samples { full_grid, ledge }
+import ./samples { full_grid, ledge, ledges }
 
 with test_tabs
 
@@ -127,7 +127,7 @@ test "on a phone, the oldest of 50 frames is renamed by touch, and stays last" {
   set_time_limit(120s)
   tab = open_blank_tab()
   tab.add_touch_screen()
-  frames = List.filled_by(50, i => Blueprint { ..ledge(90, 270), name: "Ledge {i}" })
+  frames = ledges(50)
   tab.store(:local, "coral-frame-made", json.fill(`{"frames":?}`, frames))
   tab.visit("/")
   tab.resize(390, 800)

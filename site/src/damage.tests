@@ -1,6 +1,6 @@
 import test_tabs { BrowserTab, css, open_tab, wait }
 import ./maker { open_with }
-import ./player { choose_frame, plant_like_the_diver, press_tie, skip_five_years, ties }
+import ./player { choose_frame, plant_like_the_diver, press_tie, skip_five_years, spoil, ties }
 
 with test_tabs
 
@@ -14,9 +14,7 @@ fn spoil_the_second_frame(tab: BrowserTab, is_heard: Bool) {
   choose_frame(tab, 2)
   press_tie(tab, "A")
   skip_five_years(tab)
-  text = tab.stored(:local, "coral-frame") else panic("the plantings were saved")
-  spoiled = text.replace(`"most_stars":0`, `"most_stars":9`)
-  tab.store(:local, "coral-frame", spoiled, is_heard: is_heard)
+  spoil(tab, "coral-frame", `"most_stars":0`, `"most_stars":9`, is_heard: is_heard)
 }
 
 test "a bad value resets only its own frame, and a notice names it" {

@@ -1,7 +1,6 @@
 import test_tabs { css, open_tab }
-import ./maker { choose_mine, open_with }
+import ./maker { choose_mine, open_ledge, open_with }
 import ./player { canvas, choose_frame, findings, pixels, point, press_tie, skip_five_years, ties }
-import ./samples { ledge }
 
 with test_tabs
 
@@ -89,8 +88,7 @@ test "following every hint on the last frame grows the diver's reef" {
 
 test "keys in the link's field leave the planting alone, and work again outside it" {
   set_time_limit(120s)
-  tab = open_with([ledge(30, 330)])
-  choose_mine(tab, 1)
+  tab = open_ledge()
   for button in ["Hint", "Hint", "Copy link"] { tab.click(button) }
   expect tab.is_focused("Link to this frame")
   for key in ["right", "right", "backspace", "ctrl+z", "g"] { tab.press(key) }
@@ -101,8 +99,7 @@ test "keys in the link's field leave the planting alone, and work again outside 
 
 test "no shortcut changes the planting or the reef from any field" {
   set_time_limit(180s)
-  tab = open_with([ledge(30, 330)])
-  choose_mine(tab, 1)
+  tab = open_ledge()
   buttons: List<Str> = each(
     ["Copy link"],
     ["Rename"],

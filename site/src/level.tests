@@ -1,7 +1,4 @@
-import ./helpers { left, right }
-
-// Two cuttings meet halfway along a strip, and so cover the three squares from one to the other.
-const strip = Level("Strip", "", "#o#o#", [('A', :rose, right), ('B', :rose, left)])
+import ./helpers { strip }
 
 test "the basket and the record come from the tested placement" {
   expect strip.empty_placement().spare(:rose) == 2

@@ -1,11 +1,11 @@
 import test_tabs { BrowserTab, css, in_row, open_tab }
 import ./blueprint { Blueprint }
 import ./maker {
-  beat_ledge, choose_mine, fill, goals, keep, my_frames, open_with, open_workshop, rename_to, saves,
-  sweep, tie_at, title, win_by_hints,
+  beat_ledge, choose_mine, fill, goals, keep, my_frames, open_ledge, open_with, open_workshop,
+  rename_to, saves, sweep, tie_at, title, win_by_hints,
 }
 import ./player { best, choose_frame, findings, press_tie, skip_five_years, ties }
-import ./samples { full_grid, ledge }
+import ./samples { full_grid, ledge, ledges }
 
 with test_tabs
 
@@ -27,8 +27,7 @@ fn open_link(link: Str) -> BrowserTab {
 
 test "a link gives a friend the frame without its progress, and is only opened once" {
   set_time_limit(120s)
-  tab = open_with([ledge(30, 330)])
-  choose_mine(tab, 1)
+  tab = open_ledge()
   unplayed = copy_link(tab)
   win_by_hints(tab)
   beat_ledge(tab)
@@ -97,8 +96,7 @@ test "a link that's already been sent still opens" {
 
 test "after a rename the link has the new name, and one that was sent keeps the old" {
   set_time_limit(120s)
-  tab = open_with([ledge(30, 330)])
-  choose_mine(tab, 1)
+  tab = open_ledge()
   win_by_hints(tab)
   old_link = copy_link(tab)
   name = `<b>"Récif" {1} & #2 100%`
@@ -117,8 +115,7 @@ test "after a rename the link has the new name, and one that was sent keeps the 
 
 test "the old link gives its maker a second frame, whose progress is its own" {
   set_time_limit(120s)
-  tab = open_with([ledge(30, 330)])
-  choose_mine(tab, 1)
+  tab = open_ledge()
   win_by_hints(tab)
   old_link = copy_link(tab)
   rename_to(tab, "Shelf")
@@ -138,7 +135,7 @@ test "the old link gives its maker a second frame, whose progress is its own" {
 
 test "a link that can't be read or kept gets a notice, and changes nothing" {
   set_time_limit(120s)
-  tab = open_with(List.filled_by(50, i => Blueprint { ..ledge(90, 270), name: "Ledge {i}" }))
+  tab = open_with(ledges(50))
   choose_mine(tab, 1)
   press_tie(tab, "A")
   before = saves(tab)
@@ -192,7 +189,7 @@ test "a window that slept while another kept a frame loses neither that nor its 
 
 test "the link of a frame that's already in a full list opens it, with its place and its stars" {
   set_time_limit(120s)
-  newer = List.filled_by(49, i => Blueprint { ..ledge(90, 270), name: "Ledge {i}" })
+  newer = ledges(49)
   tab = open_with(newer + [ledge(30, 330)])
   choose_mine(tab, 50)
   win_by_hints(tab)

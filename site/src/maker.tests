@@ -143,6 +143,13 @@ pub fn open_with(frames: [Blueprint]) -> BrowserTab {
   tab
 }
 
+// Opens Ledge, with Rose at A 30°, B 330° as the diver's, and nothing else in My frames.
+pub fn open_ledge() -> BrowserTab {
+  tab = open_with([ledge(30, 330)])
+  choose_mine(tab, 1)
+  tab
+}
+
 // Ledge has Rose at A 30°, B 330°, and its bottom row is from (5, 7) to (10, 7).
 pub fn open_ledge_draft() -> BrowserTab { open_draft(ledge(30, 330)) }
 

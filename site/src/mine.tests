@@ -1,11 +1,13 @@
 import json
 import test_tabs { BrowserTab, css, in_row, open_tab }
 import ./maker {
-  beat_ledge, choose_mine, goals, keep, keep_ledge, my_frames, open_with, open_workshop,
+  beat_ledge, choose_mine, goals, keep, keep_ledge, my_frames, open_ledge, open_with, open_workshop,
   plant_ledge, tie_at, title, win_by_hints,
 }
-import ./player { best, choose_frame, plant_like_the_diver, press_tie, skip_five_years, ties }
-import ./samples { full_grid, ledge }
+import ./player {
+  best, choose_frame, plant_like_the_diver, press_tie, skip_five_years, spoil, ties,
+}
+import ./samples { full_grid, ledge, ledges }
 
 with test_tabs
 
@@ -95,8 +97,7 @@ test "two windows share a made frame's planting, and both leave it when it's del
 
 test "a window that slept through a deletion leaves the frame, and doesn't bring it back" {
   set_time_limit(120s)
-  tab = open_with([ledge(30, 330)])
-  choose_mine(tab, 1)
+  tab = open_ledge()
   tab.store(:local, "coral-frame-made", `{"frames":[]}`, is_heard: false)
   press_tie(tab, "A")
   expect title(tab) == "First Tie" and my_frames(tab).is_empty()
@@ -108,7 +109,7 @@ test "a window that slept through a deletion leaves the frame, and doesn't bring
 
 test "a fifty-first frame is refused with a notice, and the draft stays" {
   set_time_limit(120s)
-  tab = open_with(List.filled_by(50, i => Blueprint { ..ledge(90, 270), name: "Ledge {i}" }))
+  tab = open_with(ledges(50))
   before = tab.stored(:local, "coral-frame-made")
   tab.click("Make a frame")
   keep_ledge(tab)
@@ -131,12 +132,6 @@ test "a browser that can save nothing still keeps a made frame for the visit" {
   win_by_hints(tab)
   choose_frame(tab, 1)
   expect my_frames(tab) == ["Ledge 3"]
-}
-
-fn spoil(tab: BrowserTab, key: Str, sound: Str, spoiled: Str) {
-  text = tab.stored(:local, key) else panic("it was saved")
-  expect text.contains(sound)
-  tab.store(:local, key, text.replace(sound, spoiled), is_heard: false)
 }
 
 test "a saved frame that can't be read or won is left out with a notice, and costs no other" {

@@ -59,6 +59,13 @@ pub fn plant_like_the_diver(tab: BrowserTab) {
 
 pub fn best(tab: BrowserTab) -> List<Text> { tab.texts(css(".best p")) }
 
+// Edits a save by hand. An open window only hears of that at once if `is_heard`.
+pub fn spoil(tab: BrowserTab, key: Str, sound: Str, spoiled: Str, is_heard: Bool = false) {
+  text = tab.stored(:local, key) else panic("it was saved")
+  expect text.contains(sound)
+  tab.store(:local, key, text.replace(sound, spoiled), is_heard: is_heard)
+}
+
 pub fn choose_frame(tab: BrowserTab, number: Int) {
   tab.click(css("[role=tab]:nth-of-type({number})"))
 }

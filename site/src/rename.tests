@@ -2,19 +2,13 @@ import json
 import test_tabs { BrowserTab, css, in_row, open_tab }
 import ./blueprint { Blueprint }
 import ./maker {
-  choose_mine, goals, keep, keep_ledge, mesh, my_frames, open_with, open_workshop, plant_ledge,
-  rename_to, saves, title, win_by_hints,
+  choose_mine, goals, keep, keep_ledge, mesh, my_frames, open_ledge, open_with, open_workshop,
+  plant_ledge, rename_to, saves, title, win_by_hints,
 }
 import ./player { best, choose_frame, findings, press_tie, skip_five_years, ties }
 import ./samples { ledge }
 
 with test_tabs
-
-fn open_ledge() -> BrowserTab {
-  tab = open_with([ledge(30, 330)])
-  choose_mine(tab, 1)
-  tab
-}
 
 // Ties Rose at A and at B on a Ledge, at these angles, and leaves B chosen.
 fn plant(tab: BrowserTab, a: Int, b: Int) {

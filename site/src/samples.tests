@@ -17,6 +17,11 @@ pub fn ledge(a: Int, b: Int) -> Blueprint {
   }
 }
 
+// These are named "Ledge 0", "Ledge 1" and so on.
+pub fn ledges(count: Size) -> List<Blueprint> {
+  List.filled_by(count, i => Blueprint { ..ledge(90, 270), name: "Ledge {i}" })
+}
+
 // At the diver's angles, each cutting's handle lies under the other's letter.
 pub const diagonal = Blueprint {
   name: "Diagonal",

@@ -1,5 +1,5 @@
 import json { Sample }
-import ./samples { ledge }
+import ./samples { ledge, ledges }
 
 fn named(name: Str) -> Blueprint { Blueprint { ..ledge(90, 270), name } }
 
@@ -25,7 +25,7 @@ test "the newest comes first, and only the very same frame counts as already kep
 }
 
 test "a full shelf refuses another frame, until one is deleted" {
-  frames = List.filled_by(50, i => named("Ledge {i}"))
+  frames = ledges(50)
   var shelf = shelf_of(frames)
   expect shelf.keep(named("More")) == :full
     and shelf.keep(frames[7]) == :already_kept(Kept(frames[7]))

@@ -1,10 +1,7 @@
 import ./frame { Square }
-import ./helpers { left, right }
+import ./helpers { strip }
 import ./levels { levels }
 import ./survey { Colony }
-
-// Two cuttings meet halfway along a strip, in month 9.
-const strip = Level("Strip", "", "#o#o#", [('A', :rose, right), ('B', :rose, left)])
 
 fn survey_of(colonies: Int, squares: Int) -> Survey {
   Survey {

@@ -4,8 +4,8 @@ import ./maker {
   sweep, tie_at,
 }
 import ./player {
-  canvas, choose_frame, findings, plant_like_the_diver, press_tie, skip_five_years, tie_button,
-  ties,
+  canvas, choose_frame, findings, plant_like_the_diver, press_tie, skip_five_years, spoil,
+  tie_button, ties,
 }
 
 with test_tabs
@@ -272,8 +272,7 @@ test "damage to the draft costs only the draft, with a notice until the next sav
   skip_five_years(tab)
   tab.click("Start from this frame")
   (sound, spoiled) = each(("null,", ""), ("#o", "?o"), ("[", ""))
-  text = tab.stored(:local, "coral-frame-draft") else panic("the draft was saved")
-  tab.store(:local, "coral-frame-draft", text.replace(sound, spoiled), is_heard: false)
+  spoil(tab, "coral-frame-draft", sound, spoiled)
   tab.reload()
   expect tab.is_visible("Your draft couldn't be read, so it starts afresh.")
   expect mesh(tab) == "A frame of 0 squares"
