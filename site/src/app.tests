@@ -1,9 +1,9 @@
 import json
 import test_tabs { BrowserTab, css, in_row, open_blank_tab, open_tab }
 import ./blueprint { Blueprint }
-import ./maker { goals, keep, mesh, middle, my_frames, open_with, title }
+import ./maker { goals, keep, mesh, my_frames, open_with, title }
 import ./placement { Tied }
-import ./player { canvas, choose_frame, skip_five_years, ties }
+import ./player { canvas, choose_frame, middle_of_square, skip_five_years, ties }
 import ./samples { full_grid, ledge, ledges }
 
 with test_tabs
@@ -78,7 +78,7 @@ test "on a phone, every frame is in view with Undo, Redo, Clear and Hint" {
 
 fn swipe(tab: BrowserTab, path: [(Int, Int)]) {
   for i, square in path {
-    (x, y) = middle(tab, square)
+    (x, y) = middle_of_square(tab, square)
     if i == 0 { tab.finger_down(canvas, x, y) } else { tab.finger_move(canvas, x, y) }
   }
 
@@ -98,7 +98,7 @@ test "on a phone, a frame is made, kept, sent and deleted by touch" {
   swipe(tab, [(0, 9), (5, 9), (5, 10), (0, 10), (0, 11), (5, 11), (5, 12), (0, 12)])
 
   // A touch that's canceled draws nothing.
-  (x, y) = middle(tab, (9, 9))
+  (x, y) = middle_of_square(tab, (9, 9))
   tab.finger_down(canvas, x, y)
   expect mesh(tab) == "A frame of 25 squares"
   tab.cancel_touch()

@@ -1,9 +1,8 @@
 import test_tabs { css }
 import ./maker {
-  beat_ledge, draw_ledge, goals, keep, mesh, missing, open_workshop, plant_ledge, sweep, tie_at,
-  title, win_by_hints,
+  beat_ledge, draw_ledge, goals, keep, mesh, missing, open_workshop, sweep, title, win_by_hints,
 }
-import ./player { best, canvas, findings, skip_five_years, ties }
+import ./player { best, canvas, findings, plant_roses, skip_five_years, tie_at, ties }
 
 with test_tabs
 
@@ -16,7 +15,7 @@ test "Ledge is kept once it has grown, and then plays like any frame" {
   expect missing(tab) == ["Give it a name.", "Draw some mesh.", "Tie some cuttings.", not_grown]
   draw_ledge(tab)
   tab.type("Name", " Ledge ")
-  plant_ledge(tab, 30, 330)
+  plant_roses(tab, 30, 330)
   tab.click("Let five years pass")
   tab.type("Month", "59")
   expect tab.is_disabled(keep) and missing(tab) == [not_grown] and goals(tab).is_empty()
@@ -48,15 +47,15 @@ test "the workshop says why a grown draft can't be kept" {
   tab = open_workshop()
   draw_ledge(tab)
   tab.type("Name", "Ledge")
-  plant_ledge(tab, 330, 30)
+  plant_roses(tab, 330, 30)
   skip_five_years(tab)
   expect findings(tab)[0] == "Rose: 2 colonies" and goals(tab).is_empty()
   expect tab.is_disabled(keep) and missing(tab) == [rose_apart]
 
   tab.click("Clear")
-  tie_at(tab, (3, 6), 30)
+  tie_at(tab, "A", 30)
   tab.click(css(".basket [data-parent=gold]"))
-  tie_at(tab, (6, 6), 330)
+  tie_at(tab, "B", 330)
   skip_five_years(tab)
   expect tab.is_disabled(keep)
   expect missing(tab)
@@ -64,7 +63,7 @@ test "the workshop says why a grown draft can't be kept" {
 
   tab.click("Replant")
   tab.click(css(".basket [data-parent=rose]"))
-  plant_ledge(tab, 30, 330)
+  plant_roses(tab, 30, 330)
   skip_five_years(tab)
   tab.type("Name", "   ")
   expect tab.is_disabled(keep) and missing(tab) == ["Give it a name."]
@@ -85,7 +84,7 @@ test "any change to the mesh or the tie points has to be grown again" {
   tab = open_workshop()
   draw_ledge(tab)
   tab.type("Name", "Ledge")
-  plant_ledge(tab, 90, 270)
+  plant_roses(tab, 90, 270)
   skip_five_years(tab)
   expect findings(tab) == ["Rose: 1 colony", "4 of 24 squares covered"] and tab.is_enabled(keep)
   tab.click("Erase")

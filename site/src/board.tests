@@ -1,11 +1,20 @@
 import test_tabs { BrowserTab, TestColor, css, open_tab, wait }
-import ./maker { drawing, middle, open_ledge_draft, win_by_hints }
+import ./maker { drawing, open_ledge_draft, win_by_hints }
 import ./player {
-  canvas, choose_frame, drag, is_rose_at, middle_of, pixels, point, point_in_window, press_tie,
-  scroll_down, skip_five_years, slide, tie_button, ties,
+  canvas, choose_frame, drag, is_rose_at, middle_of_letter, middle_of_square, millimeters_across,
+  pixels, point, press_tie, scroll_down, skip_five_years, slide, tie_button, ties,
 }
 
 with test_tabs
+
+test "the picture has 40 millimeters for each square, and 56 of water on each side" {
+  tab = open_tab("/")
+  expect millimeters_across(tab) == 472.0
+  choose_frame(tab, 2)
+  expect millimeters_across(tab) == 592.0
+  tab.click("Make a frame")
+  expect millimeters_across(tab) == 792.0
+}
 
 test "one drag ties a cutting and aims it, and its handle turns it again" {
   tab = open_tab("/")
@@ -174,12 +183,6 @@ test "after any button, the picture is the one that a fresh painting would give"
   }
 }
 
-// Where a square of the workshop's grid is in the window.
-fn square_in_window(tab: BrowserTab, square: (Int, Int)) -> (F64, F64) {
-  (box, (x, y)) = (tab.bounding_box(canvas), middle(tab, square))
-  (box.x + x, box.y + y)
-}
-
 test "on a phone that's scrolled down, a stroke on a grown reef changes only its own squares" {
   set_time_limit(120s)
   tab = open_ledge_draft()
@@ -187,13 +190,13 @@ test "on a phone that's scrolled down, a stroke on a grown reef changes only its
   tab.click("Erase")
   skip_five_years(tab)
   scroll_down(tab)
-  slide(tab, square_in_window(tab, (7, 7)), 1.0, 0.0)
+  slide(tab, middle_of_square(tab, (7, 7)), 1.0, 0.0)
   expect drawing(tab) == ["######", "######", "######", "#o.#o#"]
 
   for button in ["Undo", "Draw"] { tab.click(button) }
   skip_five_years(tab)
   scroll_down(tab)
-  (first, last) = (square_in_window(tab, (5, 8)), square_in_window(tab, (10, 8)))
+  (first, last) = (middle_of_square(tab, (5, 8)), middle_of_square(tab, (10, 8)))
   slide(tab, first, last.0 - first.0, 0.0)
   expect drawing(tab) == ["######", "######", "######", "#o##o#", "######"]
 }
@@ -206,7 +209,7 @@ test "on a tablet that's scrolled down, a press on a grown reef's letter only ch
   choose_frame(tab, 3)
   win_by_hints(tab)
   scroll_down(tab)
-  slide(tab, middle_of(tab, tie_button("B")), 1.0, 0.0)
+  slide(tab, middle_of_letter(tab, "B"), 1.0, 0.0)
   expect ties(tab)[1] == "Violet at 255°" and tab.is_visible("Violet at B, 255°")
 }
 
@@ -223,8 +226,8 @@ test "the picture stays still while it's pressed, whatever the window, the scrol
     if tab.count("Replant") == 0 { skip_five_years(tab) }
     scroll_down(tab)
     before = tab.bounding_box(canvas)
-    (x, y) = middle_of(tab, tie_button("B"))
-    point_in_window(tab, x, y)
+    (x, y) = middle_of_letter(tab, "B")
+    tab.point_at(canvas, x, y)
     tab.pointer_down()
     expect (width, tab.bounding_box(canvas)) == (width, before)
 
@@ -244,7 +247,7 @@ test "a press that ends a reef leaves the page where it is, so that the next can
   skip_five_years(tab)
   scroll_down(tab)
   before = tab.bounding_box(canvas)
-  slide(tab, square_in_window(tab, (7, 7)), 0.0, 0.0)
+  slide(tab, middle_of_square(tab, (7, 7)), 0.0, 0.0)
   expect tab.bounding_box(canvas) == before
 
   // The spare room goes once it's out of view.

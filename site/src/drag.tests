@@ -1,8 +1,9 @@
 import test_tabs { BrowserTab, css, open_tab }
 import ./blueprint { Blueprint }
-import ./maker { choose_mine, middle, open_draft, open_with }
+import ./maker { choose_mine, open_draft, open_with }
 import ./player {
-  canvas, drag, middle_of, pixels, plant_face_to_face, point, press_tie, slide, tie_button, ties,
+  canvas, drag, middle_of_letter, middle_of_square, pixels, plant_face_to_face, point, press_tie,
+  slide, tie_button, ties,
 }
 import ./samples { diagonal, tied }
 
@@ -150,9 +151,9 @@ test "a press off the middle of a letter takes its tie point, and not the handle
   set_time_limit(120s)
   tab = open_with([diagonal])
   choose_mine(tab, 1)
-  slide(tab, middle_of(tab, tie_button("B")), 100.0, -100.0)
+  slide(tab, middle_of_letter(tab, "B"), 100.0, -100.0)
   expect ties(tab) == ["free", "Rose at 45°"]
-  (x, y) = middle_of(tab, tie_button("A"))
+  (x, y) = middle_of_letter(tab, "A")
   slide(tab, (x + 5.0, y - 5.0), 0.0, 0.0)
   expect ties(tab) == ["Rose at 180°", "Rose at 45°"]
   slide(tab, (x + 5.0, y - 5.0), 300.0, 0.0)
@@ -194,7 +195,7 @@ test "a press anywhere on a letter, as the window shows it, takes that tie point
   tab.resize(width, height)
   for eighth, letter in ["H", "G", "D", "A", "B", "C", "F", "I"] {
     press_tie(tab, letter)
-    (x, y) = middle_of(tab, tie_button("E"))
+    (x, y) = middle_of_letter(tab, "E")
     reach = 0.48 * tab.bounding_box(tie_button("E")).width
     angle = F64(45 * eighth).to_radians()
     slide(tab, (x + reach * angle.sin(), y - reach * angle.cos()), 0.0, 0.0)
@@ -208,7 +209,7 @@ test "a press on handles that overlap takes the one whose color shows there" {
   tab = open_draft(Blueprint { name: "", drawing: ["o##o##o"], planting })
 
   // The two handles meet halfway between these squares. Each press is on both.
-  (left, right) = (middle(tab, (6, 6)), middle(tab, (7, 6)))
+  (left, right) = (middle_of_square(tab, (6, 6)), middle_of_square(tab, (7, 6)))
   for (chosen, on_top) in [("A", "Rose"), ("B", "Gold"), ("C", "Gold")] {
     for share in [0.4, 0.6] {
       press_tie(tab, chosen)

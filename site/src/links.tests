@@ -1,10 +1,11 @@
 import test_tabs { BrowserTab, css, in_row, open_tab }
 import ./blueprint { Blueprint }
+import ./frame { tie_letter }
 import ./maker {
   beat_ledge, choose_mine, fill, goals, keep, my_frames, open_ledge, open_with, open_workshop,
-  rename_to, saves, sweep, tie_at, title, win_by_hints,
+  rename_to, saves, sweep, title, win_by_hints,
 }
-import ./player { best, choose_frame, findings, press_tie, skip_five_years, ties }
+import ./player { best, choose_frame, findings, press_tie, skip_five_years, tie_at, ties }
 import ./samples { full_grid, ledge, ledges }
 
 with test_tabs
@@ -59,9 +60,9 @@ test "the fullest frame is drawn, kept and sent, with its name just as it was ty
   for square in squares + [(0, 0)] { sweep(tab, [square]) }
   expect ties(tab).size == 16
   tab.click("Cuttings")
-  for tie, square in squares {
+  for tie in 0..squares.size {
     if tie % 4 == 0 { tab.click(css(".basket button:nth-of-type({tie / 4 + 1})")) }
-    tie_at(tab, square, 45)
+    tie_at(tab, tie_letter(tie), 45)
   }
 
   skip_five_years(tab)

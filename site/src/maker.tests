@@ -3,7 +3,7 @@
 import json
 import test_tabs { BrowserTab, css, open_blank_tab, open_tab }
 import ./blueprint { Blueprint }
-import ./player { canvas, skip_five_years, ties }
+import ./player { canvas, middle_of_square, plant_roses, skip_five_years, ties }
 import ./samples { ledge }
 
 pub fn open_workshop() -> BrowserTab {
@@ -13,14 +13,8 @@ pub fn open_workshop() -> BrowserTab {
   tab
 }
 
-// The middle of a square, in pixels. The grid is 680 millimeters across, with 56 on each side.
-pub fn middle(tab: BrowserTab, square: (Int, Int)) -> (F64, F64) {
-  scale = tab.bounding_box(canvas).width / 792.0
-  (F64(76 + 40 * square.0) * scale, F64(76 + 40 * square.1) * scale)
-}
-
 pub fn point_at_square(tab: BrowserTab, square: (Int, Int)) {
-  (x, y) = middle(tab, square)
+  (x, y) = middle_of_square(tab, square)
   tab.point_at(canvas, x, y)
 }
 
@@ -41,32 +35,12 @@ pub fn fill(tab: BrowserTab, corner: (Int, Int), columns: Int, rows: Int) {
   )
 }
 
-// Drags from a free tie point, to tie a cutting there at this angle.
-pub fn tie_at(tab: BrowserTab, square: (Int, Int), degrees: Int) {
-  (x, y) = middle(tab, square)
-  angle = F64(degrees).to_radians()
-  tab.point_at(canvas, x, y)
-  tab.pointer_down()
-  tab.point_at(canvas, x + 60.0 * angle.sin(), y - 60.0 * angle.cos())
-  tab.pointer_up()
-}
-
 // Ledge is 6 squares across and 4 down, with tie points in the second and fifth of its bottom row.
 pub fn draw_ledge(tab: BrowserTab, corner: (Int, Int) = (2, 3)) {
   tab.click("Draw")
   fill(tab, corner, 6, 4)
   tab.click("Tie points")
   for across in [1, 4] { sweep(tab, [(corner.0 + across, corner.1 + 3)]) }
-}
-
-pub fn plant_ledge(tab: BrowserTab, a: Int, b: Int, corner: (Int, Int) = (2, 3)) {
-  tab.click("Cuttings")
-  if tab.is_enabled("Clear") { tab.click("Clear") }
-  for (across, degrees) in [(1, a), (4, b)] {
-    tie_at(tab, (corner.0 + across, corner.1 + 3), degrees)
-  }
-
-  expect ties(tab) == ["Rose at {a}°", "Rose at {b}°"]
 }
 
 pub fn mesh(tab: BrowserTab) -> Text { tab.name_of(canvas) }
@@ -87,7 +61,7 @@ pub fn title(tab: BrowserTab) -> Text { tab.texts(css("hgroup h2"))[0] }
 pub fn keep_ledge(tab: BrowserTab, corner: (Int, Int) = (2, 3)) {
   draw_ledge(tab, corner: corner)
   tab.type("Name", "Ledge")
-  plant_ledge(tab, 30, 330, corner: corner)
+  plant_roses(tab, 30, 330)
   skip_five_years(tab)
   tab.click(keep)
 }

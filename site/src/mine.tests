@@ -2,10 +2,11 @@ import json
 import test_tabs { BrowserTab, css, in_row, open_tab }
 import ./maker {
   beat_ledge, choose_mine, goals, keep, keep_ledge, my_frames, open_ledge, open_with, open_workshop,
-  plant_ledge, tie_at, title, win_by_hints,
+  title, win_by_hints,
 }
 import ./player {
-  best, choose_frame, plant_like_the_diver, press_tie, skip_five_years, spoil, ties,
+  best, choose_frame, plant_like_the_diver, plant_roses, press_tie, skip_five_years, spoil, tie_at,
+  ties,
 }
 import ./samples { full_grid, ledge, ledges }
 
@@ -20,8 +21,8 @@ test "a frame named like one of the eight has its own progress, and takes only t
   tab.click("Start from this frame")
   tab.type("Name", "First Tie")
   tab.click("Cuttings")
-  tie_at(tab, (5, 8), 60)
-  tie_at(tab, (8, 8), 90)
+  tie_at(tab, "A", 60)
+  tie_at(tab, "B", 90)
   skip_five_years(tab)
   tab.click(keep)
   expect goals(tab) == [31, 36] and best(tab).is_empty() and my_frames(tab) == ["First Tie 0"]
@@ -53,7 +54,7 @@ test "the same frame drawn elsewhere only opens, and another planting makes anot
   keep_ledge(tab, corner: (11, 8))
   expect my_frames(tab) == ["Ledge 3"] and best(tab) == ["Your best: 20 squares"]
   tab.click("Make a frame")
-  plant_ledge(tab, 30, 285, corner: (11, 8))
+  plant_roses(tab, 30, 285)
   skip_five_years(tab)
   tab.click(keep)
   expect my_frames(tab) == ["Ledge 0", "Ledge 3"]

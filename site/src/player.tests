@@ -1,4 +1,5 @@
-// What a player does and sees, for the page tests.
+// What a player does and sees, for the page tests. Pixels are always measured from the picture's
+// top left corner, and millimeters from the frame's.
 import test_tabs { BrowserTab, css }
 
 pub fn tie_button(letter: Str) -> Text { css(".tie[aria-label^='Tie point {letter}']") }
@@ -15,11 +16,29 @@ pub fn ties(tab: BrowserTab) -> List<Text> {
 
 pub const canvas = css("#frame")
 
-// Turns millimeters into pixels, on either of the first two frames. They're 360 and 480 across,
-// with 56 on each side. The first has its tie points at x = 60, 180 and 300, and y = 220.
+// This includes the 56 millimeters of water on each side of the frame.
+pub fn millimeters_across(tab: BrowserTab) -> F64 {
+  style = tab.attribute(css(".board"), "style") else ""
+  style.cut_text("--width: ").1?.cut(';').0.to_float() else panic("the board gives its width")
+}
+
+fn pixels_per_millimeter(tab: BrowserTab) -> F64 {
+  tab.bounding_box(canvas).width / millimeters_across(tab)
+}
+
+// The first frame has its tie points at x = 60, 180 and 300 millimeters, and y = 220.
 pub fn pixels(tab: BrowserTab, millimeters: Int) -> F64 {
-  across = if tab.has_text(css("hgroup h2"), "Strangers") { 592.0 } else { 472.0 }
-  F64(millimeters + 56) * tab.bounding_box(canvas).width / across
+  F64(millimeters + 56) * pixels_per_millimeter(tab)
+}
+
+// A square is (column, row), counted from 0.
+pub fn middle_of_square(tab: BrowserTab, square: (Int, Int)) -> (F64, F64) {
+  (pixels(tab, 20 + 40 * square.0), pixels(tab, 20 + 40 * square.1))
+}
+
+pub fn middle_of_letter(tab: BrowserTab, letter: Str) -> (F64, F64) {
+  (picture, box) = (tab.bounding_box(canvas), tab.bounding_box(tie_button(letter)))
+  (box.x + box.width / 2.0 - picture.x, box.y + box.height / 2.0 - picture.y)
 }
 
 pub fn point(tab: BrowserTab, x: Int, y: Int) {
@@ -31,6 +50,34 @@ pub fn drag(tab: BrowserTab, from: (Int, Int), to: (Int, Int)) {
   tab.pointer_down()
   point(tab, to.0, to.1)
   tab.pointer_up()
+}
+
+// One press, which is dragged this many pixels. As with a hand, the pointer doesn't follow the
+// picture if that moves under it.
+pub fn slide(tab: BrowserTab, from: (F64, F64), right: F64, down: F64) {
+  tab.point_at(canvas, from.0, from.1)
+  before = tab.bounding_box(canvas)
+  tab.pointer_down()
+  after = tab.bounding_box(canvas)
+  tab.point_at(canvas, from.0 + right + before.x - after.x, from.1 + down + before.y - after.y)
+  tab.pointer_up()
+}
+
+// Drags from a free tie point, to tie a cutting there at this angle.
+pub fn tie_at(tab: BrowserTab, letter: Str, degrees: Int) {
+  (angle, reach) = (F64(degrees).to_radians(), 60.0 * pixels_per_millimeter(tab))
+  slide(tab, middle_of_letter(tab, letter), reach * angle.sin(), -reach * angle.cos())
+}
+
+// Ties Rose at A and at B, at these angles, in place of what was there. It leaves B chosen, and in
+// the workshop it takes the tool for cuttings.
+pub fn plant_roses(tab: BrowserTab, a: Int, b: Int) {
+  if tab.is_visible("Cuttings") { tab.click("Cuttings") }
+  if tab.is_enabled("Clear") { tab.click("Clear") }
+  tie_at(tab, "A", a)
+  tie_at(tab, "B", b)
+  planted = ties(tab)
+  expect planted[..2] == ["Rose at {a}°", "Rose at {b}°"] and planted[2..].all(it => it == "free")
 }
 
 pub fn is_rose_at(tab: BrowserTab, x: Int, y: Int) -> Bool {
@@ -68,26 +115,6 @@ pub fn spoil(tab: BrowserTab, key: Str, sound: Str, spoiled: Str, is_heard: Bool
 
 pub fn choose_frame(tab: BrowserTab, number: Int) {
   tab.click(css("[role=tab]:nth-of-type({number})"))
-}
-
-// The middle of an element, in pixels from the window's corner.
-pub fn middle_of(tab: BrowserTab, target: Str) -> (F64, F64) {
-  box = tab.bounding_box(target)
-  (box.x + box.width / 2.0, box.y + box.height / 2.0)
-}
-
-// Points at a place in the window, as a hand does, wherever the picture has got to.
-pub fn point_in_window(tab: BrowserTab, x: F64, y: F64) {
-  box = tab.bounding_box(canvas)
-  tab.point_at(canvas, x - box.x, y - box.y)
-}
-
-// One press at a place in the window, which is dragged this many pixels.
-pub fn slide(tab: BrowserTab, from: (F64, F64), right: F64, down: F64) {
-  point_in_window(tab, from.0, from.1)
-  tab.pointer_down()
-  point_in_window(tab, from.0 + right, from.1 + down)
-  tab.pointer_up()
 }
 
 // A step that points at the picture first scrolls all of it into view, so this goes no further.

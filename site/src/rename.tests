@@ -3,35 +3,20 @@ import test_tabs { BrowserTab, css, in_row, open_tab }
 import ./blueprint { Blueprint }
 import ./maker {
   choose_mine, goals, keep, keep_ledge, mesh, my_frames, open_ledge, open_with, open_workshop,
-  plant_ledge, rename_to, saves, title, win_by_hints,
+  rename_to, saves, title, win_by_hints,
 }
-import ./player { best, choose_frame, findings, press_tie, skip_five_years, ties }
+import ./player { best, choose_frame, findings, plant_roses, press_tie, skip_five_years, ties }
 import ./samples { ledge }
 
 with test_tabs
 
-// Ties Rose at A and at B on a Ledge, at these angles, and leaves B chosen.
-fn plant(tab: BrowserTab, a: Int, b: Int) {
-  for tie, degrees in [a, b] {
-    press_tie(tab, ["A", "B"][tie])
-    now = ties(tab)[tie].strip_prefix("Rose at ")?.strip_suffix("°")?.to_int()
-      else panic("it's tied")
-    steps = ((degrees - now) / 15 + 12).floor_mod(24) - 12
-    for _ in 0..steps.abs() {
-      tab.press(if steps > 0 { "right" } else { "left" })
-    }
-  }
-
-  expect ties(tab) == ["Rose at {a}°", "Rose at {b}°"]
-}
-
 test "a renamed frame keeps its planting, goals, stars, best and hints" {
   set_time_limit(120s)
   tab = open_ledge()
-  plant(tab, 30, 285)
+  plant_roses(tab, 30, 285)
   skip_five_years(tab)
   tab.click("Replant")
-  plant(tab, 15, 345)
+  plant_roses(tab, 15, 345)
   rename_to(tab, "  Shelf  ")
   for _ in 0..2 {
     expect title(tab) == "Shelf" and ties(tab) == ["Rose at 15°", "Rose at 345°"]
@@ -51,10 +36,10 @@ test "renaming from the list opens nothing, and leaves a namesake and the draft 
   set_time_limit(120s)
   tab = open_workshop()
   keep_ledge(tab)
-  plant(tab, 90, 270)
+  plant_roses(tab, 90, 270)
   skip_five_years(tab)
   tab.click("Make a frame")
-  plant_ledge(tab, 30, 285)
+  plant_roses(tab, 30, 285)
   skip_five_years(tab)
   tab.click(keep)
   win_by_hints(tab)
@@ -106,7 +91,7 @@ test "a bad name is refused with the reason, and backing out or keeping the name
 test "keys that are typed in a name don't turn, untie or grow the cuttings" {
   set_time_limit(120s)
   tab = open_ledge()
-  plant(tab, 30, 330)
+  plant_roses(tab, 30, 330)
   tab.press_in("Rename", "enter")
   for key in "B i g g backspace space a p left left g right right enter".words() { tab.press(key) }
   expect title(tab) == "Big gap" and ties(tab) == ["Rose at 30°", "Rose at 330°"]
@@ -124,7 +109,7 @@ test "a frame that's renamed like one of the eight takes only its own progress w
   tab = open_with([ledge(30, 330)])
   win_by_hints(tab)
   choose_mine(tab, 1)
-  plant(tab, 90, 270)
+  plant_roses(tab, 90, 270)
   skip_five_years(tab)
   rename_to(tab, "First Tie")
   expect my_frames(tab) == ["First Tie 1"] and best(tab) == ["Your best: 4 squares"]
@@ -141,7 +126,7 @@ test "a frame that's renamed like one of the eight takes only its own progress w
 test "another window stays on the frame, with its planting, under the new name" {
   set_time_limit(120s)
   (one, other) = (open_ledge(), open_tab("/"))
-  plant(one, 90, 270)
+  plant_roses(one, 90, 270)
   rename_to(one, "Shelf")
   expect title(other) == "Shelf" and ties(other) == ["Rose at 90°", "Rose at 270°"]
   skip_five_years(other)

@@ -1,6 +1,5 @@
 import test_tabs { BrowserTab, css, open_tab, wait }
-import ./layout { Spot, angle_of }
-import ./player { best, choose_frame, drag, findings, skip_five_years, ties }
+import ./player { best, choose_frame, drag, findings, plant_roses, skip_five_years, ties }
 
 test in_words {
   :joined(1)                 => "Joined! Cover 1 more square for a second star."
@@ -12,20 +11,8 @@ test in_words {
 
 const bring_back = "Bring back my best"
 
-// Ties Rose at A and at B on the first frame, in place of what was there. The angles are in
-// degrees.
-fn plant(tab: BrowserTab, a: Int, b: Int) {
-  if tab.is_enabled("Clear") { tab.click("Clear") }
-  for (x, degrees) in [(60, a), (180, b)] {
-    aim = Spot { x: F64(x), y: 220.0 }.moved(angle_of(degrees / 15), 80.0)
-    drag(tab, (x, 220), (aim.x.to_int_clamped(-50, 400), aim.y.to_int_clamped(0, 300)))
-  }
-
-  expect ties(tab) == ["Rose at {a}°", "Rose at {b}°", "free"]
-}
-
 fn grow_roses(tab: BrowserTab, a: Int, b: Int) {
-  plant(tab, a, b)
+  plant_roses(tab, a, b)
   skip_five_years(tab)
 }
 
@@ -89,7 +76,7 @@ test "the earlier of two equal plantings is brought back, in place of a grown re
 test "a planting counts only once the years have played to their end" with test_tabs {
   tab = open_tab("/")
   tab.set_frame_rate(5)
-  plant(tab, 30, 60)
+  plant_roses(tab, 30, 60)
   tab.click("Let five years pass")
   wait(4s)
   tab.click("Replant")
@@ -107,7 +94,7 @@ test "a window that missed a best's save doesn't replace it with a worse or an e
   grow_roses(elsewhere, 30, 60)
   elsewhere.click("Clear")
   (a, b) = each((30, 75), (15, 60))
-  plant(tab, a, b)
+  plant_roses(tab, a, b)
   tab.store(:local, "coral-frame", elsewhere.stored(:local, "coral-frame"), is_heard: false)
   skip_five_years(tab)
   tab.reload()

@@ -1,11 +1,8 @@
 import test_tabs { BrowserTab, css, open_tab }
-import ./maker {
-  draw_ledge, fill, mesh, middle, open_ledge_draft, open_workshop, plant_ledge, point_at_square,
-  sweep, tie_at,
-}
+import ./maker { draw_ledge, fill, mesh, open_ledge_draft, open_workshop, point_at_square, sweep }
 import ./player {
-  canvas, choose_frame, findings, plant_like_the_diver, press_tie, skip_five_years, spoil,
-  tie_button, ties,
+  canvas, choose_frame, findings, middle_of_square, plant_like_the_diver, plant_roses, press_tie,
+  skip_five_years, spoil, tie_button, ties,
 }
 
 with test_tabs
@@ -16,7 +13,7 @@ test "each press or drag on the empty grid is one step, and a fast drag leaves n
   sweep(tab, [(0, 12), (20, 12)])
   sweep(tab, [(3, 3)])
   expect mesh(tab) == "A frame of 18 squares"
-  (x, y) = middle(tab, (3, 3))
+  (x, y) = middle_of_square(tab, (3, 3))
   expect tab.color_at(canvas, x, y).a > 100 and tab.color_at(canvas, y, 2.0 * x).a < 30
 
   // Drawing over mesh changes nothing, and so isn't a step.
@@ -70,7 +67,7 @@ test "Clear abandons a stroke that's adding or erasing a tie point, and unties b
     tab.pointer_up()
   } else {
     tab.click("Erase")
-    (x, y) = middle(tab, (6, 7))
+    (x, y) = middle_of_square(tab, (6, 7))
     tab.finger_down(canvas, x, y)
     tab.click("Clear")
     tab.finger_up()
@@ -150,7 +147,7 @@ test "a draft grows by the usual rules, without stars, and apart from the frame 
   plant_like_the_diver(tab)
   tab.click("Make a frame")
   draw_ledge(tab)
-  plant_ledge(tab, 30, 330)
+  plant_roses(tab, 30, 330)
   skip_five_years(tab)
   expect findings(tab) == ["Rose: 1 colony", "14 of 24 squares covered"]
   expect tab.count(css(".verdict, .earned, .slate .stars")) == 0
@@ -165,7 +162,7 @@ test "when Undo changes the letters, the keys don't turn another cutting" {
   set_time_limit(120s)
   tab = open_workshop()
   draw_ledge(tab)
-  plant_ledge(tab, 30, 330)
+  plant_roses(tab, 30, 330)
   tab.click("Tie points")
   sweep(tab, [(2, 3)])
   press_tie(tab, "B")
@@ -211,7 +208,7 @@ test "the draft and its name outlast a reload, just where they were on the grid"
   set_time_limit(120s)
   tab = open_workshop()
   draw_ledge(tab)
-  plant_ledge(tab, 30, 330)
+  plant_roses(tab, 30, 330)
 
   // None of these keys is a shortcut while a name is typed.
   tab.type("Name", " go big!")
