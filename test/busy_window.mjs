@@ -1,7 +1,8 @@
 #!/usr/bin/env node
 // No window loses what another has saved, whatever it saves and however far behind it has fallen.
 import { test } from "node:test";
-import { ledge, link, range, twoWindows } from "./support/windows.mjs";
+import { ledge, link, range } from "./support/frames.mjs";
+import { twoWindows } from "./support/windows.mjs";
 
 const inRow = (name, label) => `
   all(".mine li").find(it => it.querySelector(".name").textContent == "${name}")
@@ -38,7 +39,7 @@ const ways = {
     after: { best: "Your best: 14 squares" },
   },
   "opens a link": {
-    last: `location.hash = "${link({ name: "Extra" })}"`,
+    last: `location.hash = "${link(ledge("Extra"))}"`,
     own: ["Extra", "Yours"],
     after: { title: "Extra" },
   },
@@ -69,10 +70,10 @@ const ways = {
 
 for (const [way, { first, last, own, after }] of Object.entries(ways)) {
   test(`no work is lost when a window that has fallen behind ${way}`, async t => {
-    const [busy, other] = await twoWindows(t, ["Yours", "Named", "Spare"].map(ledge));
+    const [busy, other] = await twoWindows(t, ["Yours", "Named", "Spare"].map(name => ledge(name)));
     for (const window of [busy, other]) await window.reduceMotion();
     await other.visit();
-    await busy.visit(link({ name: "Yours" }));
+    await busy.visit(link(ledge("Yours")));
     await busy.shows({ title: "Yours" });
     await first?.(busy);
 
@@ -83,7 +84,7 @@ for (const [way, { first, last, own, after }] of Object.entries(ways)) {
       await other.run(inRow("Named", "Rename"));
       await other.run(type("#new-name", "Newer"));
       await other.press("Rename it");
-      await other.run(`location.hash = "${link({ name: "Added" })}"`);
+      await other.run(`location.hash = "${link(ledge("Added"))}"`);
       await other.shows({ title: "Added" });
       await other.run(chooseFrame(2));
       await winFrame(other);
@@ -119,9 +120,9 @@ test("two windows that keep frames at the very same time, again and again, lose 
   const frames = [];
   for (const round of range(25)) {
     await Promise.all(windows.map(async (window, number) => {
-      const name = `No${100 * (number + 1) + round}`;
+      const name = `Window ${number} in round number ${round}`;
       frames.push(name);
-      await window.run(`location.hash = "${link({ name })}"`);
+      await window.run(`location.hash = "${link(ledge(name))}"`);
       await window.shows({ title: name });
     }));
   }
@@ -135,7 +136,7 @@ for (const way of ["ties a cutting", "keeps its draft", "renames a frame", "dele
     const [busy, other] = await twoWindows(t, [ledge("Yours")]);
     await other.reduceMotion();
     await busy.visit();
-    await other.visit(link({ name: "Yours" }));
+    await other.visit(link(ledge("Yours")));
     await other.shows({ title: "Yours" });
     await first?.(other);
 

@@ -2,7 +2,8 @@
 // Two windows that save close together, with My frames as full as a player might have it.
 import { test } from "node:test";
 import { setTimeout as sleep } from "node:timers/promises";
-import { fullFrames, ledge, link, twoWindows } from "./support/windows.mjs";
+import { fullFrames, ledge, link } from "./support/frames.mjs";
+import { twoWindows } from "./support/windows.mjs";
 
 const names = (frames, ...others) => [...frames.map(it => it.name), ...others].sort();
 
@@ -19,7 +20,7 @@ for (const seconds of [4, 4.5, 4.8]) {
     await one.visit();
     await one.press("Hint", "Hint", "Let five years pass");
     await sleep(seconds * 1000);
-    await other.visit(link());
+    await other.visit(link(ledge()));
     await other.shows({ title: "Ledge" });
     await other.run(`all("[role=tab]")[0].click()`);
     await expectKept([one, other], {
@@ -34,7 +35,8 @@ for (const [seconds, count] of [[0.1, 0], [0.5, 20], [1, 48]]) {
   test(`two links that are opened ${seconds} s apart are both kept, beside ${count} others`, async t => {
     const frames = fullFrames(count);
     const [one, other] = await twoWindows(t, frames);
-    await Promise.all([one.visit(link()), sleep(seconds * 1000).then(() => other.visit(link({ b: 285 })))]);
+    const [easier, harder] = [330, 285].map(b => link(ledge("Ledge", b)));
+    await Promise.all([one.visit(easier), sleep(seconds * 1000).then(() => other.visit(harder))]);
     await other.shows({ frames: names(frames, "Ledge", "Ledge"), goals: [17, 20] });
     await one.shows({ goals: [12, 14] });
     await expectKept([one, other], { frames: names(frames, "Ledge", "Ledge") });
@@ -53,7 +55,7 @@ test("a window doesn't grow all its frames again when another keeps one", async 
     new PerformanceObserver(steps => longest = Math.max(longest, ...steps.getEntries().map(it => it.duration)))
       .observe({ type: "longtask" });
   `);
-  await one.run(`location.hash = "${link()}"`);
+  await one.run(`location.hash = "${link(ledge())}"`);
   await other.shows({ frames: names(frames, "Ledge") });
   await sleep(200);
   await other.becomes("longest < opening / 2", true);
@@ -62,7 +64,7 @@ test("a window doesn't grow all its frames again when another keeps one", async 
 test("a hint just after a deletion stays tied, though another window was on that frame", async t => {
   const frames = fullFrames(49);
   const [one, other] = await twoWindows(t, [ledge(), ...frames]);
-  await Promise.all([one, other].map(window => window.visit(link())));
+  await Promise.all([one, other].map(window => window.visit(link(ledge()))));
   for (const window of [one, other]) await window.shows({ title: "Ledge" });
   await one.press("Delete", "Delete it");
   await Promise.all([sleep(500), one.shows({ title: "First Tie" })]);

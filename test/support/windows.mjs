@@ -10,29 +10,7 @@ import path from "node:path";
 import { after } from "node:test";
 import { setTimeout as sleep } from "node:timers/promises";
 import { isDeepStrictEqual } from "node:util";
-
-// A link's code for Ledge, with Rose at A 30°, and at B as given. A name has five letters.
-export function link({ name = "Ledge", b = 330 } = {}) {
-  const sent = "g98wfVecokVMZWRnZWKCMBZdiMBECAKCMBZdiMBECBZkRiMjIyMjI0YjIyMjIyNGIyMjIyMjRiNvIyNvIw";
-  const bytes = Buffer.from(sent, "base64url");
-  bytes.write(name, bytes.indexOf("Ledge"));
-  bytes[bytes.indexOf("dF#") - 1] = b / 15;
-  return "#" + bytes.toString("base64url");
-}
-
-export const ledge = (name = "Ledge") => ({
-  name,
-  drawing: ["######", "######", "######", "#o##o#"],
-  planting: [{ parent: "rose", heading: 2 }, { parent: "rose", heading: 22 }],
-});
-
-export const range = count => [...Array(count).keys()];
-
-export const fullFrames = count => range(count).map(number => ({
-  name: `Full ${number}`,
-  drawing: range(13).map(row => [1, 4, 8, 11].includes(row) ? "##o###o###o###o##" : "#".repeat(17)),
-  planting: range(16).map(tie => ({ parent: ["rose", "gold", "violet", "mint"][tie >> 2], heading: 3 })),
-}));
+import { range } from "./frames.mjs";
 
 // A request for /hold isn't answered here, but by `whileBusy`.
 const server = http.createServer((request, response) => {
@@ -42,10 +20,14 @@ const server = http.createServer((request, response) => {
   response.end(fs.existsSync(file) ? fs.readFileSync(file) : "<main></main>");
 }).listen(0, "127.0.0.1").unref();
 
+// Chromium won't start as root unless its sandbox is off, and here it only loads our own page.
+// Anyone else keeps the sandbox, unless they turn it off as they would for `stet test`.
+const hasNoSandbox = process.getuid?.() == 0 || process.env.STET_NO_BROWSER_SANDBOX == "1";
+
 const profile = fs.mkdtempSync(path.join(os.tmpdir(), "coral-"));
 const chromium = spawn(
   process.env.CHROME_PATH ?? "chromium",
-  ["--headless", "--no-sandbox", "--remote-debugging-pipe", `--user-data-dir=${profile}`],
+  ["--headless", "--remote-debugging-pipe", `--user-data-dir=${profile}`, ...hasNoSandbox ? ["--no-sandbox"] : []],
   { stdio: ["ignore", "ignore", "ignore", "pipe", "pipe"] },
 );
 
