@@ -1,12 +1,33 @@
 import json
-import test_tabs { BrowserTab, css, in_row, open_blank_tab, open_tab }
+import test_tabs { BrowserTab, css, in_row, open_blank_tab, open_tab, wait }
 import ./blueprint { Blueprint }
 import ./maker { goals, keep, mesh, my_frames, open_with, title }
 import ./placement { Tied }
-import ./player { canvas, choose_frame, middle_of_square, skip_five_years, ties }
+import ./player {
+  canvas, choose_frame, findings, middle_of_letter, middle_of_square, skip_five_years, slide, ties,
+}
 import ./samples { full_grid, ledge, ledges }
 
 with test_tabs
+
+test "frame 1 is won as README.md shows" {
+  set_time_limit(120s)
+  tab = open_tab("/")
+  tab.set_frame_rate(5)
+  slide(tab, middle_of_letter(tab, "A"), 0.0, 0.0)
+  expect tab.is_visible("Rose at A, 45°")
+  tab.press("left")
+  expect tab.is_visible("Rose at A, 30°")
+  slide(tab, middle_of_letter(tab, "B"), 0.0, 0.0)
+  for _ in 0..4 { tab.press("right") }
+  expect tab.is_visible("Rose at B, 60°")
+  tab.click("Let five years pass")
+  wait(6s)
+  expect findings(tab) == ["Rose: 1 colony", "43 of 52 squares covered"]
+  expect tab.count(css(".verdict .earned")) == 3
+  tab.click("Next frame")
+  expect title(tab) == "Strangers"
+}
 
 test "the largest frame fits a phone, before and after it grows" {
   tab = open_tab("/")
